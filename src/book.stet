@@ -1,0 +1,207 @@
+// The order book's entries, and how a request is answered from the entries before it.
+import ./operations { Operation, must_see }
+
+// A shop's position among the shops.
+pub type ShopId = Size
+
+// The shop that took an order, and its number there.
+pub data Ticket { shop: ShopId, number: Int }
+pub data Order { ticket: Ticket, cloth: Text }
+pub data CuttingList { number: Int, orders: List<Order> }
+
+pub type Request = add(cloth: Text) | cancel(Ticket) | close | cut
+
+pub type Outcome =
+  | added(Order)
+  | canceled(Ticket)
+  | too_late(Ticket, list: Int)
+  | no_such_order(Ticket)
+  | closed(CuttingList)
+  | cut(CuttingList)
+  | nothing_to_cut
+
+// An operation's place in the book. The time is a logical one, so no clock has to be right.
+pub data Stamp { time: Int, shop: ShopId, operation: Operation }
+
+pub data Entry { stamp: Stamp, outcome: Outcome }
+
+pub fn Request.operation(self) -> Operation {
+  match self {
+    :add(_) => :add
+    :cancel(_) => :cancel
+    :close => :close
+    :cut => :cut
+  }
+}
+
+pub fn Outcome.operation(self) -> Operation {
+  match self {
+    :added(_) => :add
+    :canceled(_) | :too_late(_, _) | :no_such_order(_) => :cancel
+    :closed(_) => :close
+    :cut(_) | :nothing_to_cut => :cut
+  }
+}
+
+pub fn Stamp.is_before(self, other: Stamp) -> Bool {
+  if @time != other.time { return @time < other.time }
+  if @shop != other.shop { return @shop < other.shop }
+  Int(@operation) < Int(other.operation)
+}
+
+// Whether the operation with this stamp would be wrong to miss the other one.
+pub fn Stamp.depends_on(self, other: Stamp) -> Bool {
+  must_see(@operation, other.operation) and other.is_before(self)
+}
+
+pub spec fn was_added(past: [Entry], ticket: Ticket) -> Bool {
+  any entry in past { entry.outcome is :added(order) and order.ticket == ticket }
+}
+
+pub spec fn was_listed(past: [Entry], ticket: Ticket) -> Bool {
+  any entry in past {
+    entry.outcome is :closed(list) and any order in list.orders { order.ticket == ticket }
+  }
+}
+
+pub spec fn was_canceled(past: [Entry], ticket: Ticket) -> Bool {
+  any entry in past { entry.outcome == :canceled(ticket) }
+}
+
+pub spec fn was_cut(past: [Entry], number: Int) -> Bool {
+  any entry in past { entry.outcome is :cut(list) and list.number == number }
+}
+
+pub spec fn is_open(past: [Entry], order: Order) -> Bool {
+  (any entry in past { entry.outcome == :added(order) })
+    and not was_canceled(past, order.ticket)
+    and not was_listed(past, order.ticket)
+}
+
+// What it means for an outcome to be right, when `past` is all that was completed before it.
+pub spec fn is_right(outcome: Outcome, past: [Entry]) -> Bool {
+  match outcome {
+    :added(_) => true
+    :canceled(ticket) => was_added(past, ticket) and not was_listed(past, ticket)
+    :no_such_order(ticket) => not was_added(past, ticket)
+    :too_late(ticket, number) => any entry in past {
+      entry.outcome is :closed(list)
+        and list.number == number
+        and any order in list.orders { order.ticket == ticket }
+    }
+    :closed(list) => (every order in list.orders { is_open(past, order) }) and every entry in past {
+      (if entry.outcome is :added(order) and is_open(past, order) { list.orders.has(order) })
+        and if entry.outcome is :closed(earlier) { earlier.number < list.number }
+    }
+    :cut(list) => (any entry in past { entry.outcome == :closed(list) })
+      and not was_cut(past, list.number)
+      and every entry in past {
+        if entry.outcome is :closed(other) and other.number < list.number {
+          was_cut(past, other.number)
+        }
+      }
+    :nothing_to_cut => every entry in past {
+      if entry.outcome is :closed(list) { was_cut(past, list.number) }
+    }
+  }
+}
+
+fn cancel(ticket: Ticket, past: [Entry]) -> Outcome {
+  claim is_right(result, past) and result.operation() == :cancel
+
+  for entry in past {
+    if entry.outcome is :closed(list) and list.orders.any(order => order.ticket == ticket) {
+      return :too_late(ticket, list.number)
+    }
+  }
+
+  is_known = past.any(entry => entry.outcome is :added(order) and order.ticket == ticket)
+  if is_known { :canceled(ticket) } else { :no_such_order(ticket) }
+}
+
+// The tickets of the orders that were canceled or put on a list.
+fn settled_tickets(past: [Entry]) -> Set<Ticket> {
+  claim every ticket: Ticket {
+    result.has(ticket) == (was_canceled(past, ticket) or was_listed(past, ticket))
+  }
+
+  var tickets = Set<Ticket>()
+  for at, entry in past {
+    invariant every ticket: Ticket {
+      tickets.has(ticket) == (was_canceled(past[..at], ticket) or was_listed(past[..at], ticket))
+    }
+
+    if entry.outcome is :canceled(ticket) { tickets.add(ticket) }
+    if entry.outcome is :closed(list) { tickets.extend(list.orders.map(order => order.ticket)) }
+  }
+
+  tickets
+}
+
+fn open_orders(past: [Entry]) -> List<Order> {
+  claim every order: Order { result.has(order) == is_open(past, order) }
+
+  settled = settled_tickets(past)
+  var orders = Set<Order>()
+  for at, entry in past {
+    invariant every order: Order {
+      orders.has(order)
+        == (not settled.has(order.ticket)
+          and any seen in past[..at] { seen.outcome == :added(order) })
+    }
+
+    if entry.outcome is :added(order) and not settled.has(order.ticket) { orders.add(order) }
+  }
+
+  orders.keys().sorted_by(order => (order.ticket.shop, order.ticket.number))
+}
+
+fn close(past: [Entry]) -> Outcome {
+  claim is_right(result, past) and result.operation() == :close
+
+  var latest = 0
+  for entry in past {
+    if entry.outcome is :closed(list) { latest = max(latest, list.number) }
+  }
+
+  :closed(CuttingList { number: latest + 1, orders: open_orders(past) })
+}
+
+fn cut_numbers(past: [Entry]) -> Set<Int> {
+  claim every number: Int { result.has(number) == was_cut(past, number) }
+
+  var numbers = Set<Int>()
+  for entry in past {
+    if entry.outcome is :cut(list) { numbers.add(list.number) }
+  }
+
+  numbers
+}
+
+fn cut(past: [Entry]) -> Outcome {
+  claim is_right(result, past) and result.operation() == :cut
+
+  done = cut_numbers(past)
+  var oldest: Outcome = :nothing_to_cut
+  for entry in past {
+    if entry.outcome is :closed(list) and not done.has(list.number) {
+      if not (oldest is :cut(best) and best.number <= list.number) { oldest = :cut(list) }
+    }
+  }
+
+  oldest
+}
+
+// `past` may be in any order and repeat entries, as it's joined from several shops' histories. A
+// new order gets `next_ticket`.
+pub fn decide(request: Request, next_ticket: Ticket, past: [Entry]) -> Outcome {
+  claim is_right(result, past)
+  claim result.operation() == request.operation()
+
+  match request {
+    :add(cloth) => :added(Order { ticket: next_ticket, cloth })
+    :cancel(ticket) => cancel(ticket, past)
+    :close => close(past)
+    :cut => cut(past)
+  }
+}
