@@ -1,0 +1,47 @@
+import ./book { Order, Ticket }
+import ./operations { Operation }
+
+fn stamp(operation: Operation, time: Int) -> Stamp { Stamp { time, shop: 0, operation } }
+
+fn added(time: Int) -> Entry {
+  order = Order { ticket: Ticket { shop: 0, number: time }, cloth: "linen" }
+  Entry { stamp: stamp(:add, time), outcome: :added(order) }
+}
+
+fn keeper_with(entries: [(Entry, Verdict)]) -> Keeper {
+  var keeper = Keeper.new()
+  for (entry, verdict) in entries {
+    _ = keeper.answer(:record(entry))
+    _ = keeper.answer(:verdict(entry, verdict))
+  }
+
+  keeper
+}
+
+test "a history has the completed entries that the reader depends on" {
+  var keeper = keeper_with([(added(1), :completed), (added(2), :abandoned), (added(9), :completed)])
+  expect keeper.answer(:gather(stamp(:close, 5))) == :history(stamp(:close, 5), [added(1)])
+  expect keeper.answer(:gather(stamp(:cut, 5))) == :history(stamp(:cut, 5), [])
+  expect keeper.answer(:roll_call(stamp(:add, 1))) == :present(stamp(:add, 1), 9)
+}
+
+test "an entry can't slip in behind a reader that had to see it" {
+  var keeper = Keeper.new()
+  _ = keeper.answer(:gather(stamp(:close, 5)))
+  _ = keeper.answer(:gather(stamp(:close, 2)))  // A late reader doesn't lower the fence.
+  _ = keeper.answer(:gather(stamp(:cut, 8)))    // A cut doesn't have to see orders.
+  expect keeper.answer(:record(added(4))) == :overtaken(stamp(:add, 4), 8)
+  expect keeper.answer(:record(added(6))) == :recorded(added(6))
+}
+
+test "a shop gives no history while it's in doubt" {
+  var keeper = Keeper.new()
+  _ = keeper.answer(:record(added(1)))
+  expect keeper.answer(:gather(stamp(:close, 5))) is none
+  expect keeper.answer(:inquiry(added(1))) is none
+
+  _ = keeper.answer(:verdict(added(1), :completed))
+  expect keeper.answer(:record(added(1))) == :recorded(added(1))  // A repeat raises no new doubt.
+  expect keeper.answer(:gather(stamp(:close, 5))) == :history(stamp(:close, 5), [added(1)])
+  expect keeper.answer(:inquiry(added(1))) == :verdict(added(1), :completed)
+}

@@ -1,0 +1,19 @@
+// What shops say to each other. Any message may be lost, delayed or delivered twice.
+import ./book { Entry, ShopId, Stamp }
+
+// How an attempt ended. The shop that made the attempt decides, once.
+pub type Verdict = completed | abandoned
+
+// Each question is followed by its answers.
+pub type Message =
+  | roll_call(Stamp)
+  | present(Stamp, latest_time: Int)
+  | gather(Stamp)
+  | history(Stamp, List<Entry>)
+  | record(Entry)
+  | recorded(Entry)
+  | overtaken(Stamp, latest_time: Int)
+  | inquiry(Entry)
+  | verdict(Entry, Verdict)
+
+pub data Envelope { from: ShopId, to: ShopId, message: Message }
