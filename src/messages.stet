@@ -17,3 +17,8 @@ pub type Message =
   | verdict(Entry, Verdict)
 
 pub data Envelope { from: ShopId, to: ShopId, message: Message }
+
+// The sender is among those who get it.
+pub fn to_all(from: ShopId, shops: Int, message: Message) -> List<Envelope> {
+  List.filled_by(shops, to => Envelope { from, to, message })
+}

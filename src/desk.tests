@@ -1,0 +1,63 @@
+import ./book { CuttingList, Order }
+import ./quorums
+
+// Shop 0's desk, of three shops that each operation needs two of, with one request under way.
+fn desk_with(request: Request) -> Desk {
+  var desk = Desk.new(quorums.pick(3, [:close, :add, :cancel, :cut], 1), 0, request.operation())
+  expect desk.submit(request) == messages.to_all(0, 3, :roll_call(desk.stamp))
+  desk
+}
+
+fn order(shop: ShopId) -> Order { Order { ticket: Ticket { shop, number: 1 }, cloth: "linen" } }
+
+fn added(shop: ShopId) -> Entry {
+  Entry { stamp: Stamp { time: 1, shop, operation: :add }, outcome: :added(order(shop)) }
+}
+
+// A desk that has asked the shops to record `added(0)`.
+fn recording_desk() -> Desk {
+  var desk = desk_with(:add("linen"))
+  expect desk.hear(0, :present(added(0).stamp, 0)).is_empty()
+  expect desk.hear(1, :present(added(0).stamp, 0)) == messages.to_all(0, 3, :record(added(0)))
+  desk
+}
+
+test "a close calls the roll, joins two histories and records the list" {
+  var desk = desk_with(:close)
+  first = Stamp { time: 1, shop: 0, operation: :close }
+  stamp = Stamp { ..first, time: 8 }
+  expect desk.hear(1, :present(first, 7)).is_empty()
+  expect desk.hear(2, :present(first, 3)) == messages.to_all(0, 3, :gather(stamp))
+
+  entry = Entry { stamp, outcome: :closed(CuttingList { number: 1, orders: [order(1), order(2)] }) }
+  expect desk.hear(0, :history(first, [])).is_empty()  // This answers some other question.
+  expect desk.hear(2, :history(stamp, [added(2)])).is_empty()
+  expect desk.hear(1, :history(stamp, [added(1)])) == messages.to_all(0, 3, :record(entry))
+
+  expect desk.hear(0, :recorded(entry)).is_empty()
+  expect desk.hear(1, :recorded(entry)) == messages.to_all(0, 3, :verdict(entry, :completed))
+  expect desk.completed == [entry] and desk.queue.is_empty()
+}
+
+test "one shop's answer counts once, and only the others are asked again" {
+  var desk = recording_desk()
+  for _ in 0..2 { expect desk.hear(1, :recorded(added(0))).is_empty() }
+  expect desk.tick(0).map(each => each.to) == [0, 2]
+  expect desk.completed.is_empty() and desk.verdict_on(added(0)) is none
+}
+
+type Mishap = overtaken | silence | power_cut
+
+test "an abandoned attempt is never completed, and its request is tried again" {
+  var desk = recording_desk()
+  match each(Mishap.all) {
+    :overtaken => _ = desk.hear(2, :overtaken(added(0).stamp, 5))
+    :silence => for _ in 0..patience { _ = desk.tick(0) }
+    :power_cut => desk.lose_power()
+  }
+
+  for shop in 0..3 { expect desk.hear(shop, :recorded(added(0))).is_empty() }
+  expect desk.hear(1, :inquiry(added(0)))
+    == [Envelope { from: 0, to: 1, message: :verdict(added(0), :abandoned) }]
+  expect desk.tick(0) == messages.to_all(0, 3, :roll_call(desk.stamp))
+}
