@@ -18,6 +18,16 @@ pub type Message =
 
 pub data Envelope { from: ShopId, to: ShopId, message: Message }
 
+// The stamp of the attempt that the message is about.
+pub fn Message.stamp(self) -> Stamp {
+  match self {
+    :roll_call(stamp) | :gather(stamp) => stamp
+    :present(stamp, _) | :overtaken(stamp, _) => stamp
+    :history(stamp, _) => stamp
+    :record(entry) | :recorded(entry) | :inquiry(entry) | :verdict(entry, _) => entry.stamp
+  }
+}
+
 // The sender is among those who get it.
 pub fn to_all(from: ShopId, shops: Int, message: Message) -> List<Envelope> {
   List.filled_by(shops, to => Envelope { from, to, message })

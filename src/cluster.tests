@@ -1,0 +1,110 @@
+import random
+import ./book { Ticket }
+import ./model { Served }
+import ./operations { Operation, must_see }
+import ./quorums
+
+// `earlier` is all that had been completed, anywhere, when the request was made.
+data Asked { shop: ShopId, request: Request, earlier: List<Entry> }
+
+// A cluster, and a record of what its customers asked.
+type Trial { cluster: Cluster, rng: random.Rng, asked: List<Asked> = [] }
+
+fn Trial.new(shops: Int, ranking: [Operation], copies: Int, seed: Int) -> Trial {
+  plan = quorums.pick(shops, quorums.complete_ranking(ranking) else panic("a repeat"), copies)
+  Trial { cluster: Cluster.new(plan), rng: random.new(seed) }
+}
+
+fn Trial.ask(edit self, shop: ShopId, request: Request) {
+  @asked.push(Asked { shop, request, earlier: @cluster.completed() })
+  @cluster.submit(shop, request)
+}
+
+fn Trial.any_shop(edit self) -> ShopId { @rng.below(@cluster.shops.size) }
+
+fn Trial.any_request(edit self) -> Request {
+  match @rng.below(6) {
+    0 | 1 => :add("bolt {@asked.size}")
+    2 | 3 => :cancel(Ticket { shop: @any_shop(), number: @rng.between(1, 2) })
+    4 => :close
+    else => :cut
+  }
+}
+
+fn Trial.any_message(edit self) -> Int? { @rng.choice(@cluster.in_flight.keys()) }
+
+// Makes a request, cuts the power, or delivers, repeats or loses any message, however old.
+fn Trial.take_any_step(edit self) {
+  roll = @rng.below(100)
+  shop = @any_shop()
+  if roll < 3 { return @ask(shop, @any_request()) }
+  if roll < 4 { return @cluster.lose_power(shop) }
+  if roll < 7 or @cluster.in_flight.is_empty() { return @cluster.tick(shop, @rng.below(1000)) }
+  number = @any_message() else panic("a message is in flight")
+  if roll >= 14 { @cluster.deliver(number) }
+  if roll < 93 { @cluster.discard(number) }
+}
+
+// Lets only these shops work and hear each other, until they've had time to finish.
+fn Trial.settle(edit self, reachable: [ShopId]) {
+  for _ in 0..300 {
+    while @any_message() is some(number) {
+      envelope = @cluster.in_flight[number]
+      if reachable.has(envelope.from) and reachable.has(envelope.to) { @cluster.deliver(number) }
+      @cluster.discard(number)
+    }
+
+    if not reachable.any(shop => @cluster.shops[shop].is_busy()) { return }
+    for shop in reachable { @cluster.tick(shop, @rng.below(1000)) }
+  }
+}
+
+fn Trial.expect_all_served_rightly(self) {
+  var served = List<Served>(), counts = Map<(ShopId, Operation), Int>()
+  for asked in @asked {
+    operation = asked.request.operation()
+    counts.increment((asked.shop, operation))
+    number = counts[(asked.shop, operation)]
+    entry = @cluster.shops[asked.shop].desks[Int(operation)].completed[number - 1]
+    served.push(Served { request: asked.request, number, entry })
+
+    // The book's order agrees with what the customers saw happen first, wherever that matters.
+    for other in asked.earlier {
+      if must_see(operation, other.stamp.operation) or must_see(other.stamp.operation, operation) {
+        expect other.stamp.is_before(entry.stamp)
+      }
+    }
+  }
+
+  expect @cluster.completed().size == @asked.size
+  model.expect_one_book(served)
+}
+
+type FewShops = Int where 1 <= it <= 5
+
+test "shops that act at once on a hostile network keep one book, and drop no request" (
+  shops: FewShops,
+  copies: FewShops,
+  first: Operation,
+  seed: Int,
+) {
+  set_time_limit(120s)
+  var trial = Trial.new(shops, [first], min(copies, shops), seed)
+  for _ in 0..1000 { trial.take_any_step() }
+  trial.settle(List.filled_by(shops, shop => shop))
+  trial.expect_all_served_rightly()
+}
+
+test "an operation proceeds exactly when its quorum can be reached, and otherwise waits" {
+  set_time_limit(120s)
+  var trial = Trial.new(4, [each(Operation.all)], each(1, 2), 0)
+  request = each(Request.add("linen"), :cancel(Ticket { shop: 0, number: 1 }), :close, :cut)
+  reachable = each(1..5)
+  trial.ask(0, request)
+  trial.settle(List.filled_by(reachable, shop => shop))
+  quorum = trial.cluster.plan.quorum(request.operation())
+  expect trial.cluster.completed().is_empty() == (reachable < max(quorum.reads, quorum.writes))
+
+  trial.settle([0, 1, 2, 3])
+  trial.expect_all_served_rightly()
+}
