@@ -19,15 +19,6 @@ fn Keeper.is_overtaken(self, stamp: Stamp) -> Bool {
   @fences.any(fence => fence is some(reader) and reader.depends_on(stamp))
 }
 
-// Returns an entry that keeps this shop from giving its history to `reader`.
-pub fn Keeper.doubt_for(self, reader: Stamp) -> Entry? {
-  for doubt in @doubts {
-    if reader.depends_on(doubt.stamp) { return doubt }
-  }
-
-  none
-}
-
 fn Keeper.history_for(self, reader: Stamp) -> List<Entry> {
   var history = List<Entry>()
   for entry, verdict in @verdicts {
@@ -43,7 +34,7 @@ fn Keeper.gather(edit self, reader: Stamp) -> Message? {
   @latest_time = max(@latest_time, reader.time)
   edit fence = @fences[Int(reader.operation)]
   if not (fence is some(latest) and reader.is_before(latest)) { fence = reader }
-  if @doubt_for(reader) is not none { return none }
+  if @doubts.any(doubt => reader.depends_on(doubt.stamp)) { return none }
   :history(reader, @history_for(reader))
 }
 
