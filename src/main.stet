@@ -5,49 +5,70 @@ import system
 import ./operations { Operation }
 import ./quorums { Plan, ShopCount }
 import ./report
+import ./scenario { Scenario }
+import ./simulation { Percent }
 
-// Picks quorum sizes for a fabric wholesaler's order book.
-type Command =
-  | plan(PlanOptions)  // print each operation's quorum sizes
-
-data PlanOptions {
-  shops: ShopCount = 5,                 // how many shops there are
+// Picks quorum sizes for a fabric wholesaler's order book, and simulates its shops' outages.
+data Options {
   rank: Text = "add,cancel,close,cut",  // the operations, most important first
   copies: ShopCount = 1,                // the fewest shops that record any result
+  loss: Percent = 0,                    // the percentage of messages that are lost
+  seed: Int = 1,                        // decides all that's random
+  command: Command,
 }
 
-Command is cli.Cli
-PlanOptions is cli.Cli
+type Command =
+  | plan(PlanOptions)          // print each operation's quorum sizes
+  | run(file: cli.FileOrDash)  // play a file of requests and outages
+
+data PlanOptions {
+  shops: ShopCount = 5,  // how many shops there are
+}
+
+Options is cli.Cli { command as "COMMAND" }
 
 // A mistake in what the user gave.
 data BadInput { message: Text }
 
-fn pick_plan(shops: ShopCount, rank: Str, copies: ShopCount) -> Plan {
+fn pick_plan(shops: ShopCount, options: Options) -> Plan {
   var named = List<Operation>()
-  for word in rank.split(',') {
-    named.push(Operation.from_name(word.trim()) else fail BadInput {
-      message: "--rank takes add, cancel, close and cut, with commas between them",
-    })
+  for word in options.rank.split(',') {
+    operation = Operation.from_name(word.trim())
+      else fail BadInput { message: "--rank takes add, cancel, close and cut, with commas between" }
+    named.push(operation)
   }
 
   ranking = quorums.complete_ranking(named)
     else fail BadInput { message: "--rank names an operation twice" }
-  if copies > shops {
+  if options.copies > shops {
     fail BadInput { message: "--copies is more than the number of shops" }
   }
 
-  quorums.pick(shops, ranking, copies)
+  quorums.pick(shops, ranking, options.copies)
 }
 
-fn output_of(command: Command) -> Text {
-  match command {
-    :plan(options) => report.plan_table(pick_plan(options.shops, options.rank, options.copies))
+fn read_scenario(file: cli.FileOrDash) -> Scenario {
+  bytes = io.reader_or_stdin(file.path()).read_all() catch e { fail BadInput { message: "{e}" } }
+  text = bytes.utf8() else fail BadInput { message: "the scenario isn't UTF-8" }
+  scenario.parse(text) catch e { fail BadInput { message: "line {e.number}: {e.problem}" } }
+}
+
+fn play(day: Scenario, options: Options) -> Text {
+  plan = pick_plan(day.shops.size, options)
+  run = simulation.play(day, plan, options.loss, options.seed)
+  "{report.plan_table(plan)}\n{report.timeline(run, plan, day.shops)}\n{report.summary(run)}"
+}
+
+fn output_of(options: Options) -> Text {
+  match options.command {
+    :plan(plan) => report.plan_table(pick_plan(plan.shops, options))
+    :run(file) => play(read_scenario(file), options)
   }
 }
 
 fn main() -> u8 {
-  command = cli.read<Command>("orderbook") catch e { return cli.report(e) }
-  output = output_of(command) catch e {
+  options = cli.read<Options>("orderbook") catch e { return cli.report(e) }
+  output = output_of(options) catch e {
     return io.report(2, "orderbook: {system.unquoted_line(e.message)}")
   }
 

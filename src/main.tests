@@ -1,5 +1,5 @@
 // These tests run the real main on a simulated machine.
-import server/scenarios { CommandResult, run_command }
+import server/scenarios { CommandResult, run_command, write_file }
 
 fn with_tool(scene: fn()) { scenarios.run(main, autostart: false, scene) }
 
@@ -24,8 +24,46 @@ test "options that make no sense are refused" with scenarios {
   with_tool(() => {
     expect run_command("plan --rank add,add") == refused("--rank names an operation twice")
     expect run_command("plan --rank sew")
-      == refused("--rank takes add, cancel, close and cut, with commas between them")
+      == refused("--rank takes add, cancel, close and cut, with commas between")
     expect run_command("plan --copies 6") == refused("--copies is more than the number of shops")
     expect run_command("plan --shops 0").exit_code == 2
+  })
+}
+
+const storm: [u8] = embed "../examples/storm.txt"
+const storm_output: [u8] = embed "../examples/storm.out"
+
+test "run tells the story of a scenario" with scenarios {
+  with_tool(() => {
+    write_file("storm.txt", storm)
+    expect run_command("run storm.txt") == CommandResult { stdout: storm_output.utf8_lossy() }
+  })
+}
+
+test "run says why each request waits" with scenarios {
+  with_tool(() => {
+    input = """
+      shops a b c
+      09:00:00 add a linen
+      09:00:00.150 off a
+      09:00:01 close b
+      09:00:02 cut a
+      """
+
+    output = run_command("run - --rank close", input: input).stdout
+    expect output.contains("09:00:02  a  cut: waits, as the shop has no power\n")
+    expect output.contains("close: still waits, as only a knows if its add was completed\n")
+    expect run_command("run - --loss 100", input: "shops a b\n09:00 cut a").stdout
+      .contains("09:00:05  a  cut: waits, as the network is busy or losing messages\n")
+  })
+}
+
+test "a bad scenario is refused before anything is played" with scenarios {
+  with_tool(() => {
+    expect run_command("run -", input: "shops a\n09:00 cut a\n09:01 cut b")
+      == refused("line 3: no shop is named b")
+    expect run_command("run missing") == refused("\"missing\": no such file or folder")
+    write_file("latin1", [u8(0xe9)])
+    expect run_command("run latin1") == refused("the scenario isn't UTF-8")
   })
 }

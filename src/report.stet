@@ -1,7 +1,10 @@
 // Words what the command prints.
 import unicode
+import ./book { Outcome, Request, ShopId, Ticket }
 import ./operations { Operation, must_see }
 import ./quorums { Plan }
+import ./scenario { Outage }
+import ./simulation { Job, Note, Obstacle, Run }
 
 fn names(operations: [Operation]) -> Text {
   if operations.is_empty() { "nothing" } else { operations.map(each => each.name).join(", ") }
@@ -21,4 +24,137 @@ pub fn plan_table(plan: Plan) -> Text {
   }
 
   unicode.format_table(rows, [:left, :right, :right, :right])
+}
+
+fn clock(at: Duration) -> Text {
+  seconds = at.seconds()
+  "{(seconds / 3600).zero_pad(2)}:{(seconds / 60 % 60).zero_pad(2)}:{(seconds % 60).zero_pad(2)}"
+}
+
+fn length(wait: Duration) -> Text {
+  seconds = wait.seconds()
+  if seconds >= 3600 { return "{seconds / 3600}h {seconds / 60 % 60}m" }
+  if seconds >= 60 { return "{seconds / 60}m {seconds % 60}s" }
+  if seconds >= 1 { "{seconds}s" } else { "{wait.ms()}ms" }
+}
+
+// What it takes to put a run into words.
+data Narrator { plan: Plan, shops: [Text] }
+
+fn Narrator.group(self, group: [ShopId]) -> Text { group.map(shop => @shops[shop]).join(", ") }
+
+fn Narrator.ticket(self, ticket: Ticket) -> Text { "{@shops[ticket.shop]}-{ticket.number}" }
+
+fn Narrator.request(self, request: Request) -> Text {
+  match request {
+    :add(cloth) => "add {cloth}"
+    :cancel(ticket) => "cancel {@ticket(ticket)}"
+    :close => "close"
+    :cut => "cut"
+  }
+}
+
+fn Narrator.outcome(self, outcome: Outcome) -> Text {
+  match outcome {
+    :added(order) => "taken as {@ticket(order.ticket)}"
+    :canceled(_) => "canceled"
+    :too_late(_, list) => "too late, it's on list {list}"
+    :no_such_order(_) => "no such order is in the book"
+    :closed(list) => "list {list.number} has {list.orders.size.with_noun("order", "orders")}"
+    :cut(list) => "list {list.number} goes to the cutters"
+    :nothing_to_cut => "no list is ready"
+  }
+}
+
+fn Narrator.obstacle(self, obstacle: Obstacle, operation: Operation) -> Text {
+  match obstacle {
+    :no_power => "the shop has no power"
+    :too_few(reachable) =>
+      "it needs {@plan.quorum(operation).needs()} shops and can reach {reachable}"
+    :in_doubt(stamp) =>
+      "only {@shops[stamp.shop]} knows if its {stamp.operation.name} was completed"
+    :slow_network => "the network is busy or losing messages"
+  }
+}
+
+fn Narrator.outage(self, outage: Outage) -> Text {
+  match outage {
+    :power_off(shops) => "POWER OFF at {@group(shops)}"
+    :power_on(shops) => "POWER ON at {@group(shops)}"
+    :split(shops) => "LINKS DOWN between {@group(shops)} and the rest"
+    :join => "LINKS UP"
+  }
+}
+
+// Which operations have their quorums among these shops.
+fn Narrator.prospects(self, group: [ShopId]) -> Text {
+  can = Operation.all.filter(operation => @plan.can_proceed(operation, group.size))
+  cannot = Operation.all.filter(operation => not can.has(operation))
+  who = "{group.size} of {@plan.shops} ({@group(group)})"
+  if cannot.is_empty() { return "{who}: everything can proceed" }
+  if can.is_empty() { return "{who}: everything must wait" }
+  "{who}: {names(can)} can proceed; {names(cannot)} must wait"
+}
+
+// Returns the shop that the note is about, if there's one, and its lines.
+fn Narrator.note(self, note: Note, jobs: [Job]) -> (Text, List<Text>) {
+  match note {
+    :changed(outage, groups) => {
+      var lines: List<Text> = [@outage(outage)]
+      for group in groups { lines.push("  {@prospects(group)}") }
+      if groups.is_empty() { lines.push("  0 of {@plan.shops}: everything must wait") }
+      ("", lines)
+    }
+    :waits(index, obstacle) | :still_waits(index, obstacle) => {
+      job = jobs[index]
+      verb = if note is :waits(_, _) { "waits" } else { "still waits" }
+      reason = @obstacle(obstacle, job.request.operation())
+      (@shops[job.shop], ["{@request(job.request)}: {verb}, as {reason}"])
+    }
+    :completed(index) => {
+      job = jobs[index]
+      done = job.completion else panic("a completed job has a completion")
+      waited = if job.has_waited { " (waited {length(done.at - job.asked_at)})" } else { "" }
+      var lines: List<Text> = ["{@request(job.request)}: {@outcome(done.entry.outcome)}{waited}"]
+      if done.entry.outcome is :closed(list) {
+        for order in list.orders { lines.push("  {@ticket(order.ticket)}: {order.cloth}") }
+      }
+
+      (@shops[job.shop], lines)
+    }
+  }
+}
+
+pub fn timeline(run: Run, plan: Plan, shops: [Text]) -> Text {
+  narrator = Narrator { plan, shops }
+  var rows = List<List<Text>>()
+  for (at, note) in run.log {
+    (shop, lines) = narrator.note(note, run.jobs)
+    rows.push([clock(at), shop, lines[0]])
+    for line in lines[1..] { rows.push(["", "", line]) }
+  }
+
+  unicode.format_table(rows, [])
+}
+
+pub fn summary(run: Run) -> Text {
+  var rows: List<List<Text>> = [
+    ["operation", "asked", "at once", "after waiting", "still waiting", "longest wait"],
+  ]
+
+  for operation in Operation.all {
+    jobs = run.jobs.filter(job => job.request.operation() == operation)
+    waits =
+      jobs.filter(job => job.has_waited).filter_map(job => (try job.completion).at - job.asked_at)
+    rows.push([
+      operation.name,
+      "{jobs.size}",
+      "{jobs.count(job => job.completion is not none and not job.has_waited)}",
+      "{waits.size}",
+      "{jobs.count(job => job.completion is none)}",
+      if waits.max() is some(longest) { length(longest) } else { "-" },
+    ])
+  }
+
+  unicode.format_table(rows, [:left, :right, :right, :right, :right, :right])
 }
