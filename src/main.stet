@@ -4,6 +4,7 @@ import io
 import system
 import ./operations { Operation }
 import ./quorums { Plan, ShopCount }
+import ./random_day
 import ./report
 import ./scenario { Scenario }
 import ./simulation { Percent }
@@ -20,9 +21,16 @@ data Options {
 type Command =
   | plan(PlanOptions)          // print each operation's quorum sizes
   | run(file: cli.FileOrDash)  // play a file of requests and outages
+  | simulate(DayOptions)       // play a random day of requests and power cuts
 
 data PlanOptions {
   shops: ShopCount = 5,  // how many shops there are
+}
+
+data DayOptions {
+  shops: ShopCount = 5,  // how many shops there are
+  requests: Size = 40,   // how many requests are made
+  dark: Percent = 20,    // the percentage of the day that each shop has no power
 }
 
 Options is cli.Cli { command as "COMMAND" }
@@ -63,6 +71,8 @@ fn output_of(options: Options) -> Text {
   match options.command {
     :plan(plan) => report.plan_table(pick_plan(plan.shops, options))
     :run(file) => play(read_scenario(file), options)
+    :simulate(day) =>
+      play(random_day.make(day.shops, day.requests, day.dark, options.seed), options)
   }
 }
 

@@ -67,3 +67,12 @@ test "a bad scenario is refused before anything is played" with scenarios {
     expect run_command("run latin1") == refused("the scenario isn't UTF-8")
   })
 }
+
+test "simulate gives the same day for the same seed" with scenarios {
+  with_tool(() => {
+    first = run_command("simulate --shops 3 --dark 1 --requests 9")
+    expect first.exit_code == 0 and first.stdout.contains("taken as shop")
+    expect run_command("simulate --shops 3 --dark 1 --requests 9") == first
+    expect run_command("simulate --shops 3 --dark 1 --requests 9 --seed 2") != first
+  })
+}

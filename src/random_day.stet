@@ -1,0 +1,89 @@
+// Makes up a working day of requests and power cuts.
+import random
+import ./book { Request, ShopId, Ticket }
+import ./quorums { ShopCount }
+import ./scenario { Scenario, Step }
+import ./simulation { Percent }
+
+const opening = 8h
+const closing = 18h
+const longest_cut = 40m
+const cloths: List<Text> = ["linen", "denim", "tweed", "poplin", "velvet", "silk", "wool", "calico"]
+
+// Returns a whole number of seconds, from none to `longest`.
+fn any_length(edit rng: random.Rng, longest: Duration) -> Duration {
+  Duration.from_seconds(rng.between(0, longest.seconds()))
+}
+
+// The shop has no power for about `dark` percent of the day, and has it again by closing time.
+fn power_cuts(edit rng: random.Rng, shop: ShopId, dark: Percent) -> List<Step> {
+  var steps = List<Step>(), at = opening
+  if dark == 0 { return steps }
+  loop {
+    at += any_length(edit rng, longest_cut * (100 - dark) / dark)
+    if at >= closing { return steps }
+    steps.push(Step { at, action: :change(:power_off([shop])) })
+    at = min(at + any_length(edit rng, longest_cut), closing)
+    steps.push(Step { at, action: :change(:power_on([shop])) })
+  }
+}
+
+// Most requests are orders. A cancel is for one of the last few.
+fn any_request(edit rng: random.Rng, tickets: [Ticket]) -> Request {
+  roll = rng.below(100)
+  if roll < 10 { return :close }
+  if roll < 20 { return :cut }
+  if roll < 35 and rng.choice(tickets.last_items(3)) is some(ticket) { return :cancel(ticket) }
+  :add("{rng.between(2, 60)} m of {cloths[rng.below(cloths.size)]}")
+}
+
+fn requests(edit rng: random.Rng, shops: ShopCount, count: Size) -> List<Step> {
+  var times = List<Duration>()
+  for _ in 0..count {
+    times.push(opening + any_length(edit rng, closing - opening))
+  }
+
+  var steps = List<Step>(), tickets = List<Ticket>(), order_counts = List.filled(shops, 0)
+  for at in times.sorted() {
+    shop = rng.below(shops)
+    request = any_request(edit rng, tickets)
+    if request is :add(_) {
+      order_counts[shop] += 1
+      tickets.push(Ticket { shop, number: order_counts[shop] })
+    }
+
+    steps.push(Step { at, action: :ask(shop, request) })
+  }
+
+  steps
+}
+
+pub fn make(shops: ShopCount, request_count: Size, dark: Percent, seed: Int) -> Scenario {
+  // The simulation's own numbers come from `random.new(seed)`, and these are apart from them.
+  var rng = random.stream(seed, 1), steps = List<Step>()
+  for shop in 0..shops { steps.append(power_cuts(edit rng, shop, dark)) }
+  steps.append(requests(edit rng, shops, request_count))
+  Scenario {
+    shops: List.filled_by(shops, shop => "shop{shop + 1}"),
+    steps: steps.sorted_by(step => step.at),
+  }
+}
+
+test "a day has the requests asked for, and ends with the power on" (dark: Percent, seed: Int) {
+  day = make(3, 20, dark, seed)
+  expect day.steps.count(step => step.action is :ask(_, _)) == 20
+  expect day.steps.map(step => step.at).is_sorted()
+  expect day.steps.all(step => opening <= step.at <= closing)
+  expect day.steps.count(step => step.action is :change(:power_off(_)))
+    == day.steps.count(step => step.action is :change(:power_on(_)))
+}
+
+test "shops are dark for about the share asked for" {
+  dark = each(0, 20, 60, 100)
+  var total = 0s
+  for step in make(100, 0, dark, 1).steps {
+    if step.action is :change(:power_on(_)) { total += step.at } else { total -= step.at }
+  }
+
+  expect (total / (closing - opening) - dark).abs() <= 2
+}
