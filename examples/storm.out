@@ -26,8 +26,8 @@ cut            3       3  3 of 5  close, cut
 09:11:00  east   cancel north-1: too late, it's on list 1
 09:12:00  hill   cut: list 1 goes to the cutters
 
-operation  asked  at once  after waiting  still waiting  longest wait
-add            3        3              0              0             -
-cancel         2        2              0              0             -
-close          1        0              1              0         6m 0s
-cut            2        1              1              0         1m 0s
+operation  asked  at once  waited for power  for others  undone  longest wait
+add            3        3                 0           0       0             -
+cancel         2        2                 0           0       0             -
+close          1        0                 0           1       0         6m 0s
+cut            2        1                 0           1       0         1m 0s

@@ -15,6 +15,7 @@ data Options {
   copies: ShopCount = 1,                // the fewest shops that record any result
   loss: Percent = 0,                    // the percentage of messages that are lost
   seed: Int = 1,                        // decides all that's random
+  summary: Bool,                        // print only the totals of a run
   command: Command,
 }
 
@@ -64,6 +65,7 @@ fn read_scenario(file: cli.FileOrDash) -> Scenario {
 fn play(day: Scenario, options: Options) -> Text {
   plan = pick_plan(day.shops.size, options)
   run = simulation.play(day, plan, options.loss, options.seed)
+  if options.summary { return report.summary(run) }
   "{report.plan_table(plan)}\n{report.timeline(run, plan, day.shops)}\n{report.summary(run)}"
 }
 

@@ -76,3 +76,26 @@ test "simulate gives the same day for the same seed" with scenarios {
     expect run_command("simulate --shops 3 --dark 1 --requests 9 --seed 2") != first
   })
 }
+
+test "the summary tells a dark shop from a missing quorum" with scenarios {
+  with_tool(() => {
+    input = """
+      shops a b c
+      09:00:00 off b c
+      09:00:00 add a linen
+      09:00:00 add b wool
+      09:00:00 cut a
+      09:00:00 close a
+      09:00:30 on b
+      """
+
+    expect run_command("run - --summary", input: input).stdout == """
+      operation  asked  at once  waited for power  for others  undone  longest wait
+      add            2        1                 1           0       0           30s
+      cancel         0        0                 0           0       0             -
+      close          1        0                 0           0       1             -
+      cut            1        0                 0           1       0           30s
+
+      """
+  })
+}

@@ -114,7 +114,7 @@ fn Narrator.note(self, note: Note, jobs: [Job]) -> (Text, List<Text>) {
     :completed(index) => {
       job = jobs[index]
       done = job.completion else panic("a completed job has a completion")
-      waited = if job.has_waited { " (waited {length(done.at - job.asked_at)})" } else { "" }
+      waited = if job.obstacle is none { "" } else { " (waited {length(done.at - job.asked_at)})" }
       var lines: List<Text> = ["{@request(job.request)}: {@outcome(done.entry.outcome)}{waited}"]
       if done.entry.outcome is :closed(list) {
         for order in list.orders { lines.push("  {@ticket(order.ticket)}: {order.cloth}") }
@@ -137,24 +137,29 @@ pub fn timeline(run: Run, plan: Plan, shops: [Text]) -> Text {
   unicode.format_table(rows, [])
 }
 
+// Counts the completed requests by what they first waited for: their own shop's power, which no
+// ranking can help, or the other shops.
 pub fn summary(run: Run) -> Text {
   var rows: List<List<Text>> = [
-    ["operation", "asked", "at once", "after waiting", "still waiting", "longest wait"],
+    ["operation", "asked", "at once", "waited for power", "for others", "undone", "longest wait"],
   ]
 
   for operation in Operation.all {
     jobs = run.jobs.filter(job => job.request.operation() == operation)
-    waits =
-      jobs.filter(job => job.has_waited).filter_map(job => (try job.completion).at - job.asked_at)
+    done = jobs.filter(job => job.completion is not none)
+    late = done.filter(job => job.obstacle is not none)
+    waits = late.filter_map(job => (try job.completion).at - job.asked_at)
+    for_power = late.count(job => job.obstacle is some(:no_power))
     rows.push([
       operation.name,
       "{jobs.size}",
-      "{jobs.count(job => job.completion is not none and not job.has_waited)}",
-      "{waits.size}",
-      "{jobs.count(job => job.completion is none)}",
+      "{done.size - late.size}",
+      "{for_power}",
+      "{late.size - for_power}",
+      "{jobs.size - done.size}",
       if waits.max() is some(longest) { length(longest) } else { "-" },
     ])
   }
 
-  unicode.format_table(rows, [:left, :right, :right, :right, :right, :right])
+  unicode.format_table(rows, [:left, :right, :right, :right, :right, :right, :right])
 }

@@ -33,7 +33,7 @@ pub data Job {
   shop: ShopId,
   request: Request,
   asked_at: Duration,
-  has_waited: Bool = false,
+  obstacle: Obstacle? = none,  // What it first had to wait for.
   completion: Completion? = none,
 }
 
@@ -131,7 +131,7 @@ fn Simulation.obstacle(self, job: Job) -> Obstacle? {
 }
 
 fn Simulation.note_wait(edit self, job: Size, obstacle: Obstacle) {
-  @run.jobs[job].has_waited = true
+  @run.jobs[job].obstacle = obstacle
   @note(:waits(job, obstacle))
 }
 
