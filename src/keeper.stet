@@ -9,8 +9,44 @@ pub type Keeper {
   pub readonly doubts: Set<Entry> = Set(),  // These are recorded, and have no verdict yet.
   verdicts: Map<Entry, Verdict> = Map(),
 }
+  claim every doubt in @doubts { not @verdicts.has(doubt) }
+  claim every at, fence in @fences {
+    if fence is some(reader) { Int(reader.operation) == at }
+  }
 
-pub fn Keeper.new() -> Keeper { Keeper {} }
+pub spec fn Keeper.holds(self, entry: Entry) -> Bool { @doubts.has(entry) or @verdicts.has(entry) }
+
+pub spec fn Keeper.knows(self, entry: Entry, verdict: Verdict) -> Bool {
+  @verdicts.get(entry) == verdict
+}
+
+// The history has only completed entries. It lacks none here that the reader depends on, unless
+// that was abandoned, and the fence keeps it so.
+pub spec fn Keeper.stands_by(self, reader: Stamp, history: [Entry]) -> Bool {
+  (@fences[Int(reader.operation)] is some(fence) and not fence.is_before(reader))
+    and (every entry in history { @knows(entry, :completed) and reader.depends_on(entry.stamp) })
+    and every entry: Entry {
+      if @holds(entry) and reader.depends_on(entry.stamp) {
+        history.has(entry) or @knows(entry, :abandoned)
+      }
+    }
+}
+
+// Whether this keeper may say the message.
+pub spec fn Keeper.vouches_for(self, message: Message) -> Bool {
+  match message {
+    :history(reader, history) => @stands_by(reader, history)
+    :recorded(entry) => @holds(entry)
+    :verdict(entry, verdict) => @knows(entry, verdict)
+    else => true
+  }
+}
+
+pub fn Keeper.new() -> Keeper {
+  claim every entry: Entry { not result.holds(entry) }
+
+  Keeper {}
+}
 
 fn Keeper.has_recorded(self, entry: Entry) -> Bool { @doubts.has(entry) or @verdicts.has(entry) }
 
@@ -20,6 +56,10 @@ fn Keeper.is_overtaken(self, stamp: Stamp) -> Bool {
 }
 
 fn Keeper.history_for(self, reader: Stamp) -> List<Entry> {
+  claim every entry: Entry {
+    result.has(entry) == (@knows(entry, :completed) and reader.depends_on(entry.stamp))
+  }
+
   var history = List<Entry>()
   for entry, verdict in @verdicts {
     if verdict == :completed and reader.depends_on(entry.stamp) { history.push(entry) }
@@ -50,6 +90,21 @@ fn Keeper.record(edit self, entry: Entry) -> Message {
 
 // Returns the reply, if there is one.
 pub fn Keeper.answer(edit self, message: Message) -> Message? {
+  // A keeper says only what it can vouch for, and never goes back on it.
+  claim if result is some(reply) { @vouches_for(reply) }
+  claim every said: Message {
+    if (old self).vouches_for(said) { @vouches_for(said) }
+  }
+
+  // It makes up no verdict.
+  claim every entry: Entry {
+    every verdict: Verdict {
+      if @knows(entry, verdict) {
+        (old self).knows(entry, verdict) or message == :verdict(entry, verdict)
+      }
+    }
+  }
+
   match message {
     :roll_call(stamp) => :present(stamp, @latest_time)
     :gather(stamp) => @gather(stamp)
