@@ -3,6 +3,7 @@
 // outcome at a write quorum. One that's overtaken or hears nothing is abandoned, and the request is
 // tried again.
 import ./book { Entry, Request, ShopId, Stamp, Ticket }
+import ./evidence { Said, is_decided, is_gathered, is_recorded, is_written }
 import ./messages { Envelope, Message, Verdict }
 import ./operations { Operation }
 import ./quorums { Plan, Quorum }
@@ -18,16 +19,75 @@ type Round =
   | gathering(past: List<Entry>)
   | recording(Entry)
 
+// Who has answered the current round's question.
+data Poll { answered: Set<ShopId> = Set(), quiet_ticks: Int = 0 }
+
+// Returns false if the shop had answered already.
+fn Poll.add(edit self, shop: ShopId) -> Bool {
+  is_new = @answered.add(shop)
+  if is_new { @quiet_ticks = 0 }
+  is_new
+}
+
 pub type Desk {
-  plan: Plan,
+  pub readonly plan: Plan,
   // A power cut leaves these three.
   pub readonly stamp: Stamp,  // The current attempt's. All earlier attempts have ended.
   pub readonly queue: Deque<Request> = Deque(),
   pub readonly completed: List<Entry> = [],
   round: Round = :resting,
-  answered: Set<ShopId> = Set(),
-  quiet_ticks: Int = 0,
+  poll: Poll = Poll {},
   setbacks: Size = 0,  // How often the first request has been overtaken.
+  pub readonly heard: ProofOnly<List<Said>> = proof_only([]),
+}
+  // Nothing is completed without both of its quorums.
+  claim every entry in @completed {
+    is_decided(@heard, entry, @plan.quorum(@stamp.operation).reads)
+      and is_written(@heard, entry, @plan.quorum(@stamp.operation).writes)
+  }
+  claim every entry in @completed {
+    @has_ended(entry.stamp) and entry.outcome.operation() == @stamp.operation
+  }
+  claim every i, entry in @completed {
+    every j in 0..i { @completed[j].stamp.time < entry.stamp.time }
+  }
+  claim every request in @queue { request.operation() == @stamp.operation }
+  claim if @round is :gathering(past) { is_gathered(@heard, @stamp, @poll.answered, past) }
+  claim if @round is :recording(entry) {
+    @can_record(entry) and is_recorded(@heard, entry, @poll.answered)
+  }
+
+spec fn Desk.can_record(self, entry: Entry) -> Bool {
+  entry.stamp == @stamp
+    and entry.outcome.operation() == @stamp.operation
+    and is_decided(@heard, entry, @plan.quorum(@stamp.operation).reads)
+}
+
+pub spec fn Desk.has_ended(self, stamp: Stamp) -> Bool {
+  stamp.shop == @stamp.shop and stamp.operation == @stamp.operation and stamp.time < @stamp.time
+}
+
+pub spec fn Desk.has_ruled(self, entry: Entry, verdict: Verdict) -> Bool {
+  @has_ended(entry.stamp) and @completed.has(entry) == (verdict == :completed)
+}
+
+// The desk hasn't gone back on a verdict, and has sent none but its own. Nor has it spoken for a
+// keeper.
+pub spec fn Desk.follows(self, before: Desk, sent: [Envelope]) -> Bool {
+  @plan == before.plan
+    and @stamp.shop == before.stamp.shop
+    and @stamp.operation == before.stamp.operation
+    and @stamp.time >= before.stamp.time
+    and (every entry: Entry {
+      if before.has_ended(entry.stamp) { @completed.has(entry) == before.completed.has(entry) }
+    })
+    and every envelope in sent {
+      envelope.from == @stamp.shop and match envelope.message {
+        :verdict(entry, verdict) => @has_ruled(entry, verdict)
+        :history(_, _) | :recorded(_) => false
+        else => true
+      }
+    }
 }
 
 pub fn Desk.new(plan: Plan, shop: ShopId, operation: Operation) -> Desk {
@@ -52,65 +112,87 @@ fn Desk.ask(self) -> List<Envelope> {
     :recording(entry) => :record(entry)
   }
 
-  messages.to_all(@stamp.shop, @plan.shops, question).filter(each => not @answered.has(each.to))
+  messages.to_all(@stamp.shop, @plan.shops, question)
+    .filter(each => not @poll.answered.has(each.to))
 }
 
 fn Desk.begin(edit self, take round: Round) -> List<Envelope> {
+  proved require if round is :recording(entry) { @can_record(entry) }
+  proved require if round is :gathering(past) { past.is_empty() }
+  claim @follows(old self, result) and @heard == old @heard
+
   @round = round
-  @answered.clear()
-  @quiet_ticks = 0
+  @poll = Poll {}
   @ask()
 }
 
 fn Desk.call_roll(edit self) -> List<Envelope> {
+  claim @follows(old self, result) and @heard == old @heard
+
   if @round is not :resting or @queue.is_empty() { return [] }
   @begin(:calling(0))
 }
 
-fn Desk.record_outcome(edit self, past: [Entry]) -> List<Envelope> {
+fn Desk.entry_after(self, past: [Entry]) -> Entry {
+  claim result.stamp == @stamp and result.outcome.operation() == @stamp.operation
+  claim book.is_right(result.outcome, past)
+
   request = @queue.first() else panic("an attempt has no request")
   ticket = Ticket { shop: @stamp.shop, number: @completed.size + 1 }
-  @begin(:recording(Entry { stamp: @stamp, outcome: book.decide(request, ticket, past) }))
+  Entry { stamp: @stamp, outcome: book.decide(request, ticket, past) }
 }
 
 // The next attempt's stamp is later than this one's, and than `latest_time`.
 fn Desk.abandon(edit self, latest_time: Int) -> List<Envelope> {
+  claim @follows(old self, result) and @heard == old @heard
+
   round = replace(edit @round, :resting)
   @stamp.time = max(@stamp.time, latest_time) + 1
   :recording(entry) = round else return []
   messages.to_all(@stamp.shop, @plan.shops, :verdict(entry, :abandoned))
 }
 
-fn Desk.note_answer(edit self, from: ShopId) -> Bool {
-  is_new = @answered.add(from)
-  if is_new { @quiet_ticks = 0 }
-  is_new
-}
-
 fn Desk.hear_present(edit self, from: ShopId, stamp: Stamp, time: Int) -> List<Envelope> {
+  claim @follows(old self, result) and @heard == old @heard
+
   :calling(before) = @round else return []
-  if stamp != @stamp or not @note_answer(from) { return [] }
+  if stamp != @stamp or not @poll.add(from) { return [] }
   latest_time = max(before, time)
   @round = :calling(latest_time)
-  if @answered.size < @quorum().needs() { return [] }
+  if @poll.answered.size < @quorum().needs() { return [] }
   @stamp.time = max(@stamp.time, latest_time + 1)
-  if @quorum().reads == 0 { @record_outcome([]) } else { @begin(:gathering([])) }
+  if @quorum().reads > 0 { return @begin(:gathering([])) }
+  entry = @entry_after([])
+  proof evidence.decided_by(@heard, entry, Set(), [])
+  @begin(:recording(entry))
 }
 
-fn Desk.hear_history(edit self, from: ShopId, stamp: Stamp, history: [Entry]) -> List<Envelope> {
-  if @round is not :gathering(_) or stamp != @stamp or not @note_answer(from) { return [] }
-  var past = List<Entry>()
-  if edit @round is :gathering(gathered) { past = replace(edit gathered, []) }
-  past.extend(history)
-  if @answered.size >= @quorum().reads { return @record_outcome(past) }
-  @round = :gathering(past)
+fn Desk.hear_history(
+  edit self,
+  from: ShopId,
+  stamp: Stamp,
+  history: List<Entry>,
+) -> List<Envelope> {
+  proved require @heard.has(Said { from, message: :history(stamp, history) })
+  claim @follows(old self, result) and @heard == old @heard
+
+  if @round is not :gathering(_) or stamp != @stamp or not @poll.add(from) { return [] }
+  if edit @round is :gathering(past) { past.extend(history) }
+  if @round is :gathering(past) and @poll.answered.size >= @quorum().reads {
+    entry = @entry_after(past)
+    return @begin(:recording(entry))
+  }
+
   []
 }
 
 // This is the moment at which an operation is completed.
 fn Desk.hear_recorded(edit self, from: ShopId, entry: Entry) -> List<Envelope> {
+  proved require @heard.has(Said { from, message: :recorded(entry) })
+  claim @follows(old self, result) and @heard == old @heard
+
   if not (@round is :recording(current) and current == entry) { return [] }
-  if not @note_answer(from) or @answered.size < @quorum().writes { return [] }
+  if not @poll.add(from) or @poll.answered.size < @quorum().writes { return [] }
   @round = :resting
   @stamp.time += 1
   @completed.push(entry)
@@ -120,6 +202,10 @@ fn Desk.hear_recorded(edit self, from: ShopId, entry: Entry) -> List<Envelope> {
 }
 
 pub fn Desk.hear(edit self, from: ShopId, message: Message) -> List<Envelope> {
+  claim @follows(old self, result) and @heard == old @heard + [Said { from, message }]
+
+  proof evidence.hearing_more_spoils_nothing(@heard, @heard + [Said { from, message }])
+  @heard = proof_only(@heard + [Said { from, message }])
   match message {
     :present(stamp, time) => @hear_present(from, stamp, time)
     :history(stamp, history) => @hear_history(from, stamp, history)
@@ -140,6 +226,8 @@ pub fn Desk.hear(edit self, from: ShopId, message: Message) -> List<Envelope> {
 pub fn Desk.submit(edit self, take request: Request) -> List<Envelope> {
   require request.operation() == @stamp.operation
 
+  claim @follows(old self, result) and @heard == old @heard
+
   @queue.push_back(request)
   if @queue.size == 1 { @call_roll() } else { [] }
 }
@@ -147,16 +235,20 @@ pub fn Desk.submit(edit self, take request: Request) -> List<Envelope> {
 // `dice` is a random number. The more often a request is overtaken, the longer it tends to rest, so
 // that rivals don't overtake each other forever.
 pub fn Desk.tick(edit self, dice: Size) -> List<Envelope> {
+  claim @follows(old self, result) and @heard == old @heard
+
   if @round is :resting {
     return if dice % (@setbacks + 1) == 0 { @call_roll() } else { [] }
   }
 
-  @quiet_ticks += 1
-  if @quiet_ticks < patience { @ask() } else { @abandon(0) }
+  @poll.quiet_ticks += 1
+  if @poll.quiet_ticks < patience { @ask() } else { @abandon(0) }
 }
 
 // A shop with no power announces nothing, so the others have to inquire about its last attempt.
 pub fn Desk.lose_power(edit self) {
+  claim @follows(old self, []) and @heard == old @heard
+
   _ = @abandon(0)
   @setbacks = 0
 }

@@ -1,0 +1,66 @@
+// For proofs: what a desk must have heard before it records an outcome, or completes it.
+import ./book { Entry, ShopId, Stamp, is_right }
+import ./messages { Message }
+
+// A message, and who sent it.
+pub data Said { from: ShopId, message: Message }
+
+// `past` joins the histories that the readers gave for this stamp.
+pub spec fn is_gathered(heard: [Said], stamp: Stamp, readers: Set<ShopId>, past: [Entry]) -> Bool {
+  (every shop in readers { has_history_from(heard, stamp, shop, past) })
+    and every entry in past { is_in_a_history(heard, stamp, entry) }
+}
+
+pub spec fn has_history_from(heard: [Said], stamp: Stamp, shop: ShopId, past: [Entry]) -> Bool {
+  any said in heard {
+    said.from == shop
+      and said.message is :history(reader, history)
+      and reader == stamp
+      and every entry in history { past.has(entry) }
+  }
+}
+
+pub spec fn is_in_a_history(heard: [Said], stamp: Stamp, entry: Entry) -> Bool {
+  any said in heard {
+    said.message is :history(reader, history) and reader == stamp and history.has(entry)
+  }
+}
+
+// The outcome is right for the histories of a read quorum.
+pub spec fn is_decided(heard: [Said], entry: Entry, reads: Int) -> Bool {
+  any readers: Set<ShopId> {
+    any past: List<Entry> {
+      readers.size >= reads
+        and is_gathered(heard, entry.stamp, readers, past)
+        and is_right(entry.outcome, past)
+    }
+  }
+}
+
+pub spec fn is_recorded(heard: [Said], entry: Entry, writers: Set<ShopId>) -> Bool {
+  every shop in writers { heard.has(Said { from: shop, message: :recorded(entry) }) }
+}
+
+// A write quorum has recorded the entry.
+pub spec fn is_written(heard: [Said], entry: Entry, writes: Int) -> Bool {
+  any writers: Set<ShopId> {
+    writers.size >= writes and is_recorded(heard, entry, writers)
+  }
+}
+
+pub proof fn hearing_more_spoils_nothing(heard: [Said], more: [Said]) {
+  require every said in heard { more.has(said) }
+
+  claim every entry: Entry {
+    every size: Int {
+      (if is_decided(heard, entry, size) { is_decided(more, entry, size) })
+        and if is_written(heard, entry, size) { is_written(more, entry, size) }
+    }
+  }
+}
+
+pub proof fn decided_by(heard: [Said], entry: Entry, readers: Set<ShopId>, past: List<Entry>) {
+  require is_gathered(heard, entry.stamp, readers, past), is_right(entry.outcome, past)
+
+  claim is_decided(heard, entry, readers.size)
+}
