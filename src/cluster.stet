@@ -1,7 +1,9 @@
 // All the shops, and the messages between them. Its caller plays the network, and may take these
 // steps in any order.
+
 import ./book { Entry, Request, ShopId }
-import ./messages { Envelope }
+import ./evidence { Said }
+import ./messages { Envelope, Message, Verdict }
 import ./quorums { Plan }
 import ./shop { Shop }
 
@@ -11,6 +13,32 @@ pub type Cluster {
   pub readonly shops: List<Shop>,
   pub readonly in_flight: Map<Int, Envelope> = Map(),
   pub readonly sent_count: Int = 0,
+}
+  // Whatever a shop believes, or a message says, is true.
+  claim is_sound(@shops, @plan)
+  claim every _, envelope in @in_flight { is_true(@shops, envelope.from, envelope.message) }
+
+// A verdict is true if the entry's own shop attests it, and any other message if its sender does.
+spec fn is_true(shops: [Shop], from: Int, message: Message) -> Bool {
+  witness = if message is :verdict(entry, _) { entry.stamp.shop } else { from }
+  0 <= witness < shops.size and shops[witness].attests(message)
+}
+
+spec fn believes_the_truth(shop: Shop, shops: [Shop]) -> Bool {
+  (every said: Said {
+    if shop.has_heard(said) { is_true(shops, said.from, said.message) }
+  })
+    and every entry: Entry {
+      every verdict: Verdict {
+        if shop.keeper.knows(entry, verdict) { is_true(shops, shop.id, :verdict(entry, verdict)) }
+      }
+    }
+}
+
+spec fn is_sound(shops: [Shop], plan: Plan) -> Bool {
+  shops.size == plan.shops and every id, shop in shops {
+    shop.id == id and shop.plan == plan and believes_the_truth(shop, shops)
+  }
 }
 
 pub fn Cluster.new(plan: Plan) -> Cluster {
@@ -23,6 +51,8 @@ pub fn Cluster.completed(self) -> List<Entry> {
 }
 
 fn Cluster.post(edit self, take sent: List<Envelope>) {
+  proved require every envelope in sent { is_true(@shops, envelope.from, envelope.message) }
+
   for envelope in take sent {
     @in_flight[@sent_count] = envelope
     @sent_count += 1

@@ -1,20 +1,65 @@
 // One node. It takes an event, and returns the messages to send. Each operation has a desk of its
 // own, so a close that has to wait never holds up an order.
-import ./book { Request, ShopId }
+import ./book { Entry, Request, ShopId }
 import ./desk { Desk }
+import ./evidence { Said }
 import ./keeper { Keeper }
-import ./messages { Envelope }
+import ./messages { Envelope, Message, Verdict }
 import ./operations { Operation }
 import ./quorums { Plan }
 
 pub type Shop {
-  id: ShopId,
-  plan: Plan,
+  pub readonly id: ShopId,
+  pub readonly plan: Plan,
   pub readonly keeper: Keeper,
   pub readonly desks: List<Desk>,  // These are in the order of Operation's cases.
 }
+  claim @desks.size == 4
+  claim every at, desk in @desks {
+    desk.plan == @plan and desk.stamp.shop == @id and Int(desk.stamp.operation) == at
+  }
+
+// Whether the shop knows at first hand that the message is true.
+pub spec fn Shop.attests(self, message: Message) -> Bool {
+  match message {
+    :verdict(entry, verdict) => any desk in @desks { desk.has_ruled(entry, verdict) }
+    else => @keeper.vouches_for(message)
+  }
+}
+
+pub spec fn Shop.has_heard(self, said: Said) -> Bool {
+  any desk in @desks { desk.heard.has(said) }
+}
+
+// What holds of every step that a shop takes. It goes back on nothing, believes only what it was
+// told, and says only what it attests, or a verdict that it was told.
+pub spec fn Shop.follows(self, before: Shop, received: Said?, sent: [Envelope]) -> Bool {
+  @id == before.id
+    and @plan == before.plan
+    and (every message: Message {
+      if before.attests(message) { @attests(message) }
+    })
+    and (every said: Said {
+      if @has_heard(said) { before.has_heard(said) or received == said }
+    })
+    and (every entry: Entry {
+      every verdict: Verdict {
+        if @keeper.knows(entry, verdict) {
+          before.keeper.knows(entry, verdict)
+            or (received is some(said) and said.message == :verdict(entry, verdict))
+        }
+      }
+    })
+    and every envelope in sent {
+      envelope.from == @id and (@attests(envelope.message) or @keeper.vouches_for(envelope.message))
+    }
+}
 
 pub fn Shop.new(plan: Plan, id: ShopId) -> Shop {
+  claim result.id == id and result.plan == plan
+  claim every desk in result.desks { desk.heard.is_empty() }
+  claim every entry: Entry { not result.keeper.holds(entry) }
+
   desks = Operation.all.map(operation => Desk.new(plan, id, operation))
   Shop { id, plan, keeper: Keeper.new(), desks }
 }
@@ -25,10 +70,14 @@ pub fn Shop.is_busy(self) -> Bool {
 }
 
 pub fn Shop.submit(edit self, take request: Request) -> List<Envelope> {
+  claim @follows(old self, none, result)
+
   @desks[Int(request.operation())].submit(request)
 }
 
 pub fn Shop.receive(edit self, envelope: Envelope) -> List<Envelope> {
+  claim @follows(old self, Said { from: envelope.from, message: envelope.message }, result)
+
   var sent = @desks[Int(envelope.message.stamp().operation)].hear(envelope.from, envelope.message)
   if @keeper.answer(envelope.message) is some(reply) {
     sent.push(Envelope { from: @id, to: envelope.from, message: reply })
@@ -39,6 +88,8 @@ pub fn Shop.receive(edit self, envelope: Envelope) -> List<Envelope> {
 
 // Asks again whatever hasn't been answered. Any shop that knows a verdict may pass it on.
 pub fn Shop.tick(edit self, dice: Size) -> List<Envelope> {
+  claim @follows(old self, none, result)
+
   var sent = List<Envelope>()
   for edit desk in @desks { sent.append(desk.tick(dice)) }
   for doubt in @keeper.doubts {
@@ -49,5 +100,7 @@ pub fn Shop.tick(edit self, dice: Size) -> List<Envelope> {
 }
 
 pub fn Shop.lose_power(edit self) {
+  claim @follows(old self, none, [])
+
   for edit desk in @desks { desk.lose_power() }
 }
