@@ -106,6 +106,18 @@ pub spec fn is_right(outcome: Outcome, past: [Entry]) -> Bool {
   }
 }
 
+pub spec fn before(stamp: Stamp, entries: [Entry]) -> [Entry] {
+  entries.filter(entry => entry.stamp.is_before(stamp))
+}
+
+// The stamps put the entries in one order, and each outcome is right for all that's before it.
+pub spec fn is_one_book(entries: [Entry]) -> Bool {
+  every entry in entries {
+    is_right(entry.outcome, before(entry.stamp, entries))
+      and every other in entries { other.stamp != entry.stamp or other == entry }
+  }
+}
+
 fn cancel(ticket: Ticket, past: [Entry]) -> Outcome {
   claim is_right(result, past) and result.operation() == :cancel
 

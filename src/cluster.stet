@@ -1,9 +1,12 @@
 // All the shops, and the messages between them. Its caller plays the network, and may take these
 // steps in any order.
 
-import ./book { Entry, Request, ShopId }
-import ./evidence { Said }
+part proofs/agreement
+
+import ./book { Entry, Outcome, Request, ShopId, Stamp, is_right }
+import ./evidence { Said, is_decided, is_gathered, is_recorded, is_written }
 import ./messages { Envelope, Message, Verdict }
+import ./operations { must_see }
 import ./quorums { Plan }
 import ./shop { Shop }
 
@@ -47,7 +50,21 @@ pub fn Cluster.new(plan: Plan) -> Cluster {
 
 // Every entry that any shop has completed. No one shop need know them all.
 pub fn Cluster.completed(self) -> List<Entry> {
-  @shops.flat_map(shop => shop.desks.flat_map(desk => desk.completed))
+  claim every entry: Entry {
+    result.has(entry) == any shop in @shops {
+      any desk in shop.desks { desk.completed.has(entry) }
+    }
+  }
+
+  claim book.is_one_book(result)
+
+  entries = @shops.flat_map(shop => shop.desks.flat_map(desk => desk.completed))
+  prove every entry: Entry { entries.has(entry) == is_completed(@shops, entry) }
+  prove every entry in entries { is_right(entry.outcome, book.before(entry.stamp, entries)) } by {
+    completed_entry_is_right(@shops, @plan, entry, book.before(entry.stamp, entries))
+  }
+
+  entries
 }
 
 fn Cluster.post(edit self, take sent: List<Envelope>) {
