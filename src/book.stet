@@ -209,6 +209,7 @@ fn cut(past: [Entry]) -> Outcome {
 pub fn decide(request: Request, next_ticket: Ticket, past: [Entry]) -> Outcome {
   claim is_right(result, past)
   claim result.operation() == request.operation()
+  claim if result is :added(order) { order.ticket == next_ticket }
 
   match request {
     :add(cloth) => :added(Order { ticket: next_ticket, cloth })
@@ -216,4 +217,26 @@ pub fn decide(request: Request, next_ticket: Ticket, past: [Entry]) -> Outcome {
     :close => close(past)
     :cut => cut(past)
   }
+}
+
+// What must never happen to a customer or a cutter, anywhere in the book.
+pub proof fn does_no_harm(entries: [Entry], a: Entry, b: Entry, ticket: Ticket) {
+  require is_one_book(entries), entries.has(a), entries.has(b)
+
+  // A canceled order is on no list, whether that was closed before or after.
+  claim not (a.outcome == :canceled(ticket) and lists(b, ticket))
+
+  // No order is on two lists, no two lists have one number, and no list is cut twice.
+  claim if lists(a, ticket) and lists(b, ticket) { a == b }
+  claim if a.outcome is :closed(x) and b.outcome is :closed(y) and x.number == y.number { a == b }
+  claim if a.outcome is :cut(x) and b.outcome is :cut(y) and x.number == y.number { a == b }
+
+  // No order is lost. Once a later list is closed, it's on a list or was canceled.
+  claim if a.outcome is :added(order) and b.outcome is :closed(_) and a.stamp.is_before(b.stamp) {
+    was_listed(entries, order.ticket) or was_canceled(entries, order.ticket)
+  }
+}
+
+spec fn lists(entry: Entry, ticket: Ticket) -> Bool {
+  entry.outcome is :closed(list) and any order in list.orders { order.ticket == ticket }
 }

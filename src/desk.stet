@@ -51,14 +51,23 @@ pub type Desk {
   claim every i, entry in @completed {
     every j in 0..i { @completed[j].stamp.time < entry.stamp.time }
   }
+  // No two orders have the same ticket.
+  claim every i, entry in @completed { has_ticket(entry, i + 1) }
   claim every request in @queue { request.operation() == @stamp.operation }
   claim if @round is :gathering(past) { is_gathered(@heard, @stamp, @poll.answered, past) }
   claim if @round is :recording(entry) {
     @can_record(entry) and is_recorded(@heard, entry, @poll.answered)
   }
 
+spec fn has_ticket(entry: Entry, number: Int) -> Bool {
+  if entry.outcome is :added(order) {
+    order.ticket.shop == entry.stamp.shop and order.ticket.number == number
+  }
+}
+
 spec fn Desk.can_record(self, entry: Entry) -> Bool {
   entry.stamp == @stamp
+    and has_ticket(entry, @completed.size + 1)
     and entry.outcome.operation() == @stamp.operation
     and is_decided(@heard, entry, @plan.quorum(@stamp.operation).reads)
 }
@@ -135,7 +144,7 @@ fn Desk.call_roll(edit self) -> List<Envelope> {
 
 fn Desk.entry_after(self, past: [Entry]) -> Entry {
   claim result.stamp == @stamp and result.outcome.operation() == @stamp.operation
-  claim book.is_right(result.outcome, past)
+  claim book.is_right(result.outcome, past) and has_ticket(result, @completed.size + 1)
 
   request = @queue.first() else panic("an attempt has no request")
   ticket = Ticket { shop: @stamp.shop, number: @completed.size + 1 }
