@@ -213,7 +213,6 @@ fn Desk.hear_recorded(edit self, from: ShopId, entry: Entry) -> List<Envelope> {
 pub fn Desk.hear(edit self, from: ShopId, message: Message) -> List<Envelope> {
   claim @follows(old self, result) and @heard == old @heard + [Said { from, message }]
 
-  proof evidence.hearing_more_spoils_nothing(@heard, @heard + [Said { from, message }])
   @heard = proof_only(@heard + [Said { from, message }])
   match message {
     :present(stamp, time) => @hear_present(from, stamp, time)

@@ -48,17 +48,6 @@ pub spec fn is_written(heard: [Said], entry: Entry, writes: Int) -> Bool {
   }
 }
 
-pub proof fn hearing_more_spoils_nothing(heard: [Said], more: [Said]) {
-  require every said in heard { more.has(said) }
-
-  claim every entry: Entry {
-    every size: Int {
-      (if is_decided(heard, entry, size) { is_decided(more, entry, size) })
-        and if is_written(heard, entry, size) { is_written(more, entry, size) }
-    }
-  }
-}
-
 pub proof fn decided_by(heard: [Said], entry: Entry, readers: Set<ShopId>, past: List<Entry>) {
   require is_gathered(heard, entry.stamp, readers, past), is_right(entry.outcome, past)
 

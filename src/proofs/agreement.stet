@@ -68,6 +68,8 @@ proof fn completed_entry_is_right(shops: [Shop], plan: Plan, entry: Entry, earli
 
   spec desk = shops[entry.stamp.shop].desks[Int(entry.stamp.operation)]
   spec reads = plan.quorum(entry.stamp.operation).reads
+
+  // The outcome is right for what some read quorum told the desk.
   prove is_decided(desk.heard, entry, reads)
   prove every said in desk.heard { is_true(shops, said.from, said.message) }
   prove every readers: Set<ShopId> {
@@ -85,6 +87,7 @@ proof fn completed_entry_is_right(shops: [Shop], plan: Plan, entry: Entry, earli
       reader_sees(shops, plan, desk.heard, entry.stamp, readers, past, other)
     }
 
+    // And the readers gave nothing but completed, earlier entries.
     prove every other in past { earlier.has(other) }
     unseen_entries_dont_matter(entry.outcome, past, earlier)
   }
