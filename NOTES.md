@@ -18,3 +18,20 @@
 5. An operation that can't reach its quorum waits. It's never answered from fewer shops, and it's
    never dropped.
 6. No operation needs more shops than it has to, given those that the owner ranked above it.
+
+## Other rules
+- "Before" means by timestamp. An order that's taken while a list is being closed goes on that list
+  or the next. A close that had to wait takes in the orders completed while it waited.
+- Operations that `--rank` leaves out come last, in the order add, cancel, close, cut.
+- A shop serves each operation's requests in the order that they came. One operation never queues
+  behind another, so a cancel that overtakes a waiting order is told that there's no such order, and
+  the order stands.
+- A shop numbers its orders from 1. Canceling an order twice says "canceled" both times.
+- A close with no open orders makes an empty list. A cut with no list ready says so, and doesn't wait
+  for one. A list is in the order of the shops, and then of their tickets.
+- A request at a shop with no power waits there until the power is back.
+- A message takes 10 to 80 ms. A request is shown as waiting at once if its shop is dark or its
+  quorum is out of reach, and otherwise after 5 seconds.
+- After a scenario's last step, the run goes on ten minutes at a time until nothing more is
+  completed. What's left is shown as still waiting, and counted as undone.
+- A random day runs from 08:00 to 18:00, and every shop has power again at its end.
