@@ -72,6 +72,16 @@ type Simulation {
   run: Run = Run { jobs: [], log: [] },
 }
 
+fn Simulation.new(plan: Plan, loss: Percent, seed: Int) -> Simulation {
+  Simulation {
+    cluster: Cluster.new(plan),
+    network: Network.new(plan.shops),
+    counters: List.filled(plan.shops, Counter {}),
+    rng: random.new(seed),
+    loss,
+  }
+}
+
 fn Simulation.schedule(edit self, delay: Duration, event: Event) {
   @agenda.push(Scheduled { at: @now + delay, order: @scheduled_count, event }, is_sooner)
   @scheduled_count += 1
@@ -221,14 +231,7 @@ fn Simulation.finish(edit self) {
 pub fn play(scenario: Scenario, plan: Plan, loss: Percent, seed: Int) -> Run {
   require plan.shops == scenario.shops.size
 
-  var simulation = Simulation {
-    cluster: Cluster.new(plan),
-    network: Network.new(scenario.shops.size),
-    counters: List.filled(scenario.shops.size, Counter {}),
-    rng: random.new(seed),
-    loss,
-  }
-
+  var simulation = Simulation.new(plan, loss, seed)
   for step in scenario.steps {
     simulation.run_until(step.at)
     simulation.act(step.action)

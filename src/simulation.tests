@@ -62,6 +62,98 @@ test "a request whose quorum never comes back still waits at the end" {
   expect run.log.last() is some((_, :still_waits(0, :too_few(1))))
 }
 
+// Three shops, of which an order needs two, this long after the first of them was given one.
+fn taking_an_order(ms: Int) -> Simulation {
+  var simulation = Simulation.new(plan_for(3, :close), 0, 1)
+  simulation.act(:ask(0, :add("linen")))
+  simulation.run_until(Duration.from_ms(ms))
+  simulation
+}
+
+test "a shop with no power hears nothing and does nothing, whatever was on its way" {
+  var simulation = taking_an_order(each(0..30) * 10)
+  shop = each(0, 1)
+  simulation.act(:change(:power_off([shop])))
+  as_it_was = simulation.cluster.shops[shop]
+  simulation.act(:ask(shop, :cut))
+  simulation.run_until(10s)
+  now = simulation.cluster.shops[shop]
+  expect now.keeper.doubts == as_it_was.keeper.doubts
+  for at, desk in now.desks {
+    was = as_it_was.desks[at]
+    expect (desk.stamp, desk.queue, desk.completed) == (was.stamp, was.queue, was.completed)
+  }
+}
+
+test "a message that's on its way doesn't cross a link that has gone down" {
+  var simulation = taking_an_order(each(0..30) * 10)
+  simulation.act(:change(:split([0])))
+  completed = simulation.cluster.completed()
+  doubts = simulation.cluster.shops[1..].map(shop => shop.keeper.doubts)
+  simulation.run_until(10s)
+  expect simulation.cluster.completed() == completed
+  for at, shop in simulation.cluster.shops[1..] { expect doubts[at].has_all(shop.keeper.doubts) }
+}
+
+test "a message that's sent while its link is down isn't kept for later" {
+  run = play_text(:close, "09:00 split a\n09:00 add a linen\n09:00:00.001 join")
+  expect run.completion(0).at > 9h + tick_interval
+}
+
+test "the briefest power cut makes a shop start its request again" {
+  undisturbed = play_text(:close, "09:00 add a linen").completion(0)
+  ms = each(0..30) * 10
+  at = "09:00:00.{ms.zero_pad(3)}"
+  disturbed = play_text(:close, "09:00 add a linen\n{at} off a\n{at} on a").completion(0)
+  if undisturbed.at <= 9h + Duration.from_ms(ms) {
+    expect disturbed == undisturbed
+  } else {
+    expect disturbed.at > 9h + tick_interval
+    expect undisturbed.entry.stamp.is_before(disturbed.entry.stamp)
+  }
+}
+
+// Whether a shop can reach another once the steps have been taken. It's worked out from the steps
+// alone, and shares nothing with Network.
+fn can_reach(steps: [Step], from: ShopId, to: ShopId) -> Bool {
+  var is_linked = true, dark = List<ShopId>()
+  for step in steps {
+    :change(outage) = step.action else continue
+    match outage {
+      :power_off(shops) => dark.extend(shops)
+      :power_on(shops) => dark.retain(shop => not shops.has(shop))
+      :split(shops) => if shops.has(from) or shops.has(to) {
+        is_linked = shops.has(from) and shops.has(to)
+      }
+      :join => is_linked = true
+    }
+  }
+
+  is_linked and not dark.has(from) and not dark.has(to)
+}
+
+// Whether one shop could reach another at any moment from `start` to `end`.
+fn could_reach(steps: [Step], from: ShopId, to: ShopId, start: Duration, end: Duration) -> Bool {
+  for taken in steps.count(step => step.at < start)..=steps.count(step => step.at <= end) {
+    if can_reach(steps[..taken], from, to) { return true }
+  }
+
+  false
+}
+
+fn expect_quorums_were_reached(run: Run, steps: [Step], plan: Plan) {
+  for job in run.jobs {
+    done = job.completion else continue
+    expect could_reach(steps, job.shop, job.shop, done.at, done.at)
+
+    quorum = plan.quorum(job.request.operation())
+    reached = List
+      .filled_by(plan.shops, shop => shop)
+      .count(shop => could_reach(steps, job.shop, shop, job.asked_at, done.at))
+    expect reached >= quorum.reads and reached >= quorum.writes
+  }
+}
+
 fn any_action(edit rng: random.Rng, shops: Int) -> Action {
   shop = rng.below(shops)
   match rng.below(12) {
@@ -78,7 +170,11 @@ fn any_action(edit rng: random.Rng, shops: Int) -> Action {
 
 type FewShops = Int where 1 <= it <= 5
 
-test "a busy, stormy minute keeps one book" (shops: FewShops, first: Operation, seed: Int) {
+test "a busy, stormy minute keeps one book, and serves nothing without its quorum" (
+  shops: FewShops,
+  first: Operation,
+  seed: Int,
+) {
   set_time_limit(120s)
   var rng = random.new(seed), steps = List<Step>(), at = 9h
   for _ in 0..60 {
@@ -90,6 +186,7 @@ test "a busy, stormy minute keeps one book" (shops: FewShops, first: Operation, 
   steps.push(Step { at, action: :change(:power_on(List.filled_by(shops, shop => shop))) })
   names = List.filled_by(shops, shop => "shop{shop}")
   run = play(Scenario { shops: names, steps }, plan_for(shops, first), 20, seed)
+  expect_quorums_were_reached(run, steps, plan_for(shops, first))
 
   var served = List<Served>()
   for index, job in run.jobs {
