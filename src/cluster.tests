@@ -108,3 +108,50 @@ test "an operation proceeds exactly when its quorum can be reached, and otherwis
   trial.settle([0, 1, 2, 3])
   trial.expect_all_served_rightly()
 }
+
+// Shops 0 and 1 tick in turn. A message arrives at once, except that a request to record is held
+// back until the other shop has had its turn, which is the worst moment for it.
+fn Trial.play_rivals(edit self, dice_sides: Size) {
+  for turn in 0..200 {
+    held = @cluster.in_flight.keys().filter(number => @is_record(number))
+    @cluster.tick(turn % 2, @rng.below(dice_sides))
+    @deliver_all_but_records()
+    for number in held { @pass_on(number) }
+    @deliver_all_but_records()
+  }
+}
+
+fn Trial.deliver_all_but_records(edit self) {
+  while @cluster.in_flight.keys().filter(number => not @is_record(number)).min() is some(next) {
+    @pass_on(next)
+  }
+}
+
+fn Trial.is_record(self, number: Int) -> Bool { @cluster.in_flight[number].message is :record(_) }
+
+fn Trial.pass_on(edit self, number: Int) {
+  @cluster.deliver(number)
+  @cluster.discard(number)
+}
+
+// Shop 1 has gathered its histories by the time that shop 0 is asked.
+fn rivals(request: Request, seed: Int) -> Trial {
+  var trial = Trial.new(3, [:close], 1, seed)
+  trial.ask(1, request)
+  trial.deliver_all_but_records()
+  trial.ask(0, request)
+  trial
+}
+
+test "rivals don't overtake each other forever" (seed: Int) {
+  var trial = rivals(each(Request.close, :cut), seed)
+  trial.play_rivals(1000)
+  trial.expect_all_served_rightly()
+}
+
+// This shows that the test above is hard enough. A desk that throws 0 never rests.
+test "rivals that never rested would" {
+  var trial = rivals(each(Request.close, :cut), 0)
+  trial.play_rivals(1)
+  expect trial.cluster.completed().is_empty()
+}

@@ -61,3 +61,30 @@ test "an abandoned attempt is never completed, and its request is tried again" {
     == [Envelope { from: 0, to: 1, message: :verdict(added(0), :abandoned) }]
   expect desk.tick(0) == messages.to_all(0, 3, :roll_call(desk.stamp))
 }
+
+// Of 60 throws of the dice, how many would make the desk call the roll.
+fn Desk.eagerness(self) -> Int {
+  var count = 0
+  for dice in 0..60 {
+    var desk = copy self
+    if not desk.tick(dice).is_empty() { count += 1 }
+  }
+
+  count
+}
+
+test "a desk rests longer each time that it's overtaken, and starts afresh with the next request" {
+  var desk = desk_with(:add("linen"))
+  _ = desk.submit(:add("wool"))
+  for eagerness in [30, 20, 15, 12] {
+    _ = desk.hear(1, :overtaken(desk.stamp, 0))
+    expect desk.eagerness() == eagerness
+    _ = desk.tick(0)
+  }
+
+  for shop in 0..2 { _ = desk.hear(shop, :present(desk.stamp, 0)) }
+  entry = Entry { ..added(0), stamp: desk.stamp }
+  for shop in 0..2 { _ = desk.hear(shop, :recorded(entry)) }
+  _ = desk.hear(1, :overtaken(desk.stamp, 0))
+  expect desk.completed == [entry] and desk.eagerness() == 30
+}

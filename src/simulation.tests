@@ -199,3 +199,10 @@ test "a busy, stormy minute keeps one book, and serves nothing without its quoru
 
   model.expect_one_book(served)
 }
+
+test "twenty shops that all close a list at the same moment are all served within a minute" {
+  names = List.filled_by(20, shop => "shop{shop}")
+  steps = List.filled_by(20, shop => Step { at: 9h, action: :ask(shop, :close) })
+  run = play(Scenario { shops: names, steps }, plan_for(20, :close), 0, each(1..4))
+  for job in 0..20 { expect run.completion(job).at < 9h + 1m }
+}
