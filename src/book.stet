@@ -54,6 +54,16 @@ pub fn Stamp.depends_on(self, other: Stamp) -> Bool {
   must_see(@operation, other.operation) and other.is_before(self)
 }
 
+// The outcome is about what was asked: the same cloth, the same ticket, the same operation.
+pub spec fn Outcome.answers(self, request: Request) -> Bool {
+  match self {
+    :added(order) => request is :add(cloth) and cloth == order.cloth
+    :canceled(ticket) | :too_late(ticket, _) | :no_such_order(ticket) => request == :cancel(ticket)
+    :closed(_) => request is :close
+    :cut(_) | :nothing_to_cut => request is :cut
+  }
+}
+
 pub spec fn was_added(past: [Entry], ticket: Ticket) -> Bool {
   any entry in past { entry.outcome is :added(order) and order.ticket == ticket }
 }
@@ -119,7 +129,7 @@ pub spec fn is_one_book(entries: [Entry]) -> Bool {
 }
 
 fn cancel(ticket: Ticket, past: [Entry]) -> Outcome {
-  claim is_right(result, past) and result.operation() == :cancel
+  claim is_right(result, past) and result.answers(:cancel(ticket))
 
   for entry in past {
     if entry.outcome is :closed(list) and list.orders.any(order => order.ticket == ticket) {
@@ -169,7 +179,7 @@ fn open_orders(past: [Entry]) -> List<Order> {
 }
 
 fn close(past: [Entry]) -> Outcome {
-  claim is_right(result, past) and result.operation() == :close
+  claim is_right(result, past) and result.answers(:close)
 
   var latest = 0
   for entry in past {
@@ -191,7 +201,7 @@ fn cut_numbers(past: [Entry]) -> Set<Int> {
 }
 
 fn cut(past: [Entry]) -> Outcome {
-  claim is_right(result, past) and result.operation() == :cut
+  claim is_right(result, past) and result.answers(:cut)
 
   done = cut_numbers(past)
   var oldest: Outcome = :nothing_to_cut
@@ -208,7 +218,7 @@ fn cut(past: [Entry]) -> Outcome {
 // new order gets `next_ticket`.
 pub fn decide(request: Request, next_ticket: Ticket, past: [Entry]) -> Outcome {
   claim is_right(result, past)
-  claim result.operation() == request.operation()
+  claim result.answers(request) and result.operation() == request.operation()
   claim if result is :added(order) { order.ticket == next_ticket }
 
   match request {

@@ -39,7 +39,14 @@ pub type Desk {
   poll: Poll = Poll {},
   setbacks: Size = 0,  // How often the first request has been overtaken.
   pub readonly heard: ProofOnly<List<Said>> = proof_only([]),
+  pub readonly asked: ProofOnly<List<Request>> = proof_only([]),  // Every request so far.
 }
+  // No request is dropped or served twice. The first ones have an answer each, and the rest wait.
+  claim @asked.size == @completed.size + @queue.size
+  claim every i, entry in @completed { entry.outcome.answers(@asked[i]) }
+  claim every i, request in @queue { request == @asked[@completed.size + i] }
+  claim @round is :resting or not @queue.is_empty()
+
   // Nothing is completed without both of its quorums.
   claim every entry in @completed {
     is_decided(@heard, entry, @plan.quorum(@stamp.operation).reads)
@@ -67,6 +74,7 @@ spec fn has_ticket(entry: Entry, number: Int) -> Bool {
 
 spec fn Desk.can_record(self, entry: Entry) -> Bool {
   entry.stamp == @stamp
+    and (@queue.first() is some(request) and entry.outcome.answers(request))
     and has_ticket(entry, @completed.size + 1)
     and entry.outcome.operation() == @stamp.operation
     and is_decided(@heard, entry, @plan.quorum(@stamp.operation).reads)
@@ -87,6 +95,7 @@ pub spec fn Desk.follows(self, before: Desk, sent: [Envelope]) -> Bool {
     and @stamp.shop == before.stamp.shop
     and @stamp.operation == before.stamp.operation
     and @stamp.time >= before.stamp.time
+    and before.completed.is_prefix_of(@completed)
     and (every entry: Entry {
       if before.has_ended(entry.stamp) { @completed.has(entry) == before.completed.has(entry) }
     })
@@ -126,6 +135,7 @@ fn Desk.ask(self) -> List<Envelope> {
 }
 
 fn Desk.begin(edit self, take round: Round) -> List<Envelope> {
+  proved require not @queue.is_empty()
   proved require if round is :recording(entry) { @can_record(entry) }
   proved require if round is :gathering(past) { past.is_empty() }
   claim @follows(old self, result) and @heard == old @heard
@@ -144,6 +154,7 @@ fn Desk.call_roll(edit self) -> List<Envelope> {
 
 fn Desk.entry_after(self, past: [Entry]) -> Entry {
   claim result.stamp == @stamp and result.outcome.operation() == @stamp.operation
+  claim @queue.first() is some(request) and result.outcome.answers(request)
   claim book.is_right(result.outcome, past) and has_ticket(result, @completed.size + 1)
 
   request = @queue.first() else panic("an attempt has no request")
@@ -171,9 +182,7 @@ fn Desk.hear_present(edit self, from: ShopId, stamp: Stamp, time: Int) -> List<E
   if @poll.answered.size < @quorum().needs() { return [] }
   @stamp.time = max(@stamp.time, latest_time + 1)
   if @quorum().reads > 0 { return @begin(:gathering([])) }
-  entry = @entry_after([])
-  proof evidence.decided_by(@heard, entry, Set(), [])
-  @begin(:recording(entry))
+  @begin(:recording(@entry_after([])))
 }
 
 fn Desk.hear_history(
@@ -212,6 +221,7 @@ fn Desk.hear_recorded(edit self, from: ShopId, entry: Entry) -> List<Envelope> {
 
 pub fn Desk.hear(edit self, from: ShopId, message: Message) -> List<Envelope> {
   claim @follows(old self, result) and @heard == old @heard + [Said { from, message }]
+  claim @asked == old @asked and @completed.size <= (old @completed).size + 1
 
   @heard = proof_only(@heard + [Said { from, message }])
   match message {
@@ -235,7 +245,9 @@ pub fn Desk.submit(edit self, take request: Request) -> List<Envelope> {
   require request.operation() == @stamp.operation
 
   claim @follows(old self, result) and @heard == old @heard
+  claim @asked == old @asked + [request] and @completed == old @completed
 
+  @asked = proof_only(@asked + [request])
   @queue.push_back(request)
   if @queue.size == 1 { @call_roll() } else { [] }
 }
@@ -244,6 +256,7 @@ pub fn Desk.submit(edit self, take request: Request) -> List<Envelope> {
 // that rivals don't overtake each other forever.
 pub fn Desk.tick(edit self, dice: Size) -> List<Envelope> {
   claim @follows(old self, result) and @heard == old @heard
+  claim @asked == old @asked and @completed == old @completed
 
   if @round is :resting {
     return if dice % (@setbacks + 1) == 0 { @call_roll() } else { [] }
@@ -256,6 +269,7 @@ pub fn Desk.tick(edit self, dice: Size) -> List<Envelope> {
 // A shop with no power announces nothing, so the others have to inquire about its last attempt.
 pub fn Desk.lose_power(edit self) {
   claim @follows(old self, []) and @heard == old @heard
+  claim @asked == old @asked and @completed == old @completed
 
   _ = @abandon(0)
   @setbacks = 0

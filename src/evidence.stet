@@ -26,9 +26,9 @@ pub spec fn is_in_a_history(heard: [Said], stamp: Stamp, entry: Entry) -> Bool {
   }
 }
 
-// The outcome is right for the histories of a read quorum.
+// The outcome is right for the histories of a read quorum, which may be no shops at all.
 pub spec fn is_decided(heard: [Said], entry: Entry, reads: Int) -> Bool {
-  any readers: Set<ShopId> {
+  (reads == 0 and is_right(entry.outcome, [])) or any readers: Set<ShopId> {
     any past: List<Entry> {
       readers.size >= reads
         and is_gathered(heard, entry.stamp, readers, past)
@@ -46,10 +46,4 @@ pub spec fn is_written(heard: [Said], entry: Entry, writes: Int) -> Bool {
   any writers: Set<ShopId> {
     writers.size >= writes and is_recorded(heard, entry, writers)
   }
-}
-
-pub proof fn decided_by(heard: [Said], entry: Entry, readers: Set<ShopId>, past: List<Entry>) {
-  require is_gathered(heard, entry.stamp, readers, past), is_right(entry.outcome, past)
-
-  claim is_decided(heard, entry, readers.size)
 }

@@ -69,6 +69,12 @@ proof fn completed_entry_is_right(shops: [Shop], plan: Plan, entry: Entry, earli
   spec desk = shops[entry.stamp.shop].desks[Int(entry.stamp.operation)]
   spec reads = plan.quorum(entry.stamp.operation).reads
 
+  // An operation that reads nothing has nothing that it must see.
+  if reads == 0 and is_right(entry.outcome, []) {
+    unseen_entries_dont_matter(entry.outcome, [], earlier)
+    return
+  }
+
   // The outcome is right for what some read quorum told the desk.
   prove is_decided(desk.heard, entry, reads)
   prove every said in desk.heard { is_true(shops, said.from, said.message) }
