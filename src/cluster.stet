@@ -6,9 +6,12 @@ part proofs/agreement
 import ./book { Entry, Outcome, Request, ShopId, Stamp, is_right }
 import ./evidence { Said, is_decided, is_gathered, is_recorded, is_written }
 import ./messages { Envelope, Message, Verdict }
-import ./operations { must_see }
+import ./operations { Operation, must_see }
 import ./quorums { Plan }
 import ./shop { Shop }
+
+// A request's place among all that a shop has been asked for one operation, from 0.
+pub data Turn { shop: ShopId, operation: Operation, position: Size }
 
 // Messages are numbered from 0, in the order that they were sent.
 pub type Cluster {
@@ -76,9 +79,12 @@ fn Cluster.post(edit self, take sent: List<Envelope>) {
   }
 }
 
-pub fn Cluster.submit(edit self, shop: ShopId, take request: Request) {
+pub fn Cluster.submit(edit self, shop: ShopId, take request: Request) -> ignorable Turn {
+  operation = request.operation()
+  position = @shops[shop].desks[Int(operation)].asked_count()
   sent = @shops[shop].submit(request)
   @post(sent)
+  Turn { shop, operation, position }
 }
 
 pub fn Cluster.tick(edit self, shop: ShopId, dice: Size) {
@@ -88,11 +94,18 @@ pub fn Cluster.tick(edit self, shop: ShopId, dice: Size) {
 
 pub fn Cluster.lose_power(edit self, shop: ShopId) { @shops[shop].lose_power() }
 
-// The message stays in flight, so it can be delivered again.
-pub fn Cluster.deliver(edit self, number: Int) {
+// Returns the request that this completes, if there is one. The message stays in flight, so it can
+// be delivered again.
+pub fn Cluster.deliver(edit self, number: Int) -> ignorable (Turn, Entry)? {
   envelope = @in_flight.get(number) else panic("no such message is in flight")
-  sent = @shops[envelope.to].receive(envelope)
+  shop = envelope.to
+  operation = envelope.message.stamp().operation
+  position = @shops[shop].desks[Int(operation)].completed.size
+  sent = @shops[shop].receive(envelope)
   @post(sent)
+
+  entry = try @shops[shop].desks[Int(operation)].completed.get(position)
+  (Turn { shop, operation, position }, entry)
 }
 
 pub fn Cluster.discard(edit self, number: Int) { @in_flight.swap_remove(number) }

@@ -112,6 +112,8 @@ pub fn Desk.new(plan: Plan, shop: ShopId, operation: Operation) -> Desk {
   Desk { plan, stamp: Stamp { time: 1, shop, operation } }
 }
 
+pub fn Desk.asked_count(self) -> Size { @completed.size + @queue.size }
+
 fn Desk.quorum(self) -> Quorum { @plan.quorum(@stamp.operation) }
 
 // Returns none if the entry's attempt hasn't ended.

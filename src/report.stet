@@ -1,10 +1,10 @@
 // Words what the command prints.
 import unicode
 import ./book { Outcome, Request, ShopId, Ticket }
+import ./ledger { Job, Note, Obstacle, Run }
 import ./operations { Operation, must_see }
 import ./quorums { Plan }
 import ./scenario { Outage }
-import ./simulation { Job, Note, Obstacle, Run }
 
 fn names(operations: [Operation]) -> Text {
   if operations.is_empty() { "nothing" } else { operations.map(each => each.name).join(", ") }

@@ -1,5 +1,7 @@
 import ./book { Ticket }
+import ./ledger { Completion }
 import ./model { Served }
+import ./operations { Operation }
 import ./quorums
 import ./scenario { Step }
 
@@ -74,10 +76,10 @@ test "a shop with no power hears nothing and does nothing, whatever was on its w
   var simulation = taking_an_order(each(0..30) * 10)
   shop = each(0, 1)
   simulation.act(:change(:power_off([shop])))
-  as_it_was = simulation.cluster.shops[shop]
+  as_it_was = simulation.ledger.cluster.shops[shop]
   simulation.act(:ask(shop, :cut))
   simulation.run_until(10s)
-  now = simulation.cluster.shops[shop]
+  now = simulation.ledger.cluster.shops[shop]
   expect now.keeper.doubts == as_it_was.keeper.doubts
   for at, desk in now.desks {
     was = as_it_was.desks[at]
@@ -88,11 +90,13 @@ test "a shop with no power hears nothing and does nothing, whatever was on its w
 test "a message that's on its way doesn't cross a link that has gone down" {
   var simulation = taking_an_order(each(0..30) * 10)
   simulation.act(:change(:split([0])))
-  completed = simulation.cluster.completed()
-  doubts = simulation.cluster.shops[1..].map(shop => shop.keeper.doubts)
+  completed = simulation.ledger.cluster.completed()
+  doubts = simulation.ledger.cluster.shops[1..].map(shop => shop.keeper.doubts)
   simulation.run_until(10s)
-  expect simulation.cluster.completed() == completed
-  for at, shop in simulation.cluster.shops[1..] { expect doubts[at].has_all(shop.keeper.doubts) }
+  expect simulation.ledger.cluster.completed() == completed
+  for at, shop in simulation.ledger.cluster.shops[1..] {
+    expect doubts[at].has_all(shop.keeper.doubts)
+  }
 }
 
 test "a message that's sent while its link is down isn't kept for later" {
