@@ -64,6 +64,12 @@ pub spec fn Outcome.answers(self, request: Request) -> Bool {
   }
 }
 
+// The two have different stamps, and if they're orders, different tickets.
+pub spec fn Entry.is_apart_from(self, other: Entry) -> Bool {
+  @stamp != other.stamp
+    and if @outcome is :added(a) and other.outcome is :added(b) { a.ticket != b.ticket }
+}
+
 pub spec fn was_added(past: [Entry], ticket: Ticket) -> Bool {
   any entry in past { entry.outcome is :added(order) and order.ticket == ticket }
 }

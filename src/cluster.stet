@@ -47,7 +47,24 @@ spec fn is_sound(shops: [Shop], plan: Plan) -> Bool {
   }
 }
 
+pub spec fn Cluster.request_at(self, turn: Turn) -> Request? {
+  (try @shops.get(turn.shop)).desks[Int(turn.operation)].asked.get(turn.position)
+}
+
+pub spec fn Cluster.entry_at(self, turn: Turn) -> Entry? {
+  (try @shops.get(turn.shop)).desks[Int(turn.operation)].completed.get(turn.position)
+}
+
+// Nothing has been asked or completed since.
+pub spec fn Cluster.has_served_the_same(self, before: Cluster) -> Bool {
+  @plan == before.plan and every turn: Turn {
+    @request_at(turn) == before.request_at(turn) and @entry_at(turn) == before.entry_at(turn)
+  }
+}
+
 pub fn Cluster.new(plan: Plan) -> Cluster {
+  claim result.plan == plan and every turn: Turn { result.request_at(turn) is none }
+
   Cluster { plan, shops: List.filled_by(plan.shops, id => Shop.new(plan, id)) }
 }
 
@@ -70,8 +87,43 @@ pub fn Cluster.completed(self) -> List<Entry> {
   entries
 }
 
+// An entry answers the request whose turn it has.
+pub proof fn entry_answers_request(cluster: Cluster, turn: Turn) {
+  about cluster.entry_at(turn)
+
+  claim if cluster.entry_at(turn) is some(entry) {
+    cluster.request_at(turn) is some(request)
+      and entry.outcome.answers(request)
+      and entry.stamp.shop == turn.shop
+  }
+}
+
+// No entry answers two requests, and no two orders have one ticket.
+pub proof fn entries_differ(cluster: Cluster, a: Turn, b: Turn) {
+  require a != b
+
+  claim if cluster.entry_at(a) is some(x) and cluster.entry_at(b) is some(y) { x.is_apart_from(y) }
+}
+
+pub proof fn keeps_one_book(cluster: Cluster, entries: [Entry]) {
+  require every entry: Entry {
+    entries.has(entry) == any turn: Turn { cluster.entry_at(turn) == entry }
+  }
+
+  claim book.is_one_book(entries)
+
+  prove every entry: Entry { entries.has(entry) == is_completed(cluster.shops, entry) } by {
+    completed_entry_has_a_turn(cluster, entry)
+  }
+
+  prove every entry in entries { is_right(entry.outcome, book.before(entry.stamp, entries)) } by {
+    completed_entry_is_right(cluster.shops, cluster.plan, entry, book.before(entry.stamp, entries))
+  }
+}
+
 fn Cluster.post(edit self, take sent: List<Envelope>) {
   proved require every envelope in sent { is_true(@shops, envelope.from, envelope.message) }
+  claim identical(@shops, old @shops) and @plan == old @plan
 
   for envelope in take sent {
     @in_flight[@sent_count] = envelope
@@ -80,6 +132,13 @@ fn Cluster.post(edit self, take sent: List<Envelope>) {
 }
 
 pub fn Cluster.submit(edit self, shop: ShopId, take request: Request) -> ignorable Turn {
+  claim @plan == old @plan and result.shop == shop and (old self).request_at(result) is none
+  claim every turn: Turn {
+    @request_at(turn) == if turn == result { request } else { (old self).request_at(turn) }
+  }
+
+  claim every turn: Turn { @entry_at(turn) == (old self).entry_at(turn) }
+
   operation = request.operation()
   position = @shops[shop].desks[Int(operation)].asked_count()
   sent = @shops[shop].submit(request)
@@ -88,15 +147,30 @@ pub fn Cluster.submit(edit self, shop: ShopId, take request: Request) -> ignorab
 }
 
 pub fn Cluster.tick(edit self, shop: ShopId, dice: Size) {
+  claim @has_served_the_same(old self)
+
   sent = @shops[shop].tick(dice)
   @post(sent)
 }
 
-pub fn Cluster.lose_power(edit self, shop: ShopId) { @shops[shop].lose_power() }
+pub fn Cluster.lose_power(edit self, shop: ShopId) {
+  claim @has_served_the_same(old self)
+
+  @shops[shop].lose_power()
+}
 
 // Returns the request that this completes, if there is one. The message stays in flight, so it can
 // be delivered again.
 pub fn Cluster.deliver(edit self, number: Int) -> ignorable (Turn, Entry)? {
+  claim @plan == old @plan and every turn: Turn { @request_at(turn) == (old self).request_at(turn) }
+  claim every turn: Turn {
+    if result is some((served, entry)) and served == turn {
+      (old self).entry_at(turn) is none and @entry_at(turn) == entry
+    } else {
+      @entry_at(turn) == (old self).entry_at(turn)
+    }
+  }
+
   envelope = @in_flight.get(number) else panic("no such message is in flight")
   shop = envelope.to
   operation = envelope.message.stamp().operation
@@ -108,4 +182,8 @@ pub fn Cluster.deliver(edit self, number: Int) -> ignorable (Turn, Entry)? {
   (Turn { shop, operation, position }, entry)
 }
 
-pub fn Cluster.discard(edit self, number: Int) { @in_flight.swap_remove(number) }
+pub fn Cluster.discard(edit self, number: Int) {
+  claim @has_served_the_same(old self)
+
+  @in_flight.swap_remove(number)
+}

@@ -31,6 +31,24 @@ pub type Note =
   | still_waits(job: Size, Obstacle)
 
 pub type Run { pub readonly jobs: List<Job>, pub readonly log: List<(Duration, Note)> }
+  // The outcomes that customers were given make one book.
+  claim book.is_one_book(entries_of(@jobs))
+
+  // Each is its own shop's answer to its own request.
+  claim every job in @jobs {
+    if job.completion is some(done) {
+      done.entry.outcome.answers(job.request) and done.entry.stamp.shop == job.shop
+    }
+  }
+  claim every i, job in @jobs {
+    every j in 0..i {
+      if job.entry() is some(a) and @jobs[j].entry() is some(b) { a.is_apart_from(b) }
+    }
+  }
+
+pub spec fn Job.entry(self) -> Entry? { @completion?.entry }
+
+pub spec fn entries_of(jobs: [Job]) -> [Entry] { jobs.filter_map(job => job.entry()) }
 
 pub type Ledger {
   pub readonly cluster: Cluster,
@@ -39,6 +57,35 @@ pub type Ledger {
   pub readonly jobs: List<Job> = [],
   pub readonly log: List<(Duration, Note)> = [],
   jobs_by_turn: Map<Turn, Size> = Map(),
+}
+  // No job is dropped. It's at its shop's door, or else it has a turn, and that turn's entry.
+  claim @doors.size == @cluster.plan.shops
+  claim every index, job in @jobs {
+    job.shop < @doors.size and match job.turn {
+      none => job.completion is none and @doors[job.shop].has(index)
+      some(turn) => @jobs_by_turn.get(turn) == index
+        and turn.shop == job.shop
+        and @cluster.request_at(turn) == job.request
+        and @cluster.entry_at(turn) == job.entry()
+    }
+  }
+
+  // The shops serve nothing else, and are given no job twice.
+  claim every turn: Turn {
+    if @cluster.request_at(turn) is not none { @jobs_by_turn.has(turn) }
+  }
+  claim every turn, index in @jobs_by_turn { index < @jobs.size and @jobs[index].turn == turn }
+  claim every shop, door in @doors {
+    every index in door {
+      index < @jobs.size and @jobs[index].shop == shop and @jobs[index].turn is none
+    }
+  }
+  claim every door in @doors { is_rising(door.items()) }
+
+spec fn is_rising(jobs: [Size]) -> Bool {
+  every j in 0..jobs.size {
+    every i in 0..j { jobs[i] < jobs[j] }
+  }
 }
 
 pub fn Ledger.new(plan: Plan) -> Ledger {
@@ -60,6 +107,8 @@ pub fn Ledger.ask(edit self, shop: ShopId, take request: Request) {
 // Gives the shop the first job at its door.
 fn Ledger.let_one_in(edit self, shop: ShopId) {
   job = @doors[shop].pop_front() else panic("nobody is at the door")
+  prove @doors[shop].items() == (old @doors)[shop].items()[1..]
+  prove is_rising(@doors[shop].items())
   turn = @cluster.submit(shop, @jobs[job].request)
   @jobs[job].turn = turn
   @jobs_by_turn[turn] = job
@@ -90,4 +139,25 @@ pub fn Ledger.note(edit self, take note: Note) {
   @log.push((@now, note))
 }
 
-pub fn Ledger.into_run(take self) -> Run { Run { jobs: @jobs, log: @log } }
+pub fn Ledger.into_run(take self) -> Run {
+  claim result.jobs == @jobs and result.log == @log
+
+  proof {
+    prove every entry: Entry {
+      entries_of(@jobs).has(entry) == any turn: Turn { @cluster.entry_at(turn) == entry }
+    }
+
+    cluster.keeps_one_book(@cluster, entries_of(@jobs))
+    prove every a: Turn {
+      every b: Turn {
+        if a != b and @cluster.entry_at(a) is some(x) and @cluster.entry_at(b) is some(y) {
+          x.is_apart_from(y)
+        }
+      }
+    } by {
+      cluster.entries_differ(@cluster, a, b)
+    }
+  }
+
+  Run { jobs: @jobs, log: @log }
+}

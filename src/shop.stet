@@ -55,9 +55,17 @@ pub spec fn Shop.follows(self, before: Shop, received: Said?, sent: [Envelope]) 
     }
 }
 
+// No desk has been asked or has completed anything since.
+pub spec fn Shop.has_served_the_same(self, before: Shop) -> Bool {
+  every at in 0..4 {
+    @desks[at].asked == before.desks[at].asked
+      and @desks[at].completed == before.desks[at].completed
+  }
+}
+
 pub fn Shop.new(plan: Plan, id: ShopId) -> Shop {
   claim result.id == id and result.plan == plan
-  claim every desk in result.desks { desk.heard.is_empty() }
+  claim every desk in result.desks { desk.heard.is_empty() and desk.asked.is_empty() }
   claim every entry: Entry { not result.keeper.holds(entry) }
 
   desks = Operation.all.map(operation => Desk.new(plan, id, operation))
@@ -88,7 +96,7 @@ pub fn Shop.receive(edit self, envelope: Envelope) -> List<Envelope> {
 
 // Asks again whatever hasn't been answered. Any shop that knows a verdict may pass it on.
 pub fn Shop.tick(edit self, dice: Size) -> List<Envelope> {
-  claim @follows(old self, none, result)
+  claim @follows(old self, none, result) and @has_served_the_same(old self)
 
   var sent = List<Envelope>()
   for edit desk in @desks { sent.append(desk.tick(dice)) }
@@ -100,7 +108,7 @@ pub fn Shop.tick(edit self, dice: Size) -> List<Envelope> {
 }
 
 pub fn Shop.lose_power(edit self) {
-  claim @follows(old self, none, [])
+  claim @follows(old self, none, []) and @has_served_the_same(old self)
 
   for edit desk in @desks { desk.lose_power() }
 }

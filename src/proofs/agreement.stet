@@ -98,3 +98,15 @@ proof fn completed_entry_is_right(shops: [Shop], plan: Plan, entry: Entry, earli
     unseen_entries_dont_matter(entry.outcome, past, earlier)
   }
 }
+
+proof fn completed_entry_has_a_turn(cluster: Cluster, entry: Entry) {
+  claim is_completed(cluster.shops, entry) == any turn: Turn { cluster.entry_at(turn) == entry }
+
+  if is_completed(cluster.shops, entry) {
+    spec desk = cluster.shops[entry.stamp.shop].desks[Int(entry.stamp.operation)]
+    if desk.completed.find(entry) is some(position) {
+      spec turn = Turn { shop: entry.stamp.shop, operation: entry.stamp.operation, position }
+      prove cluster.entry_at(turn) == entry
+    }
+  }
+}
