@@ -2,7 +2,7 @@
 import ./book { Entry, Request, ShopId, Stamp }
 import ./cluster { Cluster, Turn }
 import ./quorums { Plan }
-import ./scenario { Outage }
+import ./scenario { Outage, Step }
 
 // Why a request is waiting. Only the simulation can tell: a shop just hears nothing.
 pub type Obstacle =
@@ -45,10 +45,28 @@ pub type Run { pub readonly jobs: List<Job>, pub readonly log: List<(Duration, N
       if job.entry() is some(a) and @jobs[j].entry() is some(b) { a.is_apart_from(b) }
     }
   }
+  claim tells_each_completion(@log, @jobs)
 
 pub spec fn Job.entry(self) -> Entry? { @completion?.entry }
 
 pub spec fn entries_of(jobs: [Job]) -> [Entry] { jobs.filter_map(job => job.entry()) }
+
+// The steps of a scenario that would ask for these jobs.
+pub spec fn steps_of(jobs: [Job]) -> [Step] {
+  jobs.map(job => Step { at: job.asked_at, action: :ask(job.shop, job.request) })
+}
+
+// The log has each completed job once, at the time of its completion, and calls no other completed.
+spec fn tells_each_completion(log: [(Duration, Note)], jobs: [Job]) -> Bool {
+  (every index, job in jobs {
+    if job.completion is some(done) { log.has((done.at, :completed(index))) }
+  })
+    and every line, (at, note) in log {
+      if note is :completed(index) {
+        jobs.get(index)?.completion?.at == at and every above in 0..line { log[above].1 != note }
+      }
+    }
+}
 
 pub type Ledger {
   pub readonly cluster: Cluster,
@@ -81,6 +99,10 @@ pub type Ledger {
     }
   }
   claim every door in @doors { is_rising(door.items()) }
+  claim tells_each_completion(@log, @jobs)
+
+  // What was asked never changes.
+  claim every method except [ask] { steps_of(@jobs) == steps_of(old @jobs) }
 
 spec fn is_rising(jobs: [Size]) -> Bool {
   every j in 0..jobs.size {
@@ -100,6 +122,8 @@ pub fn Ledger.advance_to(edit self, now: Duration) {
 
 // Adds a job, which waits at the shop's door.
 pub fn Ledger.ask(edit self, shop: ShopId, take request: Request) {
+  claim steps_of(@jobs) == steps_of(old @jobs) + [Step { at: @now, action: :ask(shop, request) }]
+
   @doors[shop].push_back(@jobs.size)
   @jobs.push(Job { shop, request, asked_at: @now })
 }

@@ -1,11 +1,11 @@
 // Plays a scenario on a cluster, in simulated time, and logs what happens.
 import random
 import ./book { Request, ShopId }
-import ./ledger { Ledger, Obstacle, Run }
+import ./ledger { Job, Ledger, Note, Obstacle, Run, steps_of }
 import ./network { Network }
 import ./operations { must_see }
 import ./quorums { Plan }
-import ./scenario { Action, Outage, Scenario }
+import ./scenario { Action, Outage, Scenario, Step }
 
 const fastest_message_ms = 10
 const slowest_message_ms = 80
@@ -35,6 +35,7 @@ type Simulation {
   scheduled_count: Int = 0,
   routed_count: Int = 0,  // How many of the cluster's messages have been scheduled or lost.
 }
+  claim every method except [ask, act] { steps_of(@ledger.jobs) == steps_of(old @ledger.jobs) }
 
 fn Simulation.new(plan: Plan, loss: Percent, seed: Int) -> Simulation {
   Simulation {
@@ -160,7 +161,16 @@ fn Simulation.act(edit self, action: Action) {
   }
 }
 
+spec fn tells_what_still_waits(log: [(Duration, Note)], jobs: [Job]) -> Bool {
+  every index, job in jobs {
+    job.completion is not none
+      or any (_, note) in log { note is :still_waits(waiting, _) and waiting == index }
+  }
+}
+
 fn Simulation.finish(edit self) {
+  claim tells_what_still_waits(@ledger.log, @ledger.jobs)
+
   loop {
     logged = @ledger.log.size
     @run_until(@ledger.now + final_wait)
@@ -168,6 +178,8 @@ fn Simulation.finish(edit self) {
   }
 
   for job in 0..@ledger.jobs.size {
+    invariant job <= @ledger.jobs.size and tells_what_still_waits(@ledger.log, @ledger.jobs[..job])
+
     if @ledger.jobs[job].completion is none {
       @ledger.note(:still_waits(job, @obstacle(job) else :slow_network))
     }
@@ -178,8 +190,15 @@ fn Simulation.finish(edit self) {
 pub fn play(scenario: Scenario, plan: Plan, loss: Percent, seed: Int) -> Run {
   require plan.shops == scenario.shops.size
 
+  // The run has the scenario's requests and no others, and tells what became of each.
+  claim steps_of(result.jobs) == scenario.steps.filter(step => step.action is :ask(_, _))
+  claim tells_what_still_waits(result.log, result.jobs)
+
   var simulation = Simulation.new(plan, loss, seed)
-  for step in scenario.steps {
+  for at, step in scenario.steps {
+    invariant steps_of(simulation.ledger.jobs)
+      == scenario.steps[..at].filter(each => each.action is :ask(_, _))
+
     simulation.run_until(step.at)
     simulation.act(step.action)
   }
