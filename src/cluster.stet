@@ -171,6 +171,13 @@ pub fn Cluster.deliver(edit self, number: Int) -> ignorable (Turn, Entry)? {
     }
   }
 
+  // Nothing is completed behind the back of a completed operation that had to see it.
+  claim every turn: Turn {
+    if result is some((_, entry)) and (old self).entry_at(turn) is some(reader) {
+      not reader.stamp.depends_on(entry.stamp)
+    }
+  }
+
   envelope = @in_flight.get(number) else panic("no such message is in flight")
   shop = envelope.to
   operation = envelope.message.stamp().operation
@@ -179,6 +186,14 @@ pub fn Cluster.deliver(edit self, number: Int) -> ignorable (Turn, Entry)? {
   @post(sent)
 
   entry = try @shops[shop].desks[Int(operation)].completed.get(position)
+  prove is_completed(@shops, entry) and not is_completed(old @shops, entry)
+  prove stays_true(old @shops, @shops)
+  prove every reader: Entry {
+    if is_completed(old @shops, reader) { not reader.stamp.depends_on(entry.stamp) }
+  } by {
+    reader_was_completed_last(old @shops, @shops, @plan, reader, entry)
+  }
+
   (Turn { shop, operation, position }, entry)
 }
 

@@ -46,6 +46,7 @@ pub type Run { pub readonly jobs: List<Job>, pub readonly log: List<(Duration, N
     }
   }
   claim tells_each_completion(@log, @jobs)
+  claim sees_only_the_past(@jobs)
 
 pub spec fn Job.entry(self) -> Entry? { @completion?.entry }
 
@@ -66,6 +67,19 @@ spec fn tells_each_completion(log: [(Duration, Note)], jobs: [Job]) -> Bool {
         jobs.get(index)?.completion?.at == at and every above in 0..line { log[above].1 != note }
       }
     }
+}
+
+// By the clock, whatever an outcome depends on was completed no later than it was.
+spec fn sees_only_the_past(jobs: [Job]) -> Bool {
+  every reader in jobs {
+    every writer in jobs {
+      if reader.completion is some(a)
+          and writer.completion is some(b)
+          and a.entry.stamp.depends_on(b.entry.stamp) {
+        b.at <= a.at
+      }
+    }
+  }
 }
 
 pub type Ledger {
@@ -100,6 +114,10 @@ pub type Ledger {
   }
   claim every door in @doors { is_rising(door.items()) }
   claim tells_each_completion(@log, @jobs)
+  claim sees_only_the_past(@jobs)
+  claim every job in @jobs {
+    job.asked_at <= @now and if job.completion is some(done) { job.asked_at <= done.at <= @now }
+  }
 
   // What was asked never changes.
   claim every method except [ask] { steps_of(@jobs) == steps_of(old @jobs) }

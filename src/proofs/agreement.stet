@@ -110,3 +110,42 @@ proof fn completed_entry_has_a_turn(cluster: Cluster, entry: Entry) {
     }
   }
 }
+
+spec fn stays_true(before: [Shop], after: [Shop]) -> Bool {
+  every from: ShopId {
+    every message: Message {
+      if is_true(before, from, message) { is_true(after, from, message) }
+    }
+  }
+}
+
+// The histories that the reader was given are as good later as they were then. So they have every
+// entry that it will ever depend on, and those had been completed.
+proof fn reader_was_completed_last(
+  before: [Shop],
+  after: [Shop],
+  plan: Plan,
+  reader: Entry,
+  entry: Entry,
+) {
+  require is_sound(before, plan), is_sound(after, plan), stays_true(before, after)
+  require is_completed(before, reader), is_completed(after, entry)
+
+  claim if reader.stamp.depends_on(entry.stamp) { is_completed(before, entry) }
+
+  if not reader.stamp.depends_on(entry.stamp) { return }
+  spec desk = before[reader.stamp.shop].desks[Int(reader.stamp.operation)]
+  spec reads = plan.quorum(reader.stamp.operation).reads
+  prove reads > 0 and is_decided(desk.heard, reader, reads)
+  prove every said in desk.heard { is_true(before, said.from, said.message) }
+  prove every said in desk.heard { is_true(after, said.from, said.message) }
+  prove every readers: Set<ShopId> {
+    every past: List<Entry> {
+      if readers.size >= reads and is_gathered(desk.heard, reader.stamp, readers, past) {
+        is_completed(before, entry)
+      }
+    }
+  } by {
+    reader_sees(after, plan, desk.heard, reader.stamp, readers, past, entry)
+  }
+}
