@@ -1,10 +1,10 @@
 // All the shops, and the messages between them. Its caller plays the network, and may take these
 // steps in any order.
 
-part proofs/agreement
+part proofs/agreement, proofs/clock
 
 import ./book { Entry, Outcome, Request, ShopId, Stamp, is_right }
-import ./evidence { Said, is_decided, is_gathered, is_recorded, is_written }
+import ./evidence { Submission, Said, is_decided, is_gathered, is_recorded, is_written }
 import ./messages { Envelope, Message, Verdict }
 import ./operations { Operation, must_see }
 import ./quorums { Plan }
@@ -23,6 +23,27 @@ pub type Cluster {
   // Whatever a shop believes, or a message says, is true.
   claim is_sound(@shops, @plan)
   claim every _, envelope in @in_flight { is_true(@shops, envelope.from, envelope.message) }
+
+  // A roll call's answers are newer than its request, and no keeper's time has gone back since.
+  claim every _, envelope in @in_flight { is_timely(@shops, envelope.from, envelope.message) }
+  claim times_have_passed(@shops)
+
+spec fn is_timely(shops: [Shop], from: ShopId, message: Message) -> Bool {
+  if message is :roll_call(stamp) | :present(stamp, _) {
+    stamp.shop < shops.size and shops[stamp.shop].is_timely(from, message)
+  }
+}
+
+spec fn times_have_passed(shops: [Shop]) -> Bool {
+  every shop in shops {
+    every desk in shop.desks {
+      every asked in desk.asked {
+        asked.times.size == shops.size
+          and every id, time in asked.times { time <= shops[id].keeper.latest_time }
+      }
+    }
+  }
+}
 
 // A verdict is true if the entry's own shop attests it, and any other message if its sender does.
 spec fn is_true(shops: [Shop], from: Int, message: Message) -> Bool {
@@ -47,7 +68,7 @@ spec fn is_sound(shops: [Shop], plan: Plan) -> Bool {
   }
 }
 
-pub spec fn Cluster.request_at(self, turn: Turn) -> Request? {
+pub spec fn Cluster.submission_at(self, turn: Turn) -> Submission? {
   (try @shops.get(turn.shop)).desks[Int(turn.operation)].asked.get(turn.position)
 }
 
@@ -55,15 +76,24 @@ pub spec fn Cluster.entry_at(self, turn: Turn) -> Entry? {
   (try @shops.get(turn.shop)).desks[Int(turn.operation)].completed.get(turn.position)
 }
 
+// The entry's write quorum had recorded it by the time of this turn's request.
+pub spec fn Cluster.was_asked_after(self, turn: Turn, entry: Entry) -> Bool {
+  @submission_at(turn) is some(asked) and has_spread(asked, @plan, entry)
+}
+
+spec fn has_spread(asked: Submission, plan: Plan, entry: Entry) -> Bool {
+  asked.had_reached(entry.stamp.time, plan.quorum(entry.stamp.operation).writes)
+}
+
 // Nothing has been asked or completed since.
 pub spec fn Cluster.has_served_the_same(self, before: Cluster) -> Bool {
   @plan == before.plan and every turn: Turn {
-    @request_at(turn) == before.request_at(turn) and @entry_at(turn) == before.entry_at(turn)
+    @submission_at(turn) == before.submission_at(turn) and @entry_at(turn) == before.entry_at(turn)
   }
 }
 
 pub fn Cluster.new(plan: Plan) -> Cluster {
-  claim result.plan == plan and every turn: Turn { result.request_at(turn) is none }
+  claim result.plan == plan and every turn: Turn { result.submission_at(turn) is none }
 
   Cluster { plan, shops: List.filled_by(plan.shops, id => Shop.new(plan, id)) }
 }
@@ -92,8 +122,8 @@ pub proof fn entry_answers_request(cluster: Cluster, turn: Turn) {
   about cluster.entry_at(turn)
 
   claim if cluster.entry_at(turn) is some(entry) {
-    cluster.request_at(turn) is some(request)
-      and entry.outcome.answers(request)
+    cluster.submission_at(turn) is some(asked)
+      and entry.outcome.answers(asked.request)
       and entry.stamp.shop == turn.shop
   }
 }
@@ -103,6 +133,24 @@ pub proof fn entries_differ(cluster: Cluster, a: Turn, b: Turn) {
   require a != b
 
   claim if cluster.entry_at(a) is some(x) and cluster.entry_at(b) is some(y) { x.is_apart_from(y) }
+}
+
+// An operation's stamp is later than that of any entry which it must see, and was asked after.
+pub proof fn sees_what_came_first(cluster: Cluster, turn: Turn, entry: Entry) {
+  claim if cluster.entry_at(turn) is some(reader)
+      and cluster.was_asked_after(turn, entry)
+      and must_see(reader.stamp.operation, entry.stamp.operation) {
+    entry.stamp.is_before(reader.stamp)
+  }
+
+  if cluster.entry_at(turn) is some(reader)
+      and cluster.submission_at(turn) is some(asked)
+      and has_spread(asked, cluster.plan, entry)
+      and must_see(reader.stamp.operation, entry.stamp.operation) {
+    spec needs = cluster.plan.quorum(reader.stamp.operation).needs()
+    spec writes = cluster.plan.quorum(entry.stamp.operation).writes
+    passed_time_is_later(asked, reader.stamp.time, needs, entry.stamp.time, writes)
+  }
 }
 
 pub proof fn keeps_one_book(cluster: Cluster, entries: [Entry]) {
@@ -123,6 +171,7 @@ pub proof fn keeps_one_book(cluster: Cluster, entries: [Entry]) {
 
 fn Cluster.post(edit self, take sent: List<Envelope>) {
   proved require every envelope in sent { is_true(@shops, envelope.from, envelope.message) }
+  proved require every envelope in sent { is_timely(@shops, envelope.from, envelope.message) }
   claim identical(@shops, old @shops) and @plan == old @plan
 
   for envelope in take sent {
@@ -132,16 +181,27 @@ fn Cluster.post(edit self, take sent: List<Envelope>) {
 }
 
 pub fn Cluster.submit(edit self, shop: ShopId, take request: Request) -> ignorable Turn {
-  claim @plan == old @plan and result.shop == shop and (old self).request_at(result) is none
+  claim @plan == old @plan and result.shop == shop and (old self).submission_at(result) is none
+  claim @submission_at(result) is some(asked) and asked.request == request
   claim every turn: Turn {
-    @request_at(turn) == if turn == result { request } else { (old self).request_at(turn) }
+    turn == result or @submission_at(turn) == (old self).submission_at(turn)
   }
 
   claim every turn: Turn { @entry_at(turn) == (old self).entry_at(turn) }
+  claim every turn: Turn {
+    if @entry_at(turn) is some(entry) { @was_asked_after(result, entry) }
+  }
 
   operation = request.operation()
   position = @shops[shop].desks[Int(operation)].asked_count()
-  sent = @shops[shop].submit(request)
+  spec times = latest_times(@shops)
+  prove every turn: Turn {
+    if @entry_at(turn) is some(entry) { has_spread(Submission { request, times }, @plan, entry) }
+  } by {
+    completed_entry_has_spread(self, turn, Submission { request, times })
+  }
+
+  sent = @shops[shop].submit(request, proof_only(times))
   @post(sent)
   Turn { shop, operation, position }
 }
@@ -162,7 +222,8 @@ pub fn Cluster.lose_power(edit self, shop: ShopId) {
 // Returns the request that this completes, if there is one. The message stays in flight, so it can
 // be delivered again.
 pub fn Cluster.deliver(edit self, number: Int) -> ignorable (Turn, Entry)? {
-  claim @plan == old @plan and every turn: Turn { @request_at(turn) == (old self).request_at(turn) }
+  claim @plan == old @plan
+    and every turn: Turn { @submission_at(turn) == (old self).submission_at(turn) }
   claim every turn: Turn {
     if result is some((served, entry)) and served == turn {
       (old self).entry_at(turn) is none and @entry_at(turn) == entry

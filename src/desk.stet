@@ -3,7 +3,7 @@
 // outcome at a write quorum. One that's overtaken or hears nothing is abandoned, and the request is
 // tried again.
 import ./book { Entry, Request, ShopId, Stamp, Ticket }
-import ./evidence { Said, is_decided, is_gathered, is_recorded, is_written }
+import ./evidence { Submission, Said, is_decided, is_gathered, is_recorded, is_written }
 import ./messages { Envelope, Message, Verdict }
 import ./operations { Operation }
 import ./quorums { Plan, Quorum }
@@ -39,12 +39,12 @@ pub type Desk {
   poll: Poll = Poll {},
   setbacks: Size = 0,  // How often the first request has been overtaken.
   pub readonly heard: ProofOnly<List<Said>> = proof_only([]),
-  pub readonly asked: ProofOnly<List<Request>> = proof_only([]),  // Every request so far.
+  pub readonly asked: ProofOnly<List<Submission>> = proof_only([]),  // Every request so far.
 }
   // No request is dropped or served twice. The first ones have an answer each, and the rest wait.
   claim @asked.size == @completed.size + @queue.size
-  claim every i, entry in @completed { entry.outcome.answers(@asked[i]) }
-  claim every i, request in @queue { request == @asked[@completed.size + i] }
+  claim every i, entry in @completed { entry.outcome.answers(@asked[i].request) }
+  claim every i, request in @queue { request == @asked[@completed.size + i].request }
   claim @round is :resting or not @queue.is_empty()
 
   // Nothing is completed without both of its quorums.
@@ -65,6 +65,40 @@ pub type Desk {
   claim if @round is :recording(entry) {
     @can_record(entry) and is_recorded(@heard, entry, @poll.answered)
   }
+
+  // A stamp is later than a quorum's times were when its request was made.
+  claim every i, entry in @completed {
+    @asked[i].is_passed_by(entry.stamp.time, @plan.quorum(@stamp.operation).needs())
+  }
+  claim if @round is :calling(latest_time) {
+    @asked[@completed.size].were_before(@poll.answered, latest_time + 1)
+  }
+  claim if @round is :gathering(_) | :recording(_) { @has_late_stamp() }
+
+spec fn Desk.has_late_stamp(self) -> Bool {
+  @asked.get(@completed.size) is some(asked)
+    and asked.is_passed_by(@stamp.time, @plan.quorum(@stamp.operation).needs())
+}
+
+// Whether the desk may have called the roll with this stamp.
+spec fn Desk.has_used(self, stamp: Stamp) -> Bool {
+  @has_ended(stamp) or (stamp == @stamp and not @queue.is_empty())
+}
+
+// No roll call is ahead of the desk, so an answer to the current one is newer than its request.
+pub spec fn Desk.is_timely(self, from: ShopId, message: Message) -> Bool {
+  match message {
+    :roll_call(stamp) => @has_used(stamp)
+    :present(stamp, time) => @has_used(stamp) and (stamp != @stamp or @is_fresh(from, time))
+    else => true
+  }
+}
+
+pub spec fn Desk.is_fresh(self, from: ShopId, time: Int) -> Bool {
+  @asked.get(@completed.size) is some(asked)
+    and from < asked.times.size
+    and asked.times[from] <= time
+}
 
 spec fn has_ticket(entry: Entry, number: Int) -> Bool {
   if entry.outcome is :added(order) {
@@ -96,13 +130,16 @@ pub spec fn Desk.follows(self, before: Desk, sent: [Envelope]) -> Bool {
     and @stamp.operation == before.stamp.operation
     and @stamp.time >= before.stamp.time
     and before.completed.is_prefix_of(@completed)
+    and before.asked.is_prefix_of(@asked)
+    and (@stamp != before.stamp or @completed == before.completed)
     and (every entry: Entry {
       if before.has_ended(entry.stamp) { @completed.has(entry) == before.completed.has(entry) }
     })
     and every envelope in sent {
       envelope.from == @stamp.shop and match envelope.message {
         :verdict(entry, verdict) => @has_ruled(entry, verdict)
-        :history(_, _) | :recorded(_) => false
+        :roll_call(stamp) => @has_used(stamp)
+        :present(_, _) | :history(_, _) | :recorded(_) => false
         else => true
       }
     }
@@ -140,6 +177,7 @@ fn Desk.begin(edit self, take round: Round) -> List<Envelope> {
   proved require not @queue.is_empty()
   proved require if round is :recording(entry) { @can_record(entry) }
   proved require if round is :gathering(past) { past.is_empty() }
+  proved require round is :calling(_) or @has_late_stamp()
   claim @follows(old self, result) and @heard == old @heard
 
   @round = round
@@ -175,6 +213,7 @@ fn Desk.abandon(edit self, latest_time: Int) -> List<Envelope> {
 }
 
 fn Desk.hear_present(edit self, from: ShopId, stamp: Stamp, time: Int) -> List<Envelope> {
+  proved require stamp != @stamp or @is_fresh(from, time)
   claim @follows(old self, result) and @heard == old @heard
 
   :calling(before) = @round else return []
@@ -183,6 +222,7 @@ fn Desk.hear_present(edit self, from: ShopId, stamp: Stamp, time: Int) -> List<E
   @round = :calling(latest_time)
   if @poll.answered.size < @quorum().needs() { return [] }
   @stamp.time = max(@stamp.time, latest_time + 1)
+  prove @asked[@completed.size].were_before(@poll.answered, @stamp.time)
   if @quorum().reads > 0 { return @begin(:gathering([])) }
   @begin(:recording(@entry_after([])))
 }
@@ -222,6 +262,7 @@ fn Desk.hear_recorded(edit self, from: ShopId, entry: Entry) -> List<Envelope> {
 }
 
 pub fn Desk.hear(edit self, from: ShopId, message: Message) -> List<Envelope> {
+  proved require if message is :present(stamp, time) { stamp != @stamp or @is_fresh(from, time) }
   claim @follows(old self, result) and @heard == old @heard + [Said { from, message }]
   claim @asked == old @asked and @completed.size <= (old @completed).size + 1
 
@@ -243,13 +284,18 @@ pub fn Desk.hear(edit self, from: ShopId, message: Message) -> List<Envelope> {
   }
 }
 
-pub fn Desk.submit(edit self, take request: Request) -> List<Envelope> {
+// `times` has each keeper's latest time, which the desk itself doesn't know.
+pub fn Desk.submit(
+  edit self,
+  take request: Request,
+  times: ProofOnly<List<Int>>,
+) -> List<Envelope> {
   require request.operation() == @stamp.operation
 
   claim @follows(old self, result) and @heard == old @heard
-  claim @asked == old @asked + [request] and @completed == old @completed
+  claim @asked == old @asked + [Submission { request, times }] and @completed == old @completed
 
-  @asked = proof_only(@asked + [request])
+  @asked = proof_only(@asked + [Submission { request, times }])
   @queue.push_back(request)
   if @queue.size == 1 { @call_roll() } else { [] }
 }

@@ -4,7 +4,7 @@ import ./quorums
 // Shop 0's desk, of three shops that each operation needs two of, with one request under way.
 fn desk_with(request: Request) -> Desk {
   var desk = Desk.new(quorums.pick(3, [:close, :add, :cancel, :cut], 1), 0, request.operation())
-  expect desk.submit(request) == messages.to_all(0, 3, :roll_call(desk.stamp))
+  expect desk.submit(request, proof_only([])) == messages.to_all(0, 3, :roll_call(desk.stamp))
   desk
 }
 
@@ -75,7 +75,7 @@ fn Desk.eagerness(self) -> Int {
 
 test "a desk rests longer each time that it's overtaken, and starts afresh with the next request" {
   var desk = desk_with(:add("linen"))
-  _ = desk.submit(:add("wool"))
+  _ = desk.submit(:add("wool"), proof_only([]))
   for eagerness in [30, 20, 15, 12] {
     _ = desk.hear(1, :overtaken(desk.stamp, 0))
     expect desk.eagerness() == eagerness

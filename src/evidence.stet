@@ -1,9 +1,30 @@
 // For proofs: what a desk must have heard before it records an outcome, or completes it.
-import ./book { Entry, ShopId, Stamp, is_right }
+import ./book { Entry, Request, ShopId, Stamp, is_right }
 import ./messages { Message }
 
 // A message, and who sent it.
 pub data Said { from: ShopId, message: Message }
+
+// A request, and each keeper's latest time at the moment that a desk was given it.
+pub spec data Submission { request: Request, times: List<Int> }
+
+// A time that's later than this many of the keepers had when the request was made.
+pub spec fn Submission.is_passed_by(self, time: Int, count: Int) -> Bool {
+  any shops: Set<ShopId> { shops.size >= count and @were_before(shops, time) }
+}
+
+pub spec fn Submission.were_before(self, shops: Set<ShopId>, time: Int) -> Bool {
+  every shop in shops { shop < @times.size and @times[shop] < time }
+}
+
+// A time that this many of the keepers had reached when the request was made.
+pub spec fn Submission.had_reached(self, time: Int, count: Int) -> Bool {
+  any shops: Set<ShopId> { shops.size >= count and @were_at_or_after(shops, time) }
+}
+
+pub spec fn Submission.were_at_or_after(self, shops: Set<ShopId>, time: Int) -> Bool {
+  every shop in shops { shop < @times.size and @times[shop] >= time }
+}
 
 // `past` joins the histories that the readers gave for this stamp.
 pub spec fn is_gathered(heard: [Said], stamp: Stamp, readers: Set<ShopId>, past: [Entry]) -> Bool {

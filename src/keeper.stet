@@ -4,12 +4,15 @@ import ./book { Entry, Stamp }
 import ./messages { Message, Verdict }
 
 pub type Keeper {
-  latest_time: Int = 0,
+  pub readonly latest_time: Int = 0,
   fences: [Stamp?; 4] = [none; 4],  // For each operation, the latest stamp to have gathered here.
   pub readonly doubts: Set<Entry> = Set(),  // These are recorded, and have no verdict yet.
   verdicts: Map<Entry, Verdict> = Map(),
 }
   claim every doubt in @doubts { not @verdicts.has(doubt) }
+  claim every entry: Entry {
+    if @holds(entry) { entry.stamp.time <= @latest_time }
+  }
   claim every at, fence in @fences {
     if fence is some(reader) { Int(reader.operation) == at }
   }
@@ -103,6 +106,12 @@ pub fn Keeper.answer(edit self, message: Message) -> Message? {
         (old self).knows(entry, verdict) or message == :verdict(entry, verdict)
       }
     }
+  }
+
+  // Its time never goes back. It tells the time to whoever calls the roll, and calls none itself.
+  claim @latest_time >= old @latest_time and result is not some(:roll_call(_))
+  claim if result is some(:present(stamp, time)) {
+    message == :roll_call(stamp) and time == @latest_time
   }
 
   match message {

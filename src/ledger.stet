@@ -97,14 +97,14 @@ pub type Ledger {
       none => job.completion is none and @doors[job.shop].has(index)
       some(turn) => @jobs_by_turn.get(turn) == index
         and turn.shop == job.shop
-        and @cluster.request_at(turn) == job.request
+        and @cluster.submission_at(turn)?.request == job.request
         and @cluster.entry_at(turn) == job.entry()
     }
   }
 
   // The shops serve nothing else, and are given no job twice.
   claim every turn: Turn {
-    if @cluster.request_at(turn) is not none { @jobs_by_turn.has(turn) }
+    if @cluster.submission_at(turn) is not none { @jobs_by_turn.has(turn) }
   }
   claim every turn, index in @jobs_by_turn { index < @jobs.size and @jobs[index].turn == turn }
   claim every shop, door in @doors {

@@ -55,6 +55,28 @@ pub spec fn Shop.follows(self, before: Shop, received: Said?, sent: [Envelope]) 
     }
 }
 
+pub spec fn Shop.is_timely(self, from: ShopId, message: Message) -> Bool {
+  @desks[Int(message.stamp().operation)].is_timely(from, message)
+}
+
+// What else holds of every step. The shop's time doesn't go back, it calls no roll but its own, and
+// it answers one only when it's called, with the time that it has.
+pub spec fn Shop.keeps_time(self, before: Shop, received: Message?, sent: [Envelope]) -> Bool {
+  @keeper.latest_time >= before.keeper.latest_time
+    and (every from: ShopId {
+      every message: Message {
+        if before.is_timely(from, message) { @is_timely(from, message) }
+      }
+    })
+    and every envelope in sent {
+      match envelope.message {
+        :roll_call(stamp) => stamp.shop == @id and @is_timely(@id, envelope.message)
+        :present(stamp, time) => received == :roll_call(stamp) and time == @keeper.latest_time
+        else => true
+      }
+    }
+}
+
 // No desk has been asked or has completed anything since.
 pub spec fn Shop.has_served_the_same(self, before: Shop) -> Bool {
   every at in 0..4 {
@@ -77,14 +99,20 @@ pub fn Shop.is_busy(self) -> Bool {
   not @keeper.doubts.is_empty() or @desks.any(desk => not desk.queue.is_empty())
 }
 
-pub fn Shop.submit(edit self, take request: Request) -> List<Envelope> {
-  claim @follows(old self, none, result)
+pub fn Shop.submit(
+  edit self,
+  take request: Request,
+  times: ProofOnly<List<Int>>,
+) -> List<Envelope> {
+  claim @follows(old self, none, result) and @keeps_time(old self, none, result)
 
-  @desks[Int(request.operation())].submit(request)
+  @desks[Int(request.operation())].submit(request, times)
 }
 
 pub fn Shop.receive(edit self, envelope: Envelope) -> List<Envelope> {
+  proved require envelope.message.stamp().shop != @id or @is_timely(envelope.from, envelope.message)
   claim @follows(old self, Said { from: envelope.from, message: envelope.message }, result)
+  claim @keeps_time(old self, envelope.message, result)
 
   var sent = @desks[Int(envelope.message.stamp().operation)].hear(envelope.from, envelope.message)
   if @keeper.answer(envelope.message) is some(reply) {
@@ -96,7 +124,8 @@ pub fn Shop.receive(edit self, envelope: Envelope) -> List<Envelope> {
 
 // Asks again whatever hasn't been answered. Any shop that knows a verdict may pass it on.
 pub fn Shop.tick(edit self, dice: Size) -> List<Envelope> {
-  claim @follows(old self, none, result) and @has_served_the_same(old self)
+  claim @follows(old self, none, result) and @keeps_time(old self, none, result)
+  claim @has_served_the_same(old self)
 
   var sent = List<Envelope>()
   for edit desk in @desks { sent.append(desk.tick(dice)) }
@@ -108,7 +137,8 @@ pub fn Shop.tick(edit self, dice: Size) -> List<Envelope> {
 }
 
 pub fn Shop.lose_power(edit self) {
-  claim @follows(old self, none, []) and @has_served_the_same(old self)
+  claim @follows(old self, none, []) and @keeps_time(old self, none, [])
+  claim @has_served_the_same(old self)
 
   for edit desk in @desks { desk.lose_power() }
 }
