@@ -125,6 +125,7 @@ pub proof fn entry_answers_request(cluster: Cluster, turn: Turn) {
     cluster.submission_at(turn) is some(asked)
       and entry.outcome.answers(asked.request)
       and entry.stamp.shop == turn.shop
+      and entry.stamp.operation == asked.request.operation()
   }
 }
 

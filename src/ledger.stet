@@ -1,6 +1,10 @@
 // A cluster as its customers meet it: what each one asked for, when, and what they were told.
-import ./book { Entry, Request, ShopId, Stamp }
+
+part proofs/promises
+
+import ./book { CuttingList, Entry, Order, Outcome, Request, ShopId, Stamp, Ticket }
 import ./cluster { Cluster, Turn }
+import ./operations { must_see }
 import ./quorums { Plan }
 import ./scenario { Outage, Step }
 
@@ -37,7 +41,10 @@ pub type Run { pub readonly jobs: List<Job>, pub readonly log: List<(Duration, N
   // Each is its own shop's answer to its own request.
   claim every job in @jobs {
     if job.completion is some(done) {
-      done.entry.outcome.answers(job.request) and done.entry.stamp.shop == job.shop
+      done.entry.outcome.answers(job.request)
+        and done.entry.stamp.shop == job.shop
+        and done.entry.stamp.operation == job.request.operation()
+        and job.asked_at <= done.at
     }
   }
   claim every i, job in @jobs {
@@ -46,7 +53,7 @@ pub type Run { pub readonly jobs: List<Job>, pub readonly log: List<(Duration, N
     }
   }
   claim tells_each_completion(@log, @jobs)
-  claim sees_only_the_past(@jobs)
+  claim sees_only_the_past(@jobs) and follows_the_clock(@jobs)
 
 pub spec fn Job.entry(self) -> Entry? { @completion?.entry }
 
@@ -80,6 +87,26 @@ spec fn sees_only_the_past(jobs: [Job]) -> Bool {
       }
     }
   }
+}
+
+// Where either of two jobs must see the other, and one was completed before the other was asked
+// for, that one comes first in the book.
+spec fn follows_the_clock(jobs: [Job]) -> Bool {
+  every first in jobs {
+    every second in jobs {
+      if first.precedes(second) and first.entry() is some(a) and second.entry() is some(b) {
+        if must_see(a.stamp.operation, b.stamp.operation)
+            or must_see(b.stamp.operation, a.stamp.operation) {
+          a.stamp.is_before(b.stamp)
+        }
+      }
+    }
+  }
+}
+
+// By the clock, this job was completed before the other was asked for.
+pub spec fn Job.precedes(self, other: Job) -> Bool {
+  @completion is some(done) and done.at < other.asked_at
 }
 
 pub type Ledger {
@@ -117,6 +144,15 @@ pub type Ledger {
   claim sees_only_the_past(@jobs)
   claim every job in @jobs {
     job.asked_at <= @now and if job.completion is some(done) { job.asked_at <= done.at <= @now }
+  }
+  claim every first in @jobs {
+    every second in @jobs {
+      if first.completion is some(done)
+          and second.turn is some(turn)
+          and done.at < second.asked_at {
+        @cluster.was_asked_after(turn, done.entry)
+      }
+    }
   }
 
   // What was asked never changes.
@@ -198,6 +234,18 @@ pub fn Ledger.into_run(take self) -> Run {
       }
     } by {
       cluster.entries_differ(@cluster, a, b)
+    }
+
+    prove every turn: Turn {
+      every entry: Entry {
+        if @cluster.entry_at(turn) is some(reader)
+            and @cluster.was_asked_after(turn, entry)
+            and must_see(reader.stamp.operation, entry.stamp.operation) {
+          entry.stamp.is_before(reader.stamp)
+        }
+      }
+    } by {
+      cluster.sees_what_came_first(@cluster, turn, entry)
     }
   }
 

@@ -58,6 +58,11 @@ test "a shop loses power at each moment of taking an order" {
   if run.completion(1).at > 9h + 10s { expect run.obstacles() is [:no_power, :in_doubt(_)] }
 }
 
+test "an order that's taken at once is on a list that's asked for in the same millisecond" {
+  run = play_text(:add, "09:00 add c linen\n09:00 add c wool\n09:00 close a")
+  expect run.completion(1).at == 9h and run.listed(2) == ["linen", "wool"]
+}
+
 test "a request whose quorum never comes back still waits at the end" {
   run = play_text(:close, "09:00 split a\n09:00 cut a\n09:00 cut b")
   expect run.completion(1).entry.outcome == :nothing_to_cut
