@@ -114,6 +114,8 @@ spec fn Desk.can_record(self, entry: Entry) -> Bool {
     and is_decided(@heard, entry, @plan.quorum(@stamp.operation).reads)
 }
 
+pub spec fn Desk.is_resting(self) -> Bool { @round is :resting }
+
 pub spec fn Desk.has_ended(self, stamp: Stamp) -> Bool {
   stamp.shop == @stamp.shop and stamp.operation == @stamp.operation and stamp.time < @stamp.time
 }
@@ -318,6 +320,7 @@ pub fn Desk.tick(edit self, dice: Size) -> List<Envelope> {
 pub fn Desk.lose_power(edit self) {
   claim @follows(old self, []) and @heard == old @heard
   claim @asked == old @asked and @completed == old @completed
+  claim @is_resting()
 
   _ = @abandon(0)
   @setbacks = 0

@@ -164,6 +164,15 @@ spec fn is_rising(jobs: [Size]) -> Bool {
   }
 }
 
+// No other shop has changed, and nor has the line at its door.
+pub spec fn Ledger.differs_only_at(self, before: Ledger, shop: ShopId) -> Bool {
+  @cluster.plan == before.cluster.plan and every other in 0..@cluster.shops.size {
+    other == shop
+      or (identical(@cluster.shops[other], before.cluster.shops[other])
+        and @doors[other] == before.doors[other])
+  }
+}
+
 pub fn Ledger.new(plan: Plan) -> Ledger {
   Ledger { cluster: Cluster.new(plan), doors: List.filled(plan.shops, Deque()) }
 }
@@ -184,6 +193,8 @@ pub fn Ledger.ask(edit self, shop: ShopId, take request: Request) {
 
 // Gives the shop the first job at its door.
 fn Ledger.let_one_in(edit self, shop: ShopId) {
+  claim @differs_only_at(old self, shop)
+
   job = @doors[shop].pop_front() else panic("nobody is at the door")
   prove @doors[shop].items() == (old @doors)[shop].items()[1..]
   prove is_rising(@doors[shop].items())
@@ -193,7 +204,13 @@ fn Ledger.let_one_in(edit self, shop: ShopId) {
 }
 
 pub fn Ledger.open_door(edit self, shop: ShopId) {
-  while not @doors[shop].is_empty() { @let_one_in(shop) }
+  claim @differs_only_at(old self, shop) and @doors[shop].is_empty()
+
+  while not @doors[shop].is_empty() {
+    invariant @differs_only_at(old self, shop)
+
+    @let_one_in(shop)
+  }
 }
 
 pub fn Ledger.deliver(edit self, message: Int) {
@@ -207,7 +224,11 @@ pub fn Ledger.discard(edit self, message: Int) { @cluster.discard(message) }
 
 pub fn Ledger.tick(edit self, shop: ShopId, dice: Size) { @cluster.tick(shop, dice) }
 
-pub fn Ledger.lose_power(edit self, shop: ShopId) { @cluster.lose_power(shop) }
+pub fn Ledger.lose_power(edit self, shop: ShopId) {
+  claim @differs_only_at(old self, shop) and @cluster.shops[shop].is_resting()
+
+  @cluster.lose_power(shop)
+}
 
 // Only a delivery can complete a job.
 pub fn Ledger.note(edit self, take note: Note) {

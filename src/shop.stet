@@ -77,6 +77,11 @@ pub spec fn Shop.keeps_time(self, before: Shop, received: Message?, sent: [Envel
     }
 }
 
+// No attempt is under way.
+pub spec fn Shop.is_resting(self) -> Bool {
+  every desk in @desks { desk.is_resting() }
+}
+
 // No desk has been asked or has completed anything since.
 pub spec fn Shop.has_served_the_same(self, before: Shop) -> Bool {
   every at in 0..4 {
@@ -138,7 +143,7 @@ pub fn Shop.tick(edit self, dice: Size) -> List<Envelope> {
 
 pub fn Shop.lose_power(edit self) {
   claim @follows(old self, none, []) and @keeps_time(old self, none, [])
-  claim @has_served_the_same(old self)
+  claim @has_served_the_same(old self) and @is_resting()
 
   for edit desk in @desks { desk.lose_power() }
 }

@@ -35,6 +35,14 @@ type Simulation {
   scheduled_count: Int = 0,
   routed_count: Int = 0,  // How many of the cluster's messages have been scheduled or lost.
 }
+  // A power cut ends all of a shop's attempts, and it begins none until the power is back. A shop
+  // that has power keeps no job at its door.
+  claim @network.shop_count() == @ledger.cluster.shops.size
+  claim every id, shop in @ledger.cluster.shops {
+    if @network.is_dark(id) { shop.is_resting() } else { @ledger.doors[id].is_empty() }
+  }
+
+  // What was asked never changes.
   claim every method except [ask, act] { steps_of(@ledger.jobs) == steps_of(old @ledger.jobs) }
 
 fn Simulation.new(plan: Plan, loss: Percent, seed: Int) -> Simulation {
@@ -97,7 +105,24 @@ fn Simulation.obstacle(self, job: Size) -> Obstacle? {
   :in_doubt(doubts[0])
 }
 
+// An event only reaches a shop that has power, and a message only over a link that's up as it
+// arrives.
+spec fn Simulation.reaches(self, event: Event, shop: ShopId) -> Bool {
+  not @network.is_dark(shop) and match event {
+    :arrival(message) => @ledger.cluster.in_flight.get(message) is some(envelope)
+      and envelope.to == shop
+      and @network.links(envelope.from, shop)
+    :tick(ticking) => ticking == shop
+    :check_on(_) => false
+  }
+}
+
 fn Simulation.happen(edit self, event: Event) {
+  claim identical(@network, old @network)
+  claim every id, shop in @ledger.cluster.shops {
+    identical(shop, (old @ledger).cluster.shops[id]) or (old self).reaches(event, id)
+  }
+
   match event {
     :arrival(message) => {
       to = @ledger.cluster.in_flight[message].to
@@ -119,6 +144,8 @@ fn Simulation.happen(edit self, event: Event) {
 }
 
 fn Simulation.run_until(edit self, end: Duration) {
+  claim @ledger.now == end
+
   while @agenda.peek() is some(next) and next.at <= end {
     scheduled = @agenda.pop(is_sooner) else panic("the agenda isn't empty")
     @ledger.advance_to(scheduled.at)
@@ -129,6 +156,9 @@ fn Simulation.run_until(edit self, end: Duration) {
 }
 
 fn Simulation.ask(edit self, shop: ShopId, take request: Request) {
+  claim steps_of(@ledger.jobs)
+    == steps_of(old @ledger.jobs) + [Step { at: (old @ledger).now, action: :ask(shop, request) }]
+
   job = @ledger.jobs.size
   @ledger.ask(shop, request)
   if @network.has_power(shop) { @ledger.open_door(shop) }
@@ -145,9 +175,32 @@ fn Simulation.change(edit self, outage: Outage) {
   @network.apply(outage)
   @ledger.note(:changed(outage, @network.groups()))
   match outage {
-    :power_off(shops) => for shop in shops { @ledger.lose_power(shop) }
+    :power_off(shops) => for at, shop in shops {
+      invariant @network.shop_count() == @ledger.cluster.shops.size
+      invariant every id, each in @ledger.cluster.shops {
+        if @network.is_dark(id) {
+          each.is_resting() or shops[at..].has(id)
+        } else {
+          @ledger.doors[id].is_empty()
+        }
+      }
+
+      @ledger.lose_power(shop)
+    }
     :power_on(shops) => {
-      for shop in shops { @ledger.open_door(shop) }
+      for at, shop in shops {
+        invariant @network.shop_count() == @ledger.cluster.shops.size
+        invariant every id, each in @ledger.cluster.shops {
+          if @network.is_dark(id) {
+            each.is_resting()
+          } else {
+            @ledger.doors[id].is_empty() or shops[at..].has(id)
+          }
+        }
+
+        @ledger.open_door(shop)
+      }
+
       for shop in shops { @follow_up(shop) }
     }
     :split(_) | :join => {}
@@ -155,6 +208,11 @@ fn Simulation.change(edit self, outage: Outage) {
 }
 
 fn Simulation.act(edit self, action: Action) {
+  claim steps_of(@ledger.jobs) == match action {
+    :ask(_, _) => steps_of(old @ledger.jobs) + [Step { at: (old @ledger).now, action }]
+    :change(_) => steps_of(old @ledger.jobs)
+  }
+
   match action {
     :ask(shop, request) => @ask(shop, request)
     :change(outage) => @change(outage)
@@ -201,6 +259,7 @@ pub fn play(scenario: Scenario, plan: Plan, loss: Percent, seed: Int) -> Run {
 
     simulation.run_until(step.at)
     simulation.act(step.action)
+    prove scenario.steps[..at + 1] == scenario.steps[..at] + [step]
   }
 
   simulation.finish()
