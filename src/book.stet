@@ -94,6 +94,22 @@ pub spec fn is_open(past: [Entry], order: Order) -> Bool {
     and not was_listed(past, order.ticket)
 }
 
+spec fn has_no_repeats(orders: [Order]) -> Bool {
+  every i, order in orders {
+    every j in 0..i { orders[j] != order }
+  }
+}
+
+// Lists are numbered 1, 2, 3 and so on.
+spec fn is_next_number(past: [Entry], number: Int) -> Bool {
+  number >= 1
+    and (every entry in past {
+      if entry.outcome is :closed(list) { list.number < number }
+    })
+    and (number == 1
+      or any entry in past { entry.outcome is :closed(list) and list.number == number - 1 })
+}
+
 // What it means for an outcome to be right, when `past` is all that was completed before it.
 pub spec fn is_right(outcome: Outcome, past: [Entry]) -> Bool {
   match outcome {
@@ -105,10 +121,12 @@ pub spec fn is_right(outcome: Outcome, past: [Entry]) -> Bool {
         and list.number == number
         and any order in list.orders { order.ticket == ticket }
     }
-    :closed(list) => (every order in list.orders { is_open(past, order) }) and every entry in past {
-      (if entry.outcome is :added(order) and is_open(past, order) { list.orders.has(order) })
-        and if entry.outcome is :closed(earlier) { earlier.number < list.number }
-    }
+    :closed(list) => (every order in list.orders { is_open(past, order) })
+      and has_no_repeats(list.orders)
+      and is_next_number(past, list.number)
+      and every entry in past {
+        if entry.outcome is :added(order) and is_open(past, order) { list.orders.has(order) }
+      }
     :cut(list) => (any entry in past { entry.outcome == :closed(list) })
       and not was_cut(past, list.number)
       and every entry in past {
@@ -168,6 +186,7 @@ fn settled_tickets(past: [Entry]) -> Set<Ticket> {
 
 fn open_orders(past: [Entry]) -> List<Order> {
   claim every order: Order { result.has(order) == is_open(past, order) }
+  claim has_no_repeats(result)
 
   settled = settled_tickets(past)
   var orders = Set<Order>()

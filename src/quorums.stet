@@ -10,7 +10,11 @@ pub type Ranking = List<Operation> where it.size == 4 and Operation.all.all(each
 pub data Quorum { reads: Int, writes: Int }
 
 // The same shops can be read and written, so the larger size is how many have to be reachable.
-pub fn Quorum.needs(self) -> Int { max(@reads, @writes) }
+pub fn Quorum.needs(self) -> Int {
+  claim result >= @reads and result >= @writes and (result == @reads or result == @writes)
+
+  max(@reads, @writes)
+}
 
 // A quorum for each operation.
 pub type Plan { pub readonly shops: ShopCount, quorums: [Quorum; 4] }
@@ -30,11 +34,15 @@ pub spec fn is_safe(quorums: [Quorum; 4], shops: Int) -> Bool {
 pub fn Plan.quorum(self, operation: Operation) -> Quorum { @quorums[Int(operation)] }
 
 pub fn Plan.can_proceed(self, operation: Operation, reachable: Int) -> Bool {
+  claim result == (reachable >= @quorum(operation).reads and reachable >= @quorum(operation).writes)
+
   reachable >= @quorum(operation).needs()
 }
 
 // Puts the operations that the owner left out last. Returns none if one is named twice.
 pub fn complete_ranking(named: [Operation]) -> Ranking? {
+  claim if result is some(ranking) { named.is_prefix_of(ranking) }
+
   Ranking.of(named + Operation.all.filter(operation => not named.has(operation)))
 }
 
