@@ -109,6 +109,24 @@ test "an operation proceeds exactly when its quorum can be reached, and otherwis
   trial.expect_all_served_rightly()
 }
 
+test "a shop in doubt learns the verdict from another, while the entry's own shop is away" {
+  var trial = Trial.new(3, [:close], 1, 0)
+  trial.ask(0, :add("linen"))
+  while trial.cluster.in_flight.keys().min() is some(number) {
+    envelope = trial.cluster.in_flight[number]
+    if not (envelope.to == 2 and envelope.message is :verdict(_, _)) {
+      trial.cluster.deliver(number)
+    }
+
+    trial.cluster.discard(number)
+  }
+
+  expect trial.cluster.shops[2].keeper.doubts.size == 1
+  trial.ask(1, :close)
+  trial.settle([1, 2])
+  trial.expect_all_served_rightly()
+}
+
 // Shops 0 and 1 tick in turn. A message arrives at once, except that a request to record is held
 // back until the other shop has had its turn, which is the worst moment for it.
 fn Trial.play_rivals(edit self, dice_sides: Size) {

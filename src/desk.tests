@@ -62,6 +62,17 @@ test "an abandoned attempt is never completed, and its request is tried again" {
   expect desk.tick(0) == messages.to_all(0, 3, :roll_call(desk.stamp))
 }
 
+test "each new answer renews a desk's patience, and it tells every shop when that runs out" {
+  var desk = recording_desk()
+  for _ in 1..patience { _ = desk.tick(0) }
+  _ = desk.hear(1, :recorded(added(0)))
+  for _ in 1..patience {
+    expect desk.tick(0).all(each => each.message == :record(added(0)))
+  }
+
+  expect desk.tick(0) == messages.to_all(0, 3, :verdict(added(0), :abandoned))
+}
+
 // Of 60 throws of the dice, how many would make the desk call the roll.
 fn Desk.eagerness(self) -> Int {
   var count = 0

@@ -179,22 +179,32 @@ fn any_action(edit rng: random.Rng, shops: Int) -> Action {
 
 type FewShops = Int where 1 <= it <= 5
 
-test "a busy, stormy minute keeps one book, and serves nothing without its quorum" (
-  shops: FewShops,
-  first: Operation,
-  seed: Int,
-) {
-  set_time_limit(120s)
+fn stormy_steps(shops: Int, seed: Int) -> List<Step> {
   var rng = random.new(seed), steps = List<Step>(), at = 9h
   for _ in 0..60 {
     at += Duration.from_ms(rng.below(400))
     steps.push(Step { at, action: any_action(edit rng, shops) })
   }
 
+  steps
+}
+
+fn play_steps(steps: [Step], plan: Plan, loss: Percent, seed: Int) -> Run {
+  names = List.filled_by(plan.shops, shop => "shop{shop}")
+  play(Scenario { shops: names, steps }, plan, loss, seed)
+}
+
+test "a busy, stormy minute keeps one book, and serves nothing without its quorum" (
+  shops: FewShops,
+  first: Operation,
+  seed: Int,
+) {
+  set_time_limit(120s)
+  var steps = stormy_steps(shops, seed)
+  at = steps[steps.size - 1].at
   steps.push(Step { at, action: :change(:join) })
   steps.push(Step { at, action: :change(:power_on(List.filled_by(shops, shop => shop))) })
-  names = List.filled_by(shops, shop => "shop{shop}")
-  run = play(Scenario { shops: names, steps }, plan_for(shops, first), 20, seed)
+  run = play_steps(steps, plan_for(shops, first), 20, seed)
   expect_quorums_were_reached(run, steps, plan_for(shops, first))
 
   var served = List<Served>()
@@ -209,9 +219,93 @@ test "a busy, stormy minute keeps one book, and serves nothing without its quoru
   model.expect_one_book(served)
 }
 
+test "when a storm never lifts, a request is left waiting only for the reason that's given" (
+  shops: FewShops,
+  first: Operation,
+  seed: Int,
+) {
+  set_time_limit(120s)
+  steps = stormy_steps(shops, seed)
+  plan = plan_for(shops, first)
+  run = play_steps(steps, plan, 0, seed)
+  expect_quorums_were_reached(run, steps, plan)
+  for (_, note) in run.log {
+    :still_waits(index, obstacle) = note else continue
+    job = run.jobs[index]
+    operation = job.request.operation()
+    reachable = List.filled_by(shops, shop => shop).filter(shop => can_reach(steps, job.shop, shop))
+    expect job.completion is none
+    if reachable.is_empty() {
+      expect obstacle == :no_power
+    } else if reachable.size < plan.quorum(operation).needs() {
+      expect obstacle == :too_few(reachable.size)
+    } else {
+      expect obstacle is :in_doubt(stamp)
+        and must_see(operation, stamp.operation)
+        and not reachable.has(stamp.shop)
+    }
+  }
+}
+
+// Of five shops, shop 0 goes dark when this many others have recorded its order. A close needs
+// three.
+fn in_doubt_at(doubters: Int) -> Simulation {
+  var simulation = Simulation.new(plan_for(5, :close), 0, 1)
+  simulation.act(:ask(0, :add("linen")))
+  while simulation.ledger.cluster.shops[0].keeper.doubts.is_empty() {
+    simulation.run_until(simulation.ledger.now + 1ms)
+  }
+
+  // Its requests to record have just set out, and it hears no answer to them.
+  for shop in doubters + 1..5 { simulation.act(:change(:split([shop]))) }
+  simulation.act(:change(:power_off([0])))
+  simulation.run_until(1s)
+  simulation.act(:change(:join))
+  simulation
+}
+
+test "a doubt holds up only what must see it, and only if no quorum is free of it" {
+  doubters = each(0..=4)
+  var simulation = in_doubt_at(doubters)
+  request = each(Request.add("wool"), :close, :cut)
+  simulation.act(:ask(4, request))
+  is_held_up = request == :close and doubters > 1
+  expect (simulation.obstacle(1) is some(:in_doubt(_))) == is_held_up
+
+  simulation.run_until(1m)
+  expect (simulation.ledger.jobs[1].completion is none) == is_held_up
+
+  // A doubt isn't blamed once its shop is back.
+  simulation.act(:change(:power_on([0])))
+  expect simulation.obstacle(1) is none
+  simulation.run_until(2m)
+  expect simulation.ledger.jobs.all(job => job.completion is not none)
+}
+
+test "a backlog is served to its end, however long after the last step that is" {
+  set_time_limit(120s)
+  steps = List.filled(4000, Step { at: 9h, action: :ask(0, :add("linen")) })
+  run = play_steps(steps, quorums.pick(2, [:add, :cancel, :close, :cut], 2), 0, 1)
+  expect run.completion(3999).at > 9h + 10m
+}
+
+test "a message takes 10 to 80 ms, and none is lost unless that's asked for" {
+  var simulation = Simulation.new(plan_for(2000, :add), 0, 1)
+  simulation.act(:ask(0, :add("linen")))
+  delays = simulation.agenda.unordered()
+    .filter_map(each => if each.event is :arrival(_) { each.at } else { none })
+    .sorted()
+  expect delays.size == 2000
+  expect (delays[0], delays[1], delays[1999]) == (0ms, 10ms, 80ms)
+}
+
+test "a shop takes orders though every message between shops is lost" {
+  run = play(scenario.parse("shops a b c\n09:00 add a linen"), plan_for(3, :add), 100, 1)
+  expect run.completion(0).at == 9h
+}
+
 test "twenty shops that all close a list at the same moment are all served within a minute" {
-  names = List.filled_by(20, shop => "shop{shop}")
   steps = List.filled_by(20, shop => Step { at: 9h, action: :ask(shop, :close) })
-  run = play(Scenario { shops: names, steps }, plan_for(20, :close), 0, each(1..4))
+  run = play_steps(steps, plan_for(20, :close), 0, each(1..4))
   for job in 0..20 { expect run.completion(job).at < 9h + 1m }
 }
