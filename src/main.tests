@@ -58,6 +58,80 @@ test "run says why each request waits" with scenarios {
   })
 }
 
+test "run prints every kind of outcome, and says when nothing can proceed" with scenarios {
+  with_tool(() => {
+    input = """
+      shops a b c
+      09:00 close a
+      09:01 add b silk
+      09:02 add a linen
+      09:03 add a wool
+      09:04 close c
+      09:05 cancel c b-1
+      09:06 cancel c b-2
+      09:07 cut b
+      09:08 off b c
+      09:09 cut a
+      09:10 off a
+      10:14 cut c
+      10:15 on a c
+      """
+
+    expect run_command("run - --rank close", input: input).stdout == """
+      operation  reads  writes   needs  must see
+      add            0       2  2 of 3  nothing
+      cancel         2       2  2 of 3  add, close
+      close          2       2  2 of 3  add, cancel, close
+      cut            2       2  2 of 3  close, cut
+
+      09:00:00  a  close: list 1 has 0 orders
+      09:01:00  b  add silk: taken as b-1
+      09:02:00  a  add linen: taken as a-1
+      09:03:00  a  add wool: taken as a-2
+      09:04:00  c  close: list 2 has 3 orders
+                     a-1: linen
+                     a-2: wool
+                     b-1: silk
+      09:05:00  c  cancel b-1: too late, it's on list 2
+      09:06:00  c  cancel b-2: no such order is in the book
+      09:07:00  b  cut: list 1 goes to the cutters
+      09:08:00     POWER OFF at b, c
+                     1 of 3 (a): everything must wait
+      09:09:00  a  cut: waits, as it needs 2 shops and can reach 1
+      09:10:00     POWER OFF at a
+                     0 of 3: everything must wait
+      10:14:00  c  cut: waits, as the shop has no power
+      10:15:00     POWER ON at a, c
+                     2 of 3 (a, c): everything can proceed
+      10:15:00  c  cut: list 2 goes to the cutters (waited 1m 0s)
+      10:15:00  a  cut: no list is ready (waited 1h 6m)
+
+      operation  asked  at once  waited for power  for others  undone  longest wait
+      add            3        3                 0           0       0             -
+      cancel         2        2                 0           0       0             -
+      close          2        2                 0           0       0             -
+      cut            3        1                 1           1       0         1h 6m
+
+      """
+  })
+}
+
+test "the options reach the run" with scenarios {
+  with_tool(() => {
+    input = "shops a b\n09:00 off b\n09:01 add a linen"
+    expect run_command("run -", input: input).stdout.contains("taken as a-1")
+    expect run_command("run - --copies 2", input: input).stdout
+      .contains("add linen: still waits, as it needs 2 shops and can reach 1")
+
+    lossy = "shops a b\n" + "09:00 cut a\n".repeat(9)
+    expect run_command("run - --loss 50", input: lossy)
+      != run_command("run - --loss 50 --seed 2", input: lossy)
+
+    expect run_command("simulate").stdout.contains("POWER OFF")
+    expect not run_command("simulate --dark 0").stdout.contains("POWER OFF")
+  })
+}
+
 test "a bad scenario is refused before anything is played" with scenarios {
   with_tool(() => {
     expect run_command("run -", input: "shops a\n09:00 cut a\n09:01 cut b")

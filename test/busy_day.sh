@@ -6,21 +6,45 @@ for rank in add cancel close; do
   "$PROGRAM" simulate --requests 3000 --loss 10 --rank "$rank" > out
   awk '
     function complain(why) { print why ", at line " NR ": " $0; failed = 1 }
+    function without_colon(word) { return substr(word, 1, length(word) - 1) }
 
-    / taken as / { for (i = 1; i < NF; i++) if ($i == "as") taken[$(i + 1)]++ }
-    $3 == "cancel" && $5 == "canceled" { canceled[substr($4, 1, length($4) - 1)] = 1 }
-    $3 == "close:" && $4 == "list" { lists++ }
-    $3 == "cut:" && $4 == "list" && cut[$5]++ { complain("a list was cut twice") }
+    # Lines of a list are indented, and any other line ends it.
+    /^[^ ]/ && owed { complain("a list has more or fewer lines than it says"); owed = 0 }
+
+    / taken as / {
+      for (i = 1; i < NF; i++) if ($i == "as") ticket = $(i + 1)
+      if (taken[ticket]++) complain("two orders have one ticket")
+      cloths[ticket] = $4 " " without_colon($7)
+      answers++
+    }
+    $3 == "cancel" && $5 !~ /^waits/ { answers++ }
+    $3 == "cancel" && $5 == "canceled" { canceled[without_colon($4)] = 1 }
+    $3 == "cancel" && $5 == "too" && listed[without_colon($4)] != $10 {
+      complain("the order is not on the list that made it too late")
+    }
+    $3 ~ /^(close|cut):$/ && $4 !~ /^waits/ { answers++ }
+    $3 == "close:" && $4 == "list" {
+      if ($5 != ++lists) complain("a list is out of turn")
+      owed = $7
+    }
+    $3 == "cut:" && $4 == "list" {
+      if (cut[$5]++) complain("a list was cut twice")
+      if ($5 != ++cuts || cuts > lists) complain("a list was cut out of turn")
+    }
     / still waits/ { complain("a request was never served") }
     $1 ~ /^shop[0-9]+-[0-9]+:$/ {
-      ticket = substr($1, 1, length($1) - 1)
+      ticket = without_colon($1)
       if (taken[ticket] != 1) complain("a listed order was not taken once before")
-      if (listed[ticket]++) complain("an order is on two lists")
+      if (cloths[ticket] != $2 " " $5) complain("a listed order has other cloth than was asked for")
+      if (listed[ticket]) complain("an order is on two lists")
+      listed[ticket] = lists
+      owed--
     }
 
     END {
       for (ticket in canceled) if (ticket in listed) complain(ticket " was canceled and listed")
       if (lists < 100) complain("too few lists were closed")
+      if (answers != 3000) complain(answers " requests were answered")
       exit failed
     }
   ' out

@@ -9,3 +9,11 @@ code=0
 "$PROGRAM" plan --copies 6 2> err || code=$?
 [ "$code" = 2 ]
 grep -q 'more than the number of shops' err
+
+# Output that can't be written isn't a success.
+if [ -w /dev/full ]; then
+  code=0
+  "$PROGRAM" plan > /dev/full 2> err || code=$?
+  [ "$code" = 3 ]
+  grep -q 'the output is incomplete' err
+fi
