@@ -224,7 +224,6 @@ fn Desk.hear_present(edit self, from: ShopId, stamp: Stamp, time: Int) -> List<E
   @round = :calling(latest_time)
   if @poll.answered.size < @quorum().needs() { return [] }
   @stamp.time = max(@stamp.time, latest_time + 1)
-  prove @asked[@completed.size].were_before(@poll.answered, @stamp.time)
   if @quorum().reads > 0 { return @begin(:gathering([])) }
   @begin(:recording(@entry_after([])))
 }

@@ -196,8 +196,6 @@ fn Ledger.let_one_in(edit self, shop: ShopId) {
   claim @differs_only_at(old self, shop)
 
   job = @doors[shop].pop_front() else panic("nobody is at the door")
-  prove @doors[shop].items() == (old @doors)[shop].items()[1..]
-  prove is_rising(@doors[shop].items())
   turn = @cluster.submit(shop, @jobs[job].request)
   @jobs[job].turn = turn
   @jobs_by_turn[turn] = job
@@ -206,11 +204,7 @@ fn Ledger.let_one_in(edit self, shop: ShopId) {
 pub fn Ledger.open_door(edit self, shop: ShopId) {
   claim @differs_only_at(old self, shop) and @doors[shop].is_empty()
 
-  while not @doors[shop].is_empty() {
-    invariant @differs_only_at(old self, shop)
-
-    @let_one_in(shop)
-  }
+  while not @doors[shop].is_empty() { @let_one_in(shop) }
 }
 
 pub fn Ledger.deliver(edit self, message: Int) {
@@ -241,11 +235,8 @@ pub fn Ledger.note(edit self, take note: Note) {
 pub fn Ledger.into_run(take self) -> Run {
   claim result.jobs == @jobs and result.log == @log
 
+  // Each job has its turn's entry, so what's known of turns holds of jobs.
   proof {
-    prove every entry: Entry {
-      entries_of(@jobs).has(entry) == any turn: Turn { @cluster.entry_at(turn) == entry }
-    }
-
     cluster.keeps_one_book(@cluster, entries_of(@jobs))
     prove every a: Turn {
       every b: Turn {

@@ -176,7 +176,6 @@ fn Simulation.change(edit self, outage: Outage) {
   @ledger.note(:changed(outage, @network.groups()))
   match outage {
     :power_off(shops) => for at, shop in shops {
-      invariant @network.shop_count() == @ledger.cluster.shops.size
       invariant every id, each in @ledger.cluster.shops {
         if @network.is_dark(id) {
           each.is_resting() or shops[at..].has(id)

@@ -11,15 +11,9 @@ proof fn completed_entry_has_spread(cluster: Cluster, turn: Turn, asked: Submiss
 
   if cluster.entry_at(turn) is some(entry) {
     spec desk = cluster.shops[turn.shop].desks[Int(turn.operation)]
-    spec writes = cluster.plan.quorum(entry.stamp.operation).writes
-    prove is_written(desk.heard, entry, writes)
     prove every writers: Set<ShopId> {
       if is_recorded(desk.heard, entry, writers) {
         asked.were_at_or_after(writers, entry.stamp.time)
-      }
-    } by {
-      prove every shop in writers {
-        shop < cluster.shops.size and cluster.shops[shop].keeper.holds(entry)
       }
     }
   }

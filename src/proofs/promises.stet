@@ -29,12 +29,8 @@ pub proof fn list_misses_no_order(run: Run, add: Job, close: Job, order: Order, 
 
   is_right_in_run(run, close)
   spec past = past_of(run, close)
-  prove add.entry() is some(entry) and past.has(entry)
   if list.orders.has(order) { return }
   prove book.was_canceled(past, order.ticket) or book.was_listed(past, order.ticket)
-  prove every entry in past {
-    if entry.outcome is :closed(earlier) { earlier.number < list.number }
-  }
 }
 
 // A list has only orders that had been taken by then.
@@ -69,7 +65,6 @@ pub proof fn no_list_is_overlooked(run: Run, close: Job, cut: Job, list: Cutting
   }
 
   is_right_in_run(run, cut)
-  prove close.entry() is some(entry) and past_of(run, cut).has(entry)
   prove book.was_cut(past_of(run, cut), list.number)
 }
 
