@@ -123,6 +123,9 @@ fn Simulation.happen(edit self, event: Event) {
     identical(shop, (old @ledger).cluster.shops[id]) or (old self).reaches(event, id)
   }
 
+  // A shop's dice are really thrown, or it would never rest after being overtaken.
+  claim before Ledger.tick(_, _, dice) { last random.Rng.below returned dice }
+
   match event {
     :arrival(message) => {
       to = @ledger.cluster.in_flight[message].to
