@@ -18,10 +18,14 @@
 5. An operation that can't reach its quorum waits. It's never answered from fewer shops, and it's
    never dropped.
 6. No operation needs more shops than it has to, given those that the owner ranked above it.
+7. A request is answered at most once, and about what it asked.
+8. A shop with no power does nothing, and no message crosses a link that's down.
+9. Rivals don't overtake each other forever.
 
 ## Other rules
-- "Before" means by timestamp. An order that's taken while a list is being closed goes on that list
-  or the next. A close that had to wait takes in the orders completed while it waited.
+- An order that's taken before a close is asked for comes before it, and one that's taken after the
+  close is completed comes after it. In between, their timestamps decide, so the order goes on that
+  list or the next. A close that had to wait takes in the orders completed while it waited.
 - Operations that `--rank` leaves out come last, in the order add, cancel, close, cut.
 - A shop serves each operation's requests in the order that they came. One operation never queues
   behind another, so a cancel that overtakes a waiting order is told that there's no such order, and

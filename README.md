@@ -49,31 +49,63 @@ desk serves a request in three rounds:
 3. It records the outcome at a write quorum. The operation is then completed, and the desk says so.
 
 A keeper that holds an entry and hasn't heard whether it was completed gives no history to those
-who must see it. src/cluster.stet joins the shops, and src/simulation.stet plays the network.
+who must see it. src/cluster.stet joins the shops, src/ledger.stet keeps what each customer asked
+and was told, and src/simulation.stet plays the network.
 
 Histories are sent whole, so a run's time grows with the square of its requests. A day of 5,000
 takes a few seconds, and one of 20,000 about a minute.
 
 ## What's proved
 
+**The sizes** (src/quorums.stet)
+
 - Whenever one operation must see another, its read size plus the other's write size exceeds the
   number of shops. No such sizes, with as many copies, let an operation do with fewer shops unless
   one ranked above it needs more.
-- Nothing is completed until a read quorum has given its histories and a write quorum has recorded
-  it.
-- For any number of shops, and however power is cut or messages are lost, delayed or repeated, every
-  completed outcome is right for all that was completed with an earlier timestamp. A closed list has
-  exactly the orders completed before it that weren't canceled or on an earlier list.
-- So a canceled order is on no list, no order is on two lists or lost, and no list is cut twice.
 
-The proofs take it that shops follow these rules, that no message is forged, and that a power cut
-leaves what a shop has on its disk. The disk is simulated, and the program writes no files.
+**The book.** These hold for any number of shops, however power is cut or messages are lost, delayed
+or repeated. All but the first are proved of the `Run` that the command prints (src/ledger.stet).
+
+- Nothing is completed until a read quorum has given its histories and a write quorum has recorded
+  it. A desk completes its requests in the order that it got them.
+- Every outcome is right for all that was completed with an earlier timestamp. A closed list has
+  exactly the orders before it that weren't canceled or on an earlier list, once each. Lists are
+  numbered 1, 2, 3 and so on, and are cut oldest first.
+- So a canceled order is on no list, no order is on two lists or lost, and no list is cut twice.
+- A run has the scenario's requests and no others. Each is logged once as completed, or else as
+  still waiting. An outcome is about its own request's cloth or ticket, the book has nothing that
+  wasn't asked for, and no two orders have one ticket.
+
+**By the clock** (src/proofs/promises.stet)
+
+- An order that was taken before a close was asked for is on that list, unless it was canceled or
+  put on an earlier list by the time of the close's answer. A list has only orders taken by then.
+- Someone who was given a ticket before they ask to cancel is never told that there's no such order.
+- Cutters are told that no list is ready only if all that were closed before they asked are cut.
+
+**The outages** (src/simulation.stet, src/network.stet)
+
+- A power cut ends whatever a shop was attempting. While it's dark it begins nothing, and no message
+  or tick reaches it. A message only reaches a shop over a link that's up as it arrives.
+
+### Where the proofs stop
+
+- They take it that shops follow these rules, that no message is forged, and that a power cut leaves
+  what a shop has on its disk. The disk is simulated, and the program writes no files.
+- None says that a request is ever completed, or that a run ends without a panic.
+- "Before", by the clock, means in an earlier millisecond. That the simulated clock never goes back
+  is checked at run time.
+- They end at the `Run`. Putting it into words is only tested.
 
 ## What's only tested
 
-- A request is served once its quorum can be reached (but see NOTES.md's first question), and none
-  is dropped, served twice or given another's answer. Lists are numbered 1, 2, 3 and so on, and name
-  an order once. Random runs compare every outcome with a one-shop model.
-- Timestamps agree with real time: where either of two operations must see the other, one that was
-  completed before the other was asked for has the earlier timestamp.
-- The simulated network, reading scenarios and options, and all that's printed.
+- A request is served once its quorum can be reached (but see NOTES.md's first question), and the
+  reason that's given for a wait is the true one. Random runs compare every outcome with a one-shop
+  model.
+- A played request isn't completed unless its shop could reach enough shops while it waited. The
+  proofs above cover each message, and random storms check whole runs against the scenario's lines.
+- Rivals don't overtake each other forever. A test times their messages so that they would, but for
+  the random rest.
+- An order that's taken in the same millisecond as a later line's close is on its list.
+- That outages happen at the scenario's times, messages' delays and losses, reading scenarios and
+  options, and all that's printed.
