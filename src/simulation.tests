@@ -41,6 +41,33 @@ test "a lone shop takes orders while its close waits" {
   expect run.completion(0).at > 9h + 20s and run.listed(0) == ["linen", "wool"]
 }
 
+test "a close that waits for its quorum takes in an order from the last second of its wait" {
+  run = play_text(:add, """
+    08:00:00 off c
+    08:00:00 close b
+    08:30:00 on c
+    09:00:00 off c
+    09:01:00 close a
+    09:09:02 add b linen
+    09:09:03 on c
+    """)
+
+  expect run.completion(2).at == 9h + 9m + 2s and run.listed(1) == ["linen"]
+}
+
+test "a close that waits for a doubt takes in an order from the last second of its wait" {
+  run = play_text(:close, """
+    09:00:00 add a silk
+    09:00:00.150 off a
+    09:01:00 close b
+    09:09:02 add c linen
+    09:09:03 on a
+    """)
+
+  expect run.obstacles() is [:no_power, :in_doubt(_)]
+  expect run.completion(2).at < 9h + 9m + 3s and run.listed(1).has("linen")
+}
+
 // Wherever the cut falls, the first list has the order only if it was completed by then.
 test "a shop loses power at each moment of taking an order" {
   set_time_limit(120s)
