@@ -177,15 +177,20 @@ fn could_reach(steps: [Step], from: ShopId, to: ShopId, start: Duration, end: Du
   false
 }
 
+// How many shops the job's own could reach at some moment from its request until `end`.
+fn reached_count(steps: [Step], plan: Plan, job: Job, end: Duration) -> Int {
+  List
+    .filled_by(plan.shops, shop => shop)
+    .count(shop => could_reach(steps, job.shop, shop, job.asked_at, end))
+}
+
 fn expect_quorums_were_reached(run: Run, steps: [Step], plan: Plan) {
   for job in run.jobs {
     done = job.completion else continue
     expect could_reach(steps, job.shop, job.shop, done.at, done.at)
 
     quorum = plan.quorum(job.request.operation())
-    reached = List
-      .filled_by(plan.shops, shop => shop)
-      .count(shop => could_reach(steps, job.shop, shop, job.asked_at, done.at))
+    reached = reached_count(steps, plan, job, done.at)
     expect reached >= quorum.reads and reached >= quorum.writes
   }
 }
@@ -216,6 +221,13 @@ fn stormy_steps(shops: Int, seed: Int) -> List<Step> {
   steps
 }
 
+fn all_clear(shops: Int, at: Duration) -> List<Step> {
+  [
+    Step { at, action: :change(:join) },
+    Step { at, action: :change(:power_on(List.filled_by(shops, shop => shop))) },
+  ]
+}
+
 fn play_steps(steps: [Step], plan: Plan, loss: Percent, seed: Int) -> Run {
   names = List.filled_by(plan.shops, shop => "shop{shop}")
   play(Scenario { shops: names, steps }, plan, loss, seed)
@@ -228,9 +240,7 @@ test "a busy, stormy minute keeps one book, and serves nothing without its quoru
 ) {
   set_time_limit(120s)
   var steps = stormy_steps(shops, seed)
-  at = steps[steps.size - 1].at
-  steps.push(Step { at, action: :change(:join) })
-  steps.push(Step { at, action: :change(:power_on(List.filled_by(shops, shop => shop))) })
+  steps.append(all_clear(shops, steps[steps.size - 1].at))
   run = play_steps(steps, plan_for(shops, first), 20, seed)
   expect_quorums_were_reached(run, steps, plan_for(shops, first))
 
@@ -271,6 +281,109 @@ test "when a storm never lifts, a request is left waiting only for the reason th
         and must_see(operation, stamp.operation)
         and not reachable.has(stamp.shop)
     }
+  }
+}
+
+// Each job that was answered without another that it must see, though that was completed sooner.
+// It comes with the time at which the other was completed.
+fn Run.misses(self) -> List<(Job, Duration)> {
+  var misses = List<(Job, Duration)>()
+  for reader in @jobs {
+    answer = reader.completion else continue
+    for writer in @jobs {
+      done = writer.completion else continue
+      if must_see(reader.request.operation(), writer.request.operation())
+          and done.at < answer.at
+          and answer.entry.stamp.is_before(done.entry.stamp) {
+        misses.push((reader, done.at))
+      }
+    }
+  }
+
+  misses
+}
+
+// The day so far has put the shops' logical times well ahead of an idle desk's.
+fn early_orders() -> List<Step> {
+  List.filled(60, Step { at: 8h, action: :ask(0, :add("linen")) })
+}
+
+// Adds requests in quick succession, mostly orders, and returns a time just after the last.
+fn add_rush(edit steps: List<Step>, edit rng: random.Rng, shops: Int, start: Duration) -> Duration {
+  var at = start
+  for _ in 0..rng.between(1, 12) {
+    request: Request = if rng.below(8) == 0 { :close } else { :add("wool") }
+    steps.push(Step { at, action: :ask(rng.below(shops), request) })
+    at += Duration.from_ms(rng.below(400))
+  }
+
+  at
+}
+
+fn any_reader(edit rng: random.Rng, shops: Int) -> Action {
+  :ask(
+    rng.below(shops),
+    [Request.close, :cut, :cancel(Ticket { shop: 1, number: 1 })][rng.below(3)],
+  )
+}
+
+// Some of the shops lose their power or their links.
+fn any_loss(edit rng: random.Rng, shops: Int) -> Action {
+  lost: List<ShopId> = [rng.below(shops), rng.below(shops)]
+  :change(if rng.below(2) == 0 { :power_off(lost) } else { :split(lost) })
+}
+
+test "a request misses nothing that was completed before its quorum first came within reach" (
+  first: Operation,
+  is_lossy: Bool,
+  seed: Int,
+) {
+  set_time_limit(120s)
+  shops = each(2..=5)
+  var steps = early_orders(), rng = random.new(seed), at = 9h
+  for _ in 0..8 {
+    steps.push(Step { at, action: any_loss(edit rng, shops) })
+    steps.push(Step { at, action: any_reader(edit rng, shops) })
+    at = add_rush(edit steps, edit rng, shops, at)
+    steps.append(all_clear(shops, at))
+    at += 1m
+  }
+
+  plan = plan_for(shops, first)
+  for (job, missed_at) in play_steps(steps, plan, if is_lossy { 20 } else { 0 }, seed).misses() {
+    needs = plan.quorum(job.request.operation()).needs()
+    expect reached_count(steps, plan, job, missed_at) >= needs
+  }
+}
+
+// What still waits a minute after the last outage is held up by a dark shop, a broken link or a
+// doubt. It may have had its quorum and lost it again, in any round.
+test "a request misses nothing that was completed during a long wait, up to its last moment" (
+  first: Operation,
+  seed: Int,
+) {
+  set_time_limit(120s)
+  shops = each(2..=5)
+  var steps = early_orders(), rng = random.new(seed), at = 9h
+  var rushes = List<(Duration, Duration)>()
+  for _ in 0..4 {
+    for _ in 0..rng.between(1, 3) {
+      steps.append(all_clear(shops, at))
+      for shop in 0..shops { steps.push(Step { at, action: :ask(shop, :add("silk")) }) }
+      steps.push(Step { at, action: any_reader(edit rng, shops) })
+      at += Duration.from_ms(rng.below(900))
+      steps.push(Step { at, action: any_loss(edit rng, shops) })
+      at += Duration.from_ms(rng.below(3000))
+    }
+
+    end = add_rush(edit steps, edit rng, shops, at + 1m)
+    steps.append(all_clear(shops, end))
+    rushes.push((at + 1m, end))
+    at = end + 1m
+  }
+
+  for (job, missed_at) in play_steps(steps, plan_for(shops, first), 0, seed).misses() {
+    expect not rushes.any(((start, end)) => job.asked_at < start <= missed_at < end)
   }
 }
 
