@@ -19,8 +19,14 @@ type Round =
   | gathering(past: List<Entry>)
   | recording(Entry)
 
+// A stamp that was picked before a wait would leave out what was completed during it. So a request
+// that's held up goes on only until a read quorum has answered, which shows that the wait is over,
+// and then starts afresh. That attempt isn't started over for being slow, or lost messages could
+// keep it from ever ending.
+type Pace = prompt | held_up | afresh
+
 // Who has answered the current round's question.
-data Poll { answered: Set<ShopId> = Set(), quiet_ticks: Int = 0 }
+data Poll { answered: Set<ShopId> = Set(), ticks: Int = 0, quiet_ticks: Int = 0 }
 
 // Returns false if the shop had answered already.
 fn Poll.add(edit self, shop: ShopId) -> Bool {
@@ -37,6 +43,7 @@ pub type Desk {
   pub readonly completed: List<Entry> = [],
   round: Round = :resting,
   poll: Poll = Poll {},
+  pace: Pace = :prompt,
   setbacks: Size = 0,  // How often the first request has been overtaken.
   pub readonly heard: ProofOnly<List<Said>> = proof_only([]),
   pub readonly asked: ProofOnly<List<Submission>> = proof_only([]),  // Every request so far.
@@ -214,6 +221,14 @@ fn Desk.abandon(edit self, latest_time: Int) -> List<Envelope> {
   messages.to_all(@stamp.shop, @plan.shops, :verdict(entry, :abandoned))
 }
 
+fn Desk.start_afresh(edit self) -> List<Envelope> {
+  claim @follows(old self, result) and @heard == old @heard
+
+  sent = @abandon(0)
+  @pace = :afresh
+  sent + @call_roll()
+}
+
 fn Desk.hear_present(edit self, from: ShopId, stamp: Stamp, time: Int) -> List<Envelope> {
   proved require stamp != @stamp or @is_fresh(from, time)
   claim @follows(old self, result) and @heard == old @heard
@@ -240,6 +255,7 @@ fn Desk.hear_history(
   if @round is not :gathering(_) or stamp != @stamp or not @poll.add(from) { return [] }
   if edit @round is :gathering(past) { past.extend(history) }
   if @round is :gathering(past) and @poll.answered.size >= @quorum().reads {
+    if @pace == :held_up { return @start_afresh() }
     entry = @entry_after(past)
     return @begin(:recording(entry))
   }
@@ -258,6 +274,7 @@ fn Desk.hear_recorded(edit self, from: ShopId, entry: Entry) -> List<Envelope> {
   @stamp.time += 1
   @completed.push(entry)
   @queue.pop_front()
+  @pace = :prompt
   @setbacks = 0
   messages.to_all(@stamp.shop, @plan.shops, :verdict(entry, :completed)) + @call_roll()
 }
@@ -311,8 +328,16 @@ pub fn Desk.tick(edit self, dice: Size) -> List<Envelope> {
     return if dice % (@setbacks + 1) == 0 { @call_roll() } else { [] }
   }
 
+  @poll.ticks += 1
   @poll.quiet_ticks += 1
-  if @poll.quiet_ticks < patience { @ask() } else { @abandon(0) }
+  if @poll.ticks == 1 { return [] }  // The question may only just have set out.
+  if @pace == :prompt { @pace = :held_up }
+
+  // A fresh start took two rounds to earn, so it isn't given up as soon.
+  limit = if @pace == :afresh { 2 * patience } else { patience }
+  if @poll.quiet_ticks < limit { return @ask() }
+  @pace = :held_up
+  @abandon(0)
 }
 
 // A shop with no power announces nothing, so the others have to inquire about its last attempt.
@@ -322,5 +347,6 @@ pub fn Desk.lose_power(edit self) {
   claim @is_resting()
 
   _ = @abandon(0)
+  @pace = :prompt
   @setbacks = 0
 }

@@ -42,8 +42,54 @@ test "a close calls the roll, joins two histories and records the list" {
 test "one shop's answer counts once, and only the others are asked again" {
   var desk = recording_desk()
   for _ in 0..2 { expect desk.hear(1, :recorded(added(0))).is_empty() }
+  expect desk.tick(0).is_empty()  // The question gets one whole tick to be answered.
   expect desk.tick(0).map(each => each.to) == [0, 2]
   expect desk.completed.is_empty() and desk.verdict_on(added(0)) is none
+}
+
+// Shops 1 and 2 answer the roll and give their histories, each time after this many ticks. Returns
+// what the desk sends at the end.
+fn Desk.gather_after(edit self, ticks: Int) -> List<Envelope> {
+  for _ in 0..ticks { _ = @tick(0) }
+  for shop in [1, 2] { _ = @hear(shop, :present(@stamp, 0)) }
+  for _ in 0..ticks { _ = @tick(0) }
+  _ = @hear(1, :history(@stamp, []))
+  @hear(2, :history(@stamp, []))
+}
+
+test "a request that was held up starts afresh once, however slow its fresh attempt is" {
+  var desk = desk_with(:cut)
+  expect desk.gather_after(2) == messages.to_all(0, 3, :roll_call(desk.stamp))
+  expect desk.gather_after(each(0..2 * patience))[0].message is :record(_)
+}
+
+test "a request that's answered before it asks again needs no fresh start" {
+  var desk = desk_with(:cut)
+  expect desk.gather_after(each(0, 1))[0].message is :record(_)
+}
+
+test "each request in the queue gets a fresh start of its own" {
+  var desk = desk_with(:cut)
+  _ = desk.submit(:cut, proof_only([]))
+  _ = desk.gather_after(2)
+  _ = desk.gather_after(0)
+  entry = Entry { stamp: desk.stamp, outcome: :nothing_to_cut }
+  for shop in [1, 2] { _ = desk.hear(shop, :recorded(entry)) }
+  expect desk.completed == [entry]
+  expect desk.gather_after(2) == messages.to_all(0, 3, :roll_call(desk.stamp))
+}
+
+test "a request whose fresh attempt is cut off has to start afresh again" {
+  var desk = desk_with(:cut)
+  _ = desk.gather_after(2)
+  if each(true, false) {
+    desk.lose_power()
+  } else {
+    for _ in 0..2 * patience { _ = desk.tick(0) }
+  }
+
+  _ = desk.tick(0)
+  expect desk.gather_after(2) == messages.to_all(0, 3, :roll_call(desk.stamp))
 }
 
 type Mishap = overtaken | silence | power_cut

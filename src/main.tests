@@ -104,7 +104,7 @@ test "run prints every kind of outcome, and says when nothing can proceed" with 
       10:15:00     POWER ON at a, c
                      2 of 3 (a, c): everything can proceed
       10:15:00  c  cut: list 2 goes to the cutters (waited 1m 0s)
-      10:15:00  a  cut: no list is ready (waited 1h 6m)
+      10:15:01  a  cut: no list is ready (waited 1h 6m)
 
       operation  asked  at once  waited for power  for others  undone  longest wait
       add            3        3                 0           0       0             -
