@@ -4,7 +4,15 @@
 - **Is an order completed if its shop lost power while recording it?** Only that shop knows whether
   its customer was told so, and a closed list must hold *exactly* the completed orders. So whatever
   must see that order waits until the shop is back, even if a quorum can be reached, unless some
-  quorum is in no doubt about it. Taking orders never waits for this.
+  quorum is in no doubt about it. The same goes for a cancel, a close or a cut, even one that changes
+  nothing, and for a shop that's cut off. An outage's line counts only shops, so it may say that a
+  close can proceed while this holds it up. Taking orders never waits for this.
+- **Does an order that's taken while a list is being closed come before it?** It goes on that list or
+  the next, though its line may be printed above the list's. To put it on that list every time, a
+  lone shop would have to stop taking orders during a close.
+- **Should a cancel wait for an order that's still waiting?** It doesn't. If it overtakes the order,
+  even at the same shop, it's told that there's no such order, and the order stands and is cut.
+  Nobody has been given that ticket yet. Otherwise a cancel would wait for an order's quorum too.
 - **Is cutting an operation of its own?** The spec says that "cutting and closing must wait", so it
   is: it hands the oldest closed list to the cutters, once.
 
@@ -21,21 +29,29 @@
 7. A request is answered at most once, and about what it asked.
 8. A shop with no power does nothing, and no message crosses a link that's down.
 9. Rivals don't overtake each other forever.
+10. A request that had to wait takes in what was completed while it waited.
 
 ## Other rules
 - An order that's taken before a close is asked for comes before it, and one that's taken after the
   close is completed comes after it. In between, their timestamps decide, so the order goes on that
-  list or the next. A close that had to wait takes in the orders completed while it waited.
+  list or the next.
+- A close, a cancel or a cut that was held up starts afresh once its quorum has answered, which takes
+  about half a second more. An outage of a few seconds during that last attempt only slows it, and
+  isn't a wait for rule 10.
 - Operations that `--rank` leaves out come last, in the order add, cancel, close, cut.
 - A shop serves each operation's requests in the order that they came. One operation never queues
-  behind another, so a cancel that overtakes a waiting order is told that there's no such order, and
-  the order stands.
+  behind another.
 - A shop numbers its orders from 1. Canceling an order twice says "canceled" both times.
 - A close with no open orders makes an empty list. A cut with no list ready says so, and doesn't wait
   for one. A list is in the order of the shops, and then of their tickets.
 - A request at a shop with no power waits there until the power is back.
 - A message takes 10 to 80 ms. A request is shown as waiting at once if its shop is dark or its
-  quorum is out of reach, and otherwise after 5 seconds.
+  quorum is out of reach, and otherwise after 5 seconds. The reason is what holds it up at that
+  moment, and isn't updated.
+- The summary counts a request under the first reason that was shown, however long a later one
+  lasted, and as "at once" if none was. The longest wait leaves out what's undone.
+- Only a whole line of a scenario can be a comment. A `#` later in a line is an ordinary word, so on
+  the `shops` line it and the words after it name more shops.
 - After a scenario's last step, the run goes on ten minutes at a time until nothing more is
   completed. What's left is shown as still waiting, and counted as undone.
 - A random day runs from 08:00 to 18:00, and every shop has power again at its end.

@@ -48,12 +48,17 @@ desk serves a request in three rounds:
    earlier entry that it should have seen, so its maker has to try again with a later timestamp.
 3. It records the outcome at a write quorum. The operation is then completed, and the desk says so.
 
+If a desk had to ask again in the first two rounds, its timestamp may be older than what was
+completed meanwhile, so it goes through them once more before it records anything.
+
 A keeper that holds an entry and hasn't heard whether it was completed gives no history to those
 who must see it. src/cluster.stet joins the shops, src/ledger.stet keeps what each customer asked
 and was told, and src/simulation.stet plays the network.
 
-Histories are sent whole, so a run's time grows with the square of its requests. A day of 5,000
-takes a few seconds, and one of 20,000 about a minute.
+Histories are sent whole, so a run's time grows with the square of its requests, and steeply with
+its shops. With five shops, a day of 5,000 takes a few seconds, and one of 20,000 about two minutes.
+So does a day of 5,000 with twenty shops. Shops in doubt ask each other four times a second, so an
+outage that leaves hundreds of orders in doubt for hours adds tens of seconds.
 
 ## What's proved
 
@@ -72,9 +77,9 @@ or repeated. All but the first are proved of the `Run` that the command prints (
   exactly the orders before it that weren't canceled or on an earlier list, once each. Lists are
   numbered 1, 2, 3 and so on, and are cut oldest first.
 - So a canceled order is on no list, no order is on two lists or lost, and no list is cut twice.
-- A run has the scenario's requests and no others. Each is logged once as completed, or else as
-  still waiting. An outcome is about its own request's cloth or ticket, the book has nothing that
-  wasn't asked for, and no two orders have one ticket.
+- A run has the scenario's requests and no others. Each completed one is logged as completed once,
+  and the rest are logged as still waiting. An outcome is about its own request's cloth or ticket,
+  the book has nothing that wasn't asked for, and no two orders have one ticket.
 
 **By the clock** (src/proofs/promises.stet)
 
@@ -92,6 +97,8 @@ or repeated. All but the first are proved of the `Run` that the command prints (
 
 - They take it that shops follow these rules, that no message is forged, and that a power cut leaves
   what a shop has on its disk. The disk is simulated, and the program writes no files.
+- They allow an order that's taken after a close was asked for, and before its answer, to go on a
+  later list, however long the close waited.
 - None says that a request is ever completed, or that a run ends without a panic.
 - "Before", by the clock, means in an earlier millisecond. That the simulated clock never goes back
   is checked at run time.
@@ -102,6 +109,8 @@ or repeated. All but the first are proved of the `Run` that the command prints (
 - A request is served once its quorum can be reached (but see NOTES.md's first question), and the
   reason that's given for a wait is the true one. Random runs compare every outcome with a one-shop
   model.
+- A close, a cancel or a cut that had to wait takes in what was completed while it waited (NOTES.md
+  has the exception).
 - A played request isn't completed unless its shop could reach enough shops while it waited. The
   proofs above cover each message, and random storms check whole runs against the scenario's lines.
 - Rivals don't overtake each other forever. A test times their messages so that they would, but for
