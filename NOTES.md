@@ -1,21 +1,5 @@
 # Notes
 
-## Open questions about the spec
-- **Is an order completed if its shop lost power while recording it?** Only that shop knows whether
-  its customer was told so, and a closed list must hold *exactly* the completed orders. So whatever
-  must see that order waits until the shop is back, even if a quorum can be reached, unless some
-  quorum is in no doubt about it. The same goes for a cancel, a close or a cut, even one that changes
-  nothing, and for a shop that's cut off. An outage's line counts only shops, so it may say that a
-  close can proceed while this holds it up. Taking orders never waits for this.
-- **Does an order that's taken while a list is being closed come before it?** It goes on that list or
-  the next, though its line may be printed above the list's. To put it on that list every time, a
-  lone shop would have to stop taking orders during a close.
-- **Should a cancel wait for an order that's still waiting?** It doesn't. If it overtakes the order,
-  even at the same shop, it's told that there's no such order, and the order stands and is cut.
-  Nobody has been given that ticket yet. Otherwise a cancel would wait for an order's quorum too.
-- **Is cutting an operation of its own?** The spec says that "cutting and closing must wait", so it
-  is: it hands the oldest closed list to the cutters, once.
-
 ## Rules that must always hold
 1. Whenever one operation must see another, its read size plus the other's write size exceeds the
    number of shops.
@@ -32,12 +16,18 @@
 10. A request that had to wait takes in what was completed while it waited.
 
 ## Other rules
+- Cutting is an operation of its own. It hands the oldest closed list to the cutters, once.
+- An entry is in doubt at a shop that has recorded it and hasn't heard whether it was completed, as
+  when its maker goes dark or is cut off. Whatever must see the entry waits for it, even if it changes
+  nothing, unless a read quorum is free of doubt. Taking orders never waits for this.
+- A cancel doesn't wait for an order whose ticket hasn't been given out. If it overtakes the order,
+  even at the same shop, it's told that there's no such order, and the order stands.
 - An order that's taken before a close is asked for comes before it, and one that's taken after the
-  close is completed comes after it. In between, their timestamps decide, so the order goes on that
-  list or the next.
+  close is completed comes after it. One that's taken while the list is being closed goes on that
+  list or the next, as their timestamps decide, though its line may be printed above the list's.
 - A close, a cancel or a cut that was held up starts afresh once its quorum has answered, which takes
   about half a second more. An outage of a few seconds during that last attempt only slows it, and
-  isn't a wait for rule 10.
+  isn't a wait for rule 10. So an order that's taken in that outage goes on that list or the next.
 - Operations that `--rank` leaves out come last, in the order add, cancel, close, cut.
 - A shop serves each operation's requests in the order that they came. One operation never queues
   behind another.

@@ -106,7 +106,7 @@ or repeated. All but the first are proved of the `Run` that the command prints (
 
 ## What's only tested
 
-- A request is served once its quorum can be reached (but see NOTES.md's first question), and the
+- A request is served once its quorum can be reached (unless a doubt holds it up), and the
   reason that's given for a wait is the true one. Random runs compare every outcome with a one-shop
   model.
 - A close, a cancel or a cut that had to wait takes in what was completed while it waited (NOTES.md
