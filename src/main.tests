@@ -173,3 +173,129 @@ test "the summary tells a dark shop from a missing quorum" with scenarios {
       """
   })
 }
+
+test "an outage's line says what a doubt holds up" with scenarios {
+  with_tool(() => {
+    input = """
+      shops a b c
+      09:00 add a silk
+      09:00:00.150 off a
+      09:01 close b
+      09:05 on a
+      """
+
+    expect run_command("--rank close run -", input: input).stdout == """
+      operation  reads  writes   needs  must see
+      add            0       2  2 of 3  nothing
+      cancel         2       2  2 of 3  add, close
+      close          2       2  2 of 3  add, cancel, close
+      cut            2       2  2 of 3  close, cut
+
+      09:00:00     POWER OFF at a
+                     2 of 3 (b, c): add, cut can proceed; cancel, close must wait (in doubt: a)
+      09:00:05  a  add silk: waits, as the shop has no power
+      09:01:05  b  close: waits, as only a knows if its add was completed
+      09:05:00     POWER ON at a
+                     3 of 3 (a, b, c): everything can proceed
+      09:05:00  a  add silk: taken as a-1 (waited 5m 0s)
+      09:05:00  b  close: list 1 has 1 order (waited 4m 0s)
+                     a-1: silk
+
+      operation  asked  at once  waited for power  for others  undone  longest wait
+      add            1        0                 1           0       0         5m 0s
+      cancel         0        0                 0           0       0             -
+      close          1        0                 0           1       0         4m 0s
+      cut            0        0                 0           0       0             -
+
+      """
+  })
+}
+
+test "each later line says so too, while the group has enough shops" with scenarios {
+  with_tool(() => {
+    input = """
+      shops a b c
+      09:00 add a silk
+      09:00:00.150 split a
+      09:01 close b
+      09:02 cut c
+      09:03 off c
+      09:04 on c
+      09:05 join
+      """
+
+    expect run_command("--rank close run -", input: input).stdout == """
+      operation  reads  writes   needs  must see
+      add            0       2  2 of 3  nothing
+      cancel         2       2  2 of 3  add, close
+      close          2       2  2 of 3  add, cancel, close
+      cut            2       2  2 of 3  close, cut
+
+      09:00:00     LINKS DOWN between a and the rest
+                     1 of 3 (a): everything must wait
+                     2 of 3 (b, c): add, cut can proceed; cancel, close must wait (in doubt: a)
+      09:00:05  a  add silk: waits, as it needs 2 shops and can reach 1
+      09:01:05  b  close: waits, as only a knows if its add was completed
+      09:02:00  c  cut: no list is ready
+      09:03:00     POWER OFF at c
+                     1 of 3 (a): everything must wait
+                     1 of 3 (b): everything must wait
+      09:04:00     POWER ON at c
+                     1 of 3 (a): everything must wait
+                     2 of 3 (b, c): add, cut can proceed; cancel, close must wait (in doubt: a)
+      09:05:00     LINKS UP
+                     3 of 3 (a, b, c): everything can proceed
+      09:05:00  a  add silk: taken as a-1 (waited 5m 0s)
+      09:05:00  b  close: list 1 has 1 order (waited 4m 0s)
+                     a-1: silk
+
+      operation  asked  at once  waited for power  for others  undone  longest wait
+      add            1        0                 0           1       0         5m 0s
+      cancel         0        0                 0           0       0             -
+      close          1        0                 0           1       0         4m 0s
+      cut            1        1                 0           0       0             -
+
+      """
+  })
+}
+
+test "a doubt isn't counted if its verdict is on its way" with scenarios {
+  with_tool(() => {
+    input = """
+      shops a b c
+      09:00 add a silk
+      09:00:00.180 off a
+      09:01 close b
+      """
+
+    expect run_command("--rank close run -", input: input).stdout == """
+      operation  reads  writes   needs  must see
+      add            0       2  2 of 3  nothing
+      cancel         2       2  2 of 3  add, close
+      close          2       2  2 of 3  add, cancel, close
+      cut            2       2  2 of 3  close, cut
+
+      09:00:00  a  add silk: taken as a-1
+      09:00:00     POWER OFF at a
+                     2 of 3 (b, c): everything can proceed
+      09:01:00  b  close: list 1 has 1 order
+                     a-1: silk
+
+      operation  asked  at once  waited for power  for others  undone  longest wait
+      add            1        1                 0           0       0             -
+      cancel         0        0                 0           0       0             -
+      close          1        1                 0           0       0             -
+      cut            0        0                 0           0       0             -
+
+      """
+  })
+}
+
+test "a doubt is counted if its entry is still on its way from a dark shop" with scenarios {
+  with_tool(() => {
+    input = "shops a b c\n09:00 add a silk\n09:00:00.100 off a\n09:01 close b"
+    output = run_command("--rank close run -", input: input).stdout
+    expect output.contains("close: still waits, as only a knows if its add was completed\n")
+    expect output.contains("(b, c): add, cut can proceed; cancel, close must wait (in doubt: a)\n")
+  })
+}
