@@ -14,12 +14,20 @@
 8. A shop with no power does nothing, and no message crosses a link that's down.
 9. Rivals don't overtake each other forever.
 10. A request that had to wait takes in what was completed while it waited.
+11. If an outage's line says that an operation can proceed in a group, then a request for it there is
+    served, so long as no further outage comes and no message is lost.
 
 ## Other rules
 - Cutting is an operation of its own. It hands the oldest closed list to the cutters, once.
 - An entry is in doubt at a shop that has recorded it and hasn't heard whether it was completed, as
   when its maker goes dark or is cut off. Whatever must see the entry waits for it, even if it changes
   nothing, unless a read quorum is free of doubt. Taking orders never waits for this.
+- An outage's line lists an operation under "must wait" if its group has too few shops, or too few
+  that are free of doubt about what it must see. In the second case the line ends with the makers of
+  all those entries, once each, in the order of the shops: `(in doubt: a, d)`.
+- The line counts only a doubt that nobody in the group can settle, as the entry's maker or by knowing
+  its verdict. An entry or a verdict that's on its way, over a link that's up, counts as having
+  arrived. But a shop that has yet to get an entry isn't counted on to settle it for others.
 - A cancel doesn't wait for an order whose ticket hasn't been given out. If it overtakes the order,
   even at the same shop, it's told that there's no such order, and the order stands.
 - An order that's taken before a close is asked for comes before it, and one that's taken after the

@@ -51,7 +51,9 @@ pub fn Keeper.new() -> Keeper {
   Keeper {}
 }
 
-fn Keeper.has_recorded(self, entry: Entry) -> Bool { @doubts.has(entry) or @verdicts.has(entry) }
+pub fn Keeper.has_recorded(self, entry: Entry) -> Bool {
+  @doubts.has(entry) or @verdicts.has(entry)
+}
 
 // Whether an operation that had to see this stamp has already gathered here without it.
 fn Keeper.is_overtaken(self, stamp: Stamp) -> Bool {
@@ -125,4 +127,15 @@ pub fn Keeper.answer(edit self, message: Message) -> Message? {
     }
     :present(_, _) | :history(_, _) | :recorded(_) | :overtaken(_, _) => none  // For a desk.
   }
+}
+
+// The doubts that it would have once it had answered these messages.
+pub fn Keeper.doubts_after(self, incoming: [Message]) -> Set<Entry> {
+  // The verdicts are too many to copy. All that matters of them is that they're never reopened.
+  var trial = Keeper { latest_time: @latest_time, fences: @fences, doubts: @doubts }
+  for message in incoming {
+    if not (message is :record(entry) and @verdicts.has(entry)) { _ = trial.answer(message) }
+  }
+
+  trial.doubts
 }

@@ -45,3 +45,18 @@ test "a shop gives no history while it's in doubt" {
   expect keeper.answer(:gather(stamp(:close, 5))) == :history(stamp(:close, 5), [added(1)])
   expect keeper.answer(:inquiry(added(1))) == :verdict(added(1), :completed)
 }
+
+test "a keeper foresees the doubts that any three messages would leave it with" {
+  news: List<Message> = [
+    :record(added(1)),
+    :record(added(2)),
+    :verdict(added(2), :abandoned),
+    :gather(stamp(:close, 5)),
+  ]
+
+  incoming = [news[each(0..4)], news[each(0..4)], news[each(0..4)]]
+  var keeper = keeper_with([(added(1), :completed)])
+  foreseen = keeper.doubts_after(incoming)
+  for message in incoming { _ = keeper.answer(message) }
+  expect foreseen == keeper.doubts
+}

@@ -4,6 +4,7 @@ part proofs/promises
 
 import ./book { CuttingList, Entry, Order, Outcome, Request, ShopId, Stamp, Ticket }
 import ./cluster { Cluster, Turn }
+import ./forecast { Forecast }
 import ./operations { must_see }
 import ./quorums { Plan }
 import ./scenario { Outage, Step }
@@ -29,7 +30,7 @@ pub data Job {
 
 // A job is given by its position among the run's jobs.
 pub type Note =
-  | changed(Outage, groups: List<List<ShopId>>)
+  | changed(Outage, List<Forecast>)  // There's one for each group of shops.
   | waits(job: Size, Obstacle)
   | completed(job: Size)
   | still_waits(job: Size, Obstacle)

@@ -1,6 +1,7 @@
 // Words what the command prints.
 import unicode
 import ./book { Outcome, Request, ShopId, Ticket }
+import ./forecast { Forecast }
 import ./ledger { Job, Note, Obstacle, Run }
 import ./operations { Operation, must_see }
 import ./quorums { Plan }
@@ -86,23 +87,23 @@ fn Narrator.outage(self, outage: Outage) -> Text {
   }
 }
 
-// Which operations have their quorums among these shops.
-fn Narrator.prospects(self, group: [ShopId]) -> Text {
-  can = Operation.all.filter(operation => @plan.can_proceed(operation, group.size))
+fn Narrator.forecast(self, forecast: Forecast) -> Text {
+  can = forecast.can_proceed
   cannot = Operation.all.filter(operation => not can.has(operation))
-  who = "{group.size} of {@plan.shops} ({@group(group)})"
+  who = "{forecast.group.size} of {@plan.shops} ({@group(forecast.group)})"
+  why = if forecast.in_doubt.is_empty() { "" } else { " (in doubt: {@group(forecast.in_doubt)})" }
   if cannot.is_empty() { return "{who}: everything can proceed" }
-  if can.is_empty() { return "{who}: everything must wait" }
-  "{who}: {names(can)} can proceed; {names(cannot)} must wait"
+  if can.is_empty() { return "{who}: everything must wait{why}" }
+  "{who}: {names(can)} can proceed; {names(cannot)} must wait{why}"
 }
 
 // Returns the shop that the note is about, if there's one, and its lines.
 fn Narrator.note(self, note: Note, jobs: [Job]) -> (Text, List<Text>) {
   match note {
-    :changed(outage, groups) => {
+    :changed(outage, forecasts) => {
       var lines: List<Text> = [@outage(outage)]
-      for group in groups { lines.push("  {@prospects(group)}") }
-      if groups.is_empty() { lines.push("  0 of {@plan.shops}: everything must wait") }
+      for forecast in forecasts { lines.push("  {@forecast(forecast)}") }
+      if forecasts.is_empty() { lines.push("  0 of {@plan.shops}: everything must wait") }
       ("", lines)
     }
     :waits(index, obstacle) | :still_waits(index, obstacle) => {

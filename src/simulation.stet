@@ -1,7 +1,9 @@
 // Plays a scenario on a cluster, in simulated time, and logs what happens.
 import random
 import ./book { Request, ShopId }
+import ./forecast { Forecast }
 import ./ledger { Job, Ledger, Note, Obstacle, Run, steps_of }
+import ./messages { Message }
 import ./network { Network }
 import ./operations { must_see }
 import ./quorums { Plan }
@@ -105,6 +107,23 @@ fn Simulation.obstacle(self, job: Size) -> Obstacle? {
   :in_doubt(doubts[0])
 }
 
+// For each shop, the messages that will reach it if no further outage comes, in order.
+fn Simulation.incoming(self) -> List<List<Message>> {
+  var incoming = List.filled(@ledger.cluster.plan.shops, List<Message>())
+  for scheduled in @agenda.unordered().sorted_by(each => (each.at, each.order)) {
+    :arrival(message) = scheduled.event else continue
+    envelope = @ledger.cluster.in_flight[message]
+    if @network.carries(envelope.from, envelope.to) { incoming[envelope.to].push(envelope.message) }
+  }
+
+  incoming
+}
+
+fn Simulation.forecasts(self) -> List<Forecast> {
+  incoming = @incoming()
+  @network.groups().map(group => Forecast.new(@ledger.cluster, group, incoming))
+}
+
 // An event only reaches a shop that has power, and a message only over a link that's up as it
 // arrives.
 spec fn Simulation.reaches(self, event: Event, shop: ShopId) -> Bool {
@@ -176,7 +195,6 @@ fn Simulation.ask(edit self, shop: ShopId, take request: Request) {
 
 fn Simulation.change(edit self, outage: Outage) {
   @network.apply(outage)
-  @ledger.note(:changed(outage, @network.groups()))
   match outage {
     :power_off(shops) => for at, shop in shops {
       invariant every id, each in @ledger.cluster.shops {
@@ -207,6 +225,8 @@ fn Simulation.change(edit self, outage: Outage) {
     }
     :split(_) | :join => {}
   }
+
+  @ledger.note(:changed(outage, @forecasts()))
 }
 
 fn Simulation.act(edit self, action: Action) {

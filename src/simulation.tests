@@ -552,6 +552,20 @@ test "a line after a storm names just the doubts that will last" (seed: Int) {
   expect_last_forecast_was_exact(steps, plan, seed)
 }
 
+test "messages are foreseen in the order of their arrival, so a verdict may come too early" {
+  var simulation = Simulation.new(plan_for(20, :add), 0, 1)
+  simulation.act(:ask(0, :add("linen")))
+
+  // The order is taken at once, so its entry and verdict set out together.
+  simulation.run_until(0s)
+  incoming = simulation.incoming()
+  foreseen =
+    simulation.ledger.cluster.shops.map(shop => shop.keeper.doubts_after(incoming[shop.id]))
+  simulation.run_until(80ms)
+  expect foreseen == simulation.ledger.cluster.shops.map(shop => shop.keeper.doubts)
+  expect foreseen.any(doubts => not doubts.is_empty())
+}
+
 test "a backlog is served to its end, however long after the last step that is" {
   set_time_limit(120s)
   steps = List.filled(4000, Step { at: 9h, action: :ask(0, :add("linen")) })
