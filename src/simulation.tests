@@ -566,6 +566,33 @@ test "messages are foreseen in the order of their arrival, so a verdict may come
   expect foreseen.any(doubts => not doubts.is_empty())
 }
 
+// Shop 0 goes dark while it records a cancel, which holds up closes and nothing else. Each other
+// shop is then asked for a close, `gap` after the one before.
+fn with_stuck_closes(shops: Int, gap: Duration, seed: Int) -> Simulation {
+  var simulation = Simulation.new(plan_for(shops, :close), 0, seed)
+  simulation.act(:ask(0, :cancel(Ticket { shop: 0, number: 1 })))
+  while simulation.ledger.cluster.shops[0].keeper.doubts.is_empty() {
+    simulation.run_until(simulation.ledger.now + 1ms)
+  }
+
+  simulation.act(:change(:power_off([0])))
+  for shop in 1..shops {
+    simulation.run_until(simulation.ledger.now + gap)
+    simulation.act(:ask(shop, :close))
+  }
+
+  simulation
+}
+
+test "a cancel that can proceed is served, though fourteen closes keep trying" {
+  set_time_limit(120s)
+  var simulation = with_stuck_closes(15, 165ms, 2)
+  expect simulation.forecasts()[0].can_proceed == [Operation.add, :cancel, :cut]
+  simulation.act(:ask(1, :cancel(Ticket { shop: 1, number: 1 })))
+  simulation.run_until(simulation.ledger.now + final_wait)
+  expect simulation.ledger.jobs[15].completion is not none
+}
+
 test "a backlog is served to its end, however long after the last step that is" {
   set_time_limit(120s)
   steps = List.filled(4000, Step { at: 9h, action: :ask(0, :add("linen")) })
