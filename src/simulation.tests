@@ -593,6 +593,28 @@ test "a cancel that can proceed is served, though fourteen closes keep trying" {
   expect simulation.ledger.jobs[15].completion is not none
 }
 
+test "requests that must wait never starve those that can proceed" {
+  set_time_limit(120s)
+  seed = each(1..=8)
+  var rng = random.new(seed)
+  shops = rng.between(10, 24)
+  spread = Duration.from_ms(rng.between(2000, 5000))
+  var simulation = with_stuck_closes(shops, spread / shops, seed)
+  for _ in 0..rng.between(1, 3) {
+    for request in one_of_each { simulation.act(:ask(rng.between(1, shops - 1), request)) }
+  }
+
+  simulation.finish()
+  for job in simulation.ledger.jobs[1..] {
+    expect (job.completion is none) == (job.request == :close)
+  }
+
+  // Nor are the closes any the worse for it.
+  simulation.act(:change(:power_on([0])))
+  simulation.finish()
+  expect simulation.ledger.jobs.all(job => job.completion is not none)
+}
+
 test "a backlog is served to its end, however long after the last step that is" {
   set_time_limit(120s)
   steps = List.filled(4000, Step { at: 9h, action: :ask(0, :add("linen")) })
