@@ -36,6 +36,8 @@
 - A close, a cancel or a cut that was held up starts afresh once its quorum has answered, which takes
   about half a second more. An outage of a few seconds during that last attempt only slows it, and
   isn't a wait for rule 10. So an order that's taken in that outage goes on that list or the next.
+- If a request is overtaken forty times in a row, which takes a few minutes, those that could
+  overtake it put off their next attempts until it has got through.
 - Operations that `--rank` leaves out come last, in the order add, cancel, close, cut.
 - A shop serves each operation's requests in the order that they came. One operation never queues
   behind another.

@@ -5,11 +5,18 @@
 import ./book { Entry, Request, ShopId, Stamp, Ticket }
 import ./evidence { Submission, Said, is_decided, is_gathered, is_recorded, is_written }
 import ./messages { Envelope, Message, Verdict }
-import ./operations { Operation }
+import ./operations { Operation, must_see }
 import ./quorums { Plan, Quorum }
 
 // A round is abandoned after this many ticks without a new answer.
 const patience = 8
+
+// A desk is starved once this many attempts in a row have been overtaken, which takes a few
+// minutes. Resting gets it past rivals that can finish, but not past a crowd that a doubt holds up.
+const starving_streak = 40
+
+// A desk gives way for this many ticks, which is long enough for another's attempt.
+const giving_way_ticks = 4
 
 type Round =
   | resting
@@ -45,6 +52,8 @@ pub type Desk {
   poll: Poll = Poll {},
   pace: Pace = :prompt,
   setbacks: Size = 0,  // How often the first request has been overtaken.
+  streak: Size = 0,    // How many of those came since it last ran out of patience.
+  ticks_to_give_way: Size = 0,
   pub readonly heard: ProofOnly<List<Said>> = proof_only([]),
   pub readonly asked: ProofOnly<List<Submission>> = proof_only([]),  // Every request so far.
 }
@@ -159,6 +168,8 @@ pub fn Desk.new(plan: Plan, shop: ShopId, operation: Operation) -> Desk {
 }
 
 pub fn Desk.asked_count(self) -> Size { @completed.size + @queue.size }
+
+fn Desk.is_starved(self) -> Bool { @streak >= starving_streak }
 
 fn Desk.quorum(self) -> Quorum { @plan.quorum(@stamp.operation) }
 
@@ -276,6 +287,7 @@ fn Desk.hear_recorded(edit self, from: ShopId, entry: Entry) -> List<Envelope> {
   @queue.pop_front()
   @pace = :prompt
   @setbacks = 0
+  @streak = 0
   messages.to_all(@stamp.shop, @plan.shops, :verdict(entry, :completed)) + @call_roll()
 }
 
@@ -292,6 +304,7 @@ pub fn Desk.hear(edit self, from: ShopId, message: Message) -> List<Envelope> {
     :overtaken(stamp, time) => {
       if stamp != @stamp { return [] }
       @setbacks += 1
+      @streak += 1
       @abandon(time)
     }
     :inquiry(entry) => {
@@ -299,6 +312,15 @@ pub fn Desk.hear(edit self, from: ShopId, message: Message) -> List<Envelope> {
       [Envelope { from: @stamp.shop, to: from, message: :verdict(entry, verdict) }]
     }
     :roll_call(_) | :gather(_) | :record(_) | :verdict(_, _) => []  // For a keeper.
+    :starved(_) => []                                               // For `give_way`.
+  }
+}
+
+// If it could overtake the starved operation, it tries nothing again for a moment. Desks that are
+// both starved are left to their dice, or each would wait for the other.
+pub fn Desk.give_way(edit self, starved: Operation) {
+  if must_see(@stamp.operation, starved) and not @is_starved() {
+    @ticks_to_give_way = giving_way_ticks
   }
 }
 
@@ -324,8 +346,18 @@ pub fn Desk.tick(edit self, dice: Size) -> List<Envelope> {
   claim @follows(old self, result) and @heard == old @heard
   claim @asked == old @asked and @completed == old @completed
 
+  if @ticks_to_give_way > 0 {
+    @ticks_to_give_way -= 1
+    if @round is :resting { return [] }
+  }
+
   if @round is :resting {
-    return if dice % (@setbacks + 1) == 0 { @call_roll() } else { [] }
+    if dice % (@setbacks + 1) == 0 { return @call_roll() }
+    return if @is_starved() {
+      messages.to_all(@stamp.shop, @plan.shops, :starved(@stamp))
+    } else {
+      []
+    }
   }
 
   @poll.ticks += 1
@@ -337,6 +369,7 @@ pub fn Desk.tick(edit self, dice: Size) -> List<Envelope> {
   limit = if @pace == :afresh { 2 * patience } else { patience }
   if @poll.quiet_ticks < limit { return @ask() }
   @pace = :held_up
+  @streak = 0  // Nobody should give way to a request that can't get through anyway.
   @abandon(0)
 }
 
@@ -349,4 +382,6 @@ pub fn Desk.lose_power(edit self) {
   _ = @abandon(0)
   @pace = :prompt
   @setbacks = 0
+  @streak = 0
+  @ticks_to_give_way = 0
 }

@@ -145,3 +145,38 @@ test "a desk rests longer each time that it's overtaken, and starts afresh with 
   _ = desk.hear(1, :overtaken(desk.stamp, 0))
   expect desk.completed == [entry] and desk.eagerness() == 30
 }
+
+fn starved_desk() -> Desk {
+  var desk = desk_with(:close)
+  for _ in 0..starving_streak {
+    expect desk.tick(1).is_empty()
+    _ = desk.hear(1, :overtaken(desk.stamp, 0))
+  }
+
+  desk
+}
+
+test "a starved desk says so while it rests, and gives way to nobody" {
+  var desk = starved_desk()
+  desk.give_way(:close)
+  expect desk.tick(1) == messages.to_all(0, 3, :starved(desk.stamp))
+  expect desk.tick(0) == messages.to_all(0, 3, :roll_call(desk.stamp))
+}
+
+test "a starved desk that loses its quorum stops holding the others back" {
+  var desk = starved_desk()
+  for _ in 0..=patience { _ = desk.tick(0) }
+  expect desk.round == :resting and desk.tick(1).is_empty()
+}
+
+test "a desk gives way only to what it could overtake, and only for a moment" {
+  var desk = desk_with(:cut)
+  desk.lose_power()
+  starved = each(Operation.add, :close)
+  desk.give_way(starved)
+  if starved == :close {
+    for _ in 0..giving_way_ticks { expect desk.tick(0).is_empty() }
+  }
+
+  expect desk.tick(0) == messages.to_all(0, 3, :roll_call(desk.stamp))
+}

@@ -126,6 +126,7 @@ pub fn Keeper.answer(edit self, message: Message) -> Message? {
       none
     }
     :present(_, _) | :history(_, _) | :recorded(_) | :overtaken(_, _) => none  // For a desk.
+    :starved(_) => none                                                        // For all the desks.
   }
 }
 

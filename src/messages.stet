@@ -15,13 +15,15 @@ pub type Message =
   | overtaken(Stamp, latest_time: Int)
   | inquiry(Entry)
   | verdict(Entry, Verdict)
+  // This asks those who could overtake the attempt to give way, and has no answer.
+  | starved(Stamp)
 
 pub data Envelope { from: ShopId, to: ShopId, message: Message }
 
 // The stamp of the attempt that the message is about.
 pub fn Message.stamp(self) -> Stamp {
   match self {
-    :roll_call(stamp) | :gather(stamp) => stamp
+    :roll_call(stamp) | :gather(stamp) | :starved(stamp) => stamp
     :present(stamp, _) | :overtaken(stamp, _) => stamp
     :history(stamp, _) => stamp
     :record(entry) | :recorded(entry) | :inquiry(entry) | :verdict(entry, _) => entry.stamp

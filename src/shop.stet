@@ -119,6 +119,11 @@ pub fn Shop.receive(edit self, envelope: Envelope) -> List<Envelope> {
   claim @follows(old self, Said { from: envelope.from, message: envelope.message }, result)
   claim @keeps_time(old self, envelope.message, result)
 
+  if envelope.message is :starved(stamp) {
+    for edit desk in @desks { desk.give_way(stamp.operation) }
+    return []
+  }
+
   var sent = @desks[Int(envelope.message.stamp().operation)].hear(envelope.from, envelope.message)
   if @keeper.answer(envelope.message) is some(reply) {
     sent.push(Envelope { from: @id, to: envelope.from, message: reply })
