@@ -299,3 +299,74 @@ test "a doubt is counted if its entry is still on its way from a dark shop" with
     expect output.contains("(b, c): add, cut can proceed; cancel, close must wait (in doubt: a)\n")
   })
 }
+
+test "a minute in the dark doesn't hide eight hours of waiting for others" with scenarios {
+  with_tool(() => {
+    input = """
+      shops a b c
+      09:00 off a b
+      09:01 close a
+      09:01 add a linen
+      09:02 on a
+      17:00 on b
+      """
+
+    expect run_command("--summary run -", input: input).stdout == """
+      operation  asked  at once  waited for power  for others  undone  longest wait
+      add            1        0                 1           0       0         1m 0s
+      cancel         0        0                 0           0       0             -
+      close          1        0                 0           1       0        7h 59m
+      cut            0        0                 0           0       0             -
+
+      """
+  })
+}
+
+test "a wait that began for others counts under power if that took most of it" with scenarios {
+  with_tool(() => {
+    input = """
+      shops a b c
+      09:00 off b
+      09:01 close a
+      09:02 off a
+      09:03 on b
+      17:00 on a
+      """
+
+    expect run_command("--summary run -", input: input).stdout == """
+      operation  asked  at once  waited for power  for others  undone  longest wait
+      add            0        0                 0           0       0             -
+      cancel         0        0                 0           0       0             -
+      close          1        0                 1           0       0        7h 59m
+      cut            0        0                 0           0       0             -
+
+      """
+  })
+}
+
+test "all of a shop's power cuts during a wait are added up" with scenarios {
+  with_tool(() => {
+    input = """
+      shops a b c
+      08:00 add a linen
+      08:30 off b c
+      09:00 close a
+      09:00 cancel c a-9
+      09:20 off a
+      09:30 on c
+      10:00 on a
+      10:20 off a
+      11:00 on a
+      11:20 on b
+      """
+
+    expect run_command("--summary run -", input: input).stdout == """
+      operation  asked  at once  waited for power  for others  undone  longest wait
+      add            1        1                 0           0       0             -
+      cancel         1        0                 0           1       0        2h 20m
+      close          1        0                 1           0       0        2h 20m
+      cut            0        0                 0           0       0             -
+
+      """
+  })
+}
