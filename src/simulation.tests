@@ -615,6 +615,48 @@ test "requests that must wait never starve those that can proceed" {
   expect simulation.ledger.jobs.all(job => job.completion is not none)
 }
 
+// How long the shop was dark from `start` to `end`, going by the steps alone.
+fn time_in_the_dark(steps: [Step], shop: ShopId, start: Duration, end: Duration) -> Duration {
+  var total = 0s
+  for index, step in steps {
+    span = min(steps.get(index + 1)?.at else end, end) - max(step.at, start)
+    if span > 0s and not can_reach(steps[..index + 1], shop, shop) { total += span }
+  }
+
+  total
+}
+
+test "the summary counts each request once, and a wait under the cause that took most of it" (
+  shops: FewShops,
+  first: Operation,
+  is_lifted: Bool,
+  seed: Int,
+) {
+  set_time_limit(120s)
+  var steps = stormy_steps(shops, seed)
+  if is_lifted { steps.append(all_clear(shops, steps[steps.size - 1].at)) }
+  run = play_steps(steps, plan_for(shops, first), 0, seed)
+  for operation in Operation.all {
+    var asked = 0, at_once = 0, for_power = 0, for_others = 0, undone = 0
+    for index, job in run.jobs {
+      if job.request.operation() != operation { continue }
+      asked += 1
+      if job.completion is none {
+        undone += 1
+      } else if run.log.any(((_, note)) => note is :waits(shown, _) and shown == index) {
+        end = run.completion(index).at
+        dark = time_in_the_dark(steps, job.shop, job.asked_at, end)
+        if dark * 2 >= end - job.asked_at { for_power += 1 } else { for_others += 1 }
+      } else {
+        at_once += 1
+      }
+    }
+
+    row = report.summary(run).lines()[Int(operation) + 1].words().list()[..6].join(" ")
+    expect row == "{operation.name} {asked} {at_once} {for_power} {for_others} {undone}"
+  }
+}
+
 test "a backlog is served to its end, however long after the last step that is" {
   set_time_limit(120s)
   steps = List.filled(4000, Step { at: 9h, action: :ask(0, :add("linen")) })
