@@ -16,6 +16,7 @@
 10. A request that had to wait takes in what was completed while it waited.
 11. If an outage's line says that an operation can proceed in a group, then a request for it there is
     served, so long as no further outage comes and no message is lost.
+12. The summary counts each request in one column, and a wait under the cause that took most of it.
 
 ## Other rules
 - Cutting is an operation of its own. It hands the oldest closed list to the cutters, once.
@@ -48,8 +49,10 @@
 - A message takes 10 to 80 ms. A request is shown as waiting at once if its shop is dark or its
   quorum is out of reach, and otherwise after 5 seconds. The reason is what holds it up at that
   moment, and isn't updated.
-- The summary counts a request under the first reason that was shown, however long a later one
-  lasted, and as "at once" if none was. The longest wait leaves out what's undone.
+- The summary counts a completed request as "at once" if it wasn't shown as waiting. Otherwise the
+  time from its asking to its answer is split into all the time that its own shop was dark, and the
+  rest. It "waited for power" if the dark time is at least as long as the rest, and "for others" if
+  not, whatever reason was shown. The longest wait leaves out what's undone.
 - Only a whole line of a scenario can be a comment. A `#` later in a line is an ordinary word, so on
   the `shops` line it and the words after it name more shops.
 - After a scenario's last step, the run goes on ten minutes at a time until nothing more is

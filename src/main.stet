@@ -65,8 +65,9 @@ fn read_scenario(file: cli.FileOrDash) -> Scenario {
 fn play(day: Scenario, options: Options) -> Text {
   plan = pick_plan(day.shops.size, options)
   run = simulation.play(day, plan, options.loss, options.seed)
-  if options.summary { return report.summary(run) }
-  "{report.plan_table(plan)}\n{report.timeline(run, plan, day.shops)}\n{report.summary(run)}"
+  summary = report.summary(run, plan)
+  if options.summary { return summary }
+  "{report.plan_table(plan)}\n{report.timeline(run, plan, day.shops)}\n{summary}"
 }
 
 fn output_of(options: Options) -> Text {

@@ -110,7 +110,7 @@ test "run prints every kind of outcome, and says when nothing can proceed" with 
       add            3        3                 0           0       0             -
       cancel         2        2                 0           0       0             -
       close          2        2                 0           0       0             -
-      cut            3        1                 1           1       0         1h 6m
+      cut            3        1                 2           0       0         1h 6m
 
       """
   })
@@ -368,5 +368,13 @@ test "all of a shop's power cuts during a wait are added up" with scenarios {
       cut            0        0                 0           0       0             -
 
       """
+  })
+}
+
+test "a tie between the dark time and the rest counts under power" with scenarios {
+  with_tool(() => {
+    input = "shops a\n09:00 off a\n09:00 add a linen\n09:00 on a"
+    expect run_command("--summary run -", input: input).stdout
+      .contains("add            1        0                 1           0       0           0ms\n")
   })
 }

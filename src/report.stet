@@ -1,6 +1,7 @@
 // Words what the command prints.
 import unicode
 import ./book { Outcome, Request, ShopId, Ticket }
+import ./darkness { Darkness }
 import ./forecast { Forecast }
 import ./ledger { Job, Note, Obstacle, Run }
 import ./operations { Operation, must_see }
@@ -138,26 +139,37 @@ pub fn timeline(run: Run, plan: Plan, shops: [Text]) -> Text {
   unicode.format_table(rows, [])
 }
 
-// Counts the completed requests by what they first waited for: their own shop's power, which no
-// ranking can help, or the other shops.
-pub fn summary(run: Run) -> Text {
+// Where the summary counts a request.
+type Column = at_once | for_power | for_others | undone
+
+// A wait goes under what took most of it: its own shop's power, which no ranking can help, or the
+// other shops.
+fn column_of(job: Job, darkness: Darkness) -> Column {
+  done = job.completion else return :undone
+  if job.obstacle is none { return :at_once }
+  dark = darkness.between(job.shop, job.asked_at, done.at)
+  rest = done.at - job.asked_at - dark
+  if dark >= rest { :for_power } else { :for_others }
+}
+
+pub fn summary(run: Run, plan: Plan) -> Text {
+  darkness = Darkness.new(run, plan.shops)
   var rows: List<List<Text>> = [
     ["operation", "asked", "at once", "waited for power", "for others", "undone", "longest wait"],
   ]
 
   for operation in Operation.all {
     jobs = run.jobs.filter(job => job.request.operation() == operation)
-    done = jobs.filter(job => job.completion is not none)
-    late = done.filter(job => job.obstacle is not none)
+    columns = jobs.map(job => column_of(job, darkness))
+    late = jobs.filter(job => job.obstacle is not none)
     waits = late.filter_map(job => (try job.completion).at - job.asked_at)
-    for_power = late.count(job => job.obstacle is some(:no_power))
     rows.push([
       operation.name,
       "{jobs.size}",
-      "{done.size - late.size}",
-      "{for_power}",
-      "{late.size - for_power}",
-      "{jobs.size - done.size}",
+      "{columns.count(column => column == :at_once)}",
+      "{columns.count(column => column == :for_power)}",
+      "{columns.count(column => column == :for_others)}",
+      "{columns.count(column => column == :undone)}",
       if waits.max() is some(longest) { length(longest) } else { "-" },
     ])
   }

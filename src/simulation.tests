@@ -635,7 +635,9 @@ test "the summary counts each request once, and a wait under the cause that took
   set_time_limit(120s)
   var steps = stormy_steps(shops, seed)
   if is_lifted { steps.append(all_clear(shops, steps[steps.size - 1].at)) }
-  run = play_steps(steps, plan_for(shops, first), 0, seed)
+  plan = plan_for(shops, first)
+  run = play_steps(steps, plan, 0, seed)
+  summary = report.summary(run, plan)
   for operation in Operation.all {
     var asked = 0, at_once = 0, for_power = 0, for_others = 0, undone = 0
     for index, job in run.jobs {
@@ -652,7 +654,7 @@ test "the summary counts each request once, and a wait under the cause that took
       }
     }
 
-    row = report.summary(run).lines()[Int(operation) + 1].words().list()[..6].join(" ")
+    row = summary.lines()[Int(operation) + 1].words().list()[..6].join(" ")
     expect row == "{operation.name} {asked} {at_once} {for_power} {for_others} {undone}"
   }
 }
