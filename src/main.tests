@@ -378,3 +378,40 @@ test "a tie between the dark time and the rest counts under power" with scenario
       .contains("add            1        0                 1           0       0           0ms\n")
   })
 }
+
+test "a comment on the shops line is refused" with scenarios {
+  with_tool(() => {
+    expect run_command("run -", input: "# Monday\nshops a b # two shops\n09:00 add a linen\n")
+      == refused("line 2: a shop's name can't begin with #, and a comment needs a line of its own")
+  })
+}
+
+test "a # inside a name, or anywhere in a cloth, is an ordinary character" with scenarios {
+  with_tool(() => {
+    input = """
+      shops a no#2
+        # An indented comment.
+      09:00 add no#2 linen #4 blue # rush
+      09:01 close a
+      """
+
+    expect run_command("run -", input: input).stdout == """
+      operation  reads  writes   needs  must see
+      add            0       1  1 of 2  nothing
+      cancel         2       1  2 of 2  add, close
+      close          2       1  2 of 2  add, cancel, close
+      cut            2       1  2 of 2  close, cut
+
+      09:00:00  no#2  add linen #4 blue # rush: taken as no#2-1
+      09:01:00  a     close: list 1 has 1 order
+                        no#2-1: linen #4 blue # rush
+
+      operation  asked  at once  waited for power  for others  undone  longest wait
+      add            1        1                 0           0       0             -
+      cancel         0        0                 0           0       0             -
+      close          1        1                 0           0       0             -
+      cut            0        0                 0           0       0             -
+
+      """
+  })
+}
