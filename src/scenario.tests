@@ -45,3 +45,17 @@ test "a step with too few or too many words is refused" {
   step = each("", "add a", "cancel a", "close a a", "off", "join a", "sew a")
   expect complaint("shops a\n09:00 {step}").starts_with("2: expected add SHOP CLOTH")
 }
+
+test "a comment is never taken for shops, wherever a line names them" (remark: Text) {
+  line = each(
+    "\nshops",
+    "\nshops a",
+    "\nshops a no#2",
+    "shops a\n09:00 off a",
+    "shops a\n09:00 on",
+    "shops a\n09:00 split a",
+  )
+
+  refusal = complaint("{line}{each(" ", "\t")}#{remark}")
+  expect refusal.starts_with("2: ") and refusal.ends_with("a comment needs a line of its own")
+}
