@@ -53,8 +53,8 @@
   time from its asking to its answer is split into all the time that its own shop was dark, and the
   rest. It "waited for power" if the dark time is at least as long as the rest, and "for others" if
   not, whatever reason was shown. The longest wait leaves out what's undone.
-- Only a whole line of a scenario can be a comment. A `#` later in a line is an ordinary word, so on
-  the `shops` line it and the words after it name more shops.
+- Only a whole line of a scenario can be a comment. A shop's name that begins with `#` is refused. A
+  `#` inside a name, or anywhere in an order's cloth, is an ordinary character.
 - After a scenario's last step, the run goes on ten minutes at a time until nothing more is
   completed. What's left is shown as still waiting, and counted as undone.
 - A random day runs from 08:00 to 18:00, and every shop has power again at its end.

@@ -20,10 +20,16 @@ pub data BadLine { number: Int, problem: Text }
 
 data Problem { text: Text }
 
+const about_comments = "a comment needs a line of its own"
+
 fn parse_names(words: [Str]) -> List<Text> {
   ["shops", _, ..] = words else fail Problem { text: "expected `shops` and the shops' names" }
   var names = Set<Text>()
   for name in words[1..] {
+    if name.starts_with("#") {
+      fail Problem { text: "a shop's name can't begin with #, and {about_comments}" }
+    }
+
     if not names.add(name) { fail Problem { text: "{name} is named twice" } }
   }
 
@@ -31,6 +37,10 @@ fn parse_names(words: [Str]) -> List<Text> {
 }
 
 fn parse_shop(name: Str, shops: [Text]) -> ShopId {
+  if name.starts_with("#") {
+    fail Problem { text: "no shop is named {name}, and {about_comments}" }
+  }
+
   shops.find_where(shop => shop == name) else fail Problem { text: "no shop is named {name}" }
 }
 
