@@ -1,5 +1,11 @@
 # Notes
 
+## Open questions about the spec
+- **May rule 11 change when a starved request is served?** With ten shops or more, closes that a doubt
+  holds up can overtake a cancel or an order for hours, though its line says that it can proceed.
+  Rules 9 and 11 are taken to outrank keeping every time as it was, so those closes give way after a
+  few minutes (see below). Giving way sooner would shorten that wait, and change more runs' times.
+
 ## Rules that must always hold
 1. Whenever one operation must see another, its read size plus the other's write size exceeds the
    number of shops.

@@ -38,6 +38,16 @@ to read one from standard input.
     09:06 cut quay
     09:07 join
 
+A comment needs a line of its own.
+
+Under each outage, a line for each group of shops says what it can do. If an operation has enough
+shops, but too few of them know how another shop's request ended, the line names that shop:
+
+    2 of 3 (b, c): add, cut can proceed; cancel, close must wait (in doubt: a)
+
+The summary counts a wait under "waited for power", which no ranking can help, if the request's own
+shop was dark for at least half of it. Otherwise it's under "for others".
+
 ## How a shop works
 
 A shop (src/shop.stet) has a *keeper* for its copy of the book, and a *desk* for each operation. A
@@ -49,16 +59,20 @@ desk serves a request in three rounds:
 3. It records the outcome at a write quorum. The operation is then completed, and the desk says so.
 
 If a desk had to ask again in the first two rounds, its timestamp may be older than what was
-completed meanwhile, so it goes through them once more before it records anything.
+completed meanwhile, so it goes through them once more before it records anything. A desk that's
+overtaken again and again rests for longer, and in the end asks its rivals to give way.
 
 A keeper that holds an entry and hasn't heard whether it was completed gives no history to those
 who must see it. src/cluster.stet joins the shops, src/ledger.stet keeps what each customer asked
-and was told, and src/simulation.stet plays the network.
+and was told, src/simulation.stet plays the network, and src/forecast.stet works out the outages'
+lines.
 
 Histories are sent whole, so a run's time grows with the square of its requests, and steeply with
 its shops. With five shops, a day of 5,000 takes a few seconds, and one of 20,000 about two minutes.
 So does a day of 5,000 with twenty shops. Shops in doubt ask each other four times a second, so an
-outage that leaves hundreds of orders in doubt for hours adds tens of seconds.
+outage that leaves hundreds of orders in doubt for hours adds tens of seconds. Each outage's line
+looks at every message on its way, so ten thousand outages among 5,000 orders, all in one
+millisecond, take over a minute. Spread over a few seconds, they take a few seconds.
 
 ## What's proved
 
@@ -88,10 +102,12 @@ or repeated. All but the first are proved of the `Run` that the command prints (
 - Someone who was given a ticket before they ask to cancel is never told that there's no such order.
 - Cutters are told that no list is ready only if all that were closed before they asked are cut.
 
-**The outages** (src/simulation.stet, src/network.stet)
+**The outages** (src/simulation.stet, src/network.stet, src/forecast.stet)
 
 - A power cut ends whatever a shop was attempting. While it's dark it begins nothing, and no message
   or tick reaches it. A message only reaches a shop over a link that's up as it arrives.
+- A group's forecast promises no operation that needs more shops than the group has. If it holds back
+  one that has enough, it names a shop. Finding the doubts, and so the right shops, is only tested.
 
 ### Where the proofs stop
 
@@ -106,9 +122,13 @@ or repeated. All but the first are proved of the `Run` that the command prints (
 
 ## What's only tested
 
-- A request is served once its quorum can be reached (unless a doubt holds it up), and the
-  reason that's given for a wait is the true one. Random runs compare every outcome with a one-shop
-  model.
+- A request is served once its quorum can be reached, unless a doubt holds it up, and the reason
+  that's given for a wait is the true one. Random runs compare every outcome with a one-shop model.
+- What an outage's line says can proceed is served, if no further outage comes and no message is
+  lost, even among a crowd of requests that must wait. The shops that it names are those whose
+  entries stay in doubt.
+- The summary counts each request once, and a wait under the cause that took most of it. Random
+  storms check its counts against the scenario's lines.
 - A close, a cancel or a cut that had to wait takes in what was completed while it waited (NOTES.md
   has the exception).
 - A played request isn't completed unless its shop could reach enough shops while it waited. The
