@@ -2,10 +2,12 @@
 // answer leaves, so a power cut takes nothing from it.
 import ./book { Entry, Stamp }
 import ./messages { Message, Verdict }
+import ./operations { operation_count }
 
 pub type Keeper {
   pub readonly latest_time: Int = 0,
-  fences: [Stamp?; 4] = [none; 4],  // For each operation, the latest stamp to have gathered here.
+  // For each operation, the latest stamp to have gathered here.
+  fences: [Stamp?; operation_count] = [none; operation_count],
   pub readonly doubts: Set<Entry> = Set(),  // These are recorded, and have no verdict yet.
   verdicts: Map<Entry, Verdict> = Map(),
 }

@@ -1,10 +1,11 @@
 // Picks each operation's read and write quorum sizes from the owner's ranking.
-import ./operations { Operation, must_see }
+import ./operations { Operation, must_see, operation_count }
 
 pub type ShopCount = Int where it >= 1
 
 // Every operation, most important first.
-pub type Ranking = List<Operation> where it.size == 4 and Operation.all.all(each => it.has(each))
+pub type Ranking = List<Operation>
+  where it.size == operation_count and Operation.all.all(each => it.has(each))
 
 // How many shops an operation gathers histories from, and how many record its result.
 pub data Quorum { reads: Int, writes: Int }
@@ -17,10 +18,10 @@ pub fn Quorum.needs(self) -> Int {
 }
 
 // A quorum for each operation.
-pub type Plan { pub readonly shops: ShopCount, quorums: [Quorum; 4] }
+pub type Plan { pub readonly shops: ShopCount, quorums: [Quorum; operation_count] }
   claim is_safe(@quorums, @shops)
 
-pub spec fn is_safe(quorums: [Quorum; 4], shops: Int) -> Bool {
+pub spec fn is_safe(quorums: [Quorum; operation_count], shops: Int) -> Bool {
   (every quorum in quorums { 0 <= quorum.reads <= shops and 1 <= quorum.writes <= shops })
     and every reader: Operation {
       every writer: Operation {
@@ -51,8 +52,8 @@ fn to_overlap(others: Int, shops: ShopCount) -> Int { shops - others + 1 }
 
 // Gives each operation in turn the fewest shops that those above it allow. One that hasn't had its
 // turn counts as needing every shop, which asks nothing of the rest.
-fn shops_needed(shops: ShopCount, ranking: Ranking, copies: ShopCount) -> [Int; 4] {
-  var needs: [Int; 4] = [shops; 4]
+fn shops_needed(shops: ShopCount, ranking: Ranking, copies: ShopCount) -> [Int; operation_count] {
+  var needs: [Int; operation_count] = [shops; operation_count]
   for operation in ranking {
     var fewest: Int = copies
     for other in Operation.all {
@@ -76,7 +77,7 @@ fn shops_needed(shops: ShopCount, ranking: Ranking, copies: ShopCount) -> [Int; 
 // The operation at this place in the ranking couldn't do with one shop fewer. It would keep too few
 // copies, or miss itself or an operation above it.
 spec fn is_tight(plan: Plan, ranking: Ranking, copies: Int, place: Int) -> Bool {
-  require 0 <= place < 4
+  require 0 <= place < operation_count
 
   operation = ranking[place]
   fewer = plan.quorum(operation).needs() - 1
@@ -94,10 +95,10 @@ pub fn pick(shops: ShopCount, ranking: Ranking, copies: ShopCount) -> Plan {
 
   claim result.shops == shops
   claim every operation: Operation { result.quorum(operation).writes >= copies }
-  claim every place in 0..4 { is_tight(result, ranking, copies, place) }
+  claim every place in 0..operation_count { is_tight(result, ranking, copies, place) }
 
   needs = shops_needed(shops, ranking, copies)
-  var quorums = [Quorum { reads: 0, writes: copies }; 4]
+  var quorums = [Quorum { reads: 0, writes: copies }; operation_count]
   for writer in Operation.all {
     edit writes = quorums[Int(writer)].writes
     for reader in Operation.all {
@@ -122,10 +123,10 @@ pub proof fn nothing_is_better(
   shops: ShopCount,
   ranking: Ranking,
   copies: ShopCount,
-  rival: [Quorum; 4],
+  rival: [Quorum; operation_count],
   place: Int,
 ) {
-  require copies <= shops, 0 <= place < 4
+  require copies <= shops, 0 <= place < operation_count
   require is_safe(rival, shops), every quorum in rival { quorum.writes >= copies }
   require every above in ranking[..place] {
     rival[Int(above)].needs() <= pick(shops, ranking, copies).quorum(above).needs()

@@ -5,7 +5,7 @@ import ./desk { Desk }
 import ./evidence { Said }
 import ./keeper { Keeper }
 import ./messages { Envelope, Message, Verdict }
-import ./operations { Operation }
+import ./operations { Operation, operation_count }
 import ./quorums { Plan }
 
 pub type Shop {
@@ -14,7 +14,7 @@ pub type Shop {
   pub readonly keeper: Keeper,
   pub readonly desks: List<Desk>,  // These are in the order of Operation's cases.
 }
-  claim @desks.size == 4
+  claim @desks.size == operation_count
   claim every at, desk in @desks {
     desk.plan == @plan and desk.stamp.shop == @id and Int(desk.stamp.operation) == at
   }
@@ -84,7 +84,7 @@ pub spec fn Shop.is_resting(self) -> Bool {
 
 // No desk has been asked or has completed anything since.
 pub spec fn Shop.has_served_the_same(self, before: Shop) -> Bool {
-  every at in 0..4 {
+  every at in 0..operation_count {
     @desks[at].asked == before.desks[at].asked
       and @desks[at].completed == before.desks[at].completed
   }
