@@ -9,7 +9,10 @@ pub data Ticket { shop: ShopId, number: Int }
 pub data Order { ticket: Ticket, cloth: Text }
 pub data CuttingList { number: Int, orders: List<Order> }
 
-pub type Request = add(cloth: Text) | cancel(Ticket) | close | cut
+pub type Request = add(cloth: Text) | cancel(Ticket) | close | cut | amend(Order)
+
+// Why an order can't be amended.
+pub type Refusal = on_list(Int) | canceled | no_such_order
 
 pub type Outcome =
   | added(Order)
@@ -19,6 +22,8 @@ pub type Outcome =
   | closed(CuttingList)
   | cut(CuttingList)
   | nothing_to_cut
+  | amended(Order, old_cloth: Text)
+  | not_amended(Order, Refusal)
 
 // An operation's place in the book. The time is a logical one, so no clock has to be right.
 pub data Stamp { time: Int, shop: ShopId, operation: Operation }
@@ -31,6 +36,7 @@ pub fn Request.operation(self) -> Operation {
     :cancel(_) => :cancel
     :close => :close
     :cut => :cut
+    :amend(_) => :amend
   }
 }
 
@@ -40,6 +46,7 @@ pub fn Outcome.operation(self) -> Operation {
     :canceled(_) | :too_late(_, _) | :no_such_order(_) => :cancel
     :closed(_) => :close
     :cut(_) | :nothing_to_cut => :cut
+    :amended(_, _) | :not_amended(_, _) => :amend
   }
 }
 
@@ -61,6 +68,7 @@ pub spec fn Outcome.answers(self, request: Request) -> Bool {
     :canceled(ticket) | :too_late(ticket, _) | :no_such_order(ticket) => request == :cancel(ticket)
     :closed(_) => request is :close
     :cut(_) | :nothing_to_cut => request is :cut
+    :amended(order, _) | :not_amended(order, _) => request == :amend(order)
   }
 }
 
@@ -74,9 +82,19 @@ pub spec fn was_added(past: [Entry], ticket: Ticket) -> Bool {
   any entry in past { entry.outcome is :added(order) and order.ticket == ticket }
 }
 
+pub spec fn includes(orders: [Order], ticket: Ticket) -> Bool {
+  any order in orders { order.ticket == ticket }
+}
+
 pub spec fn was_listed(past: [Entry], ticket: Ticket) -> Bool {
   any entry in past {
-    entry.outcome is :closed(list) and any order in list.orders { order.ticket == ticket }
+    entry.outcome is :closed(list) and includes(list.orders, ticket)
+  }
+}
+
+pub spec fn is_on_list(past: [Entry], ticket: Ticket, number: Int) -> Bool {
+  any entry in past {
+    entry.outcome is :closed(list) and list.number == number and includes(list.orders, ticket)
   }
 }
 
@@ -88,16 +106,41 @@ pub spec fn was_cut(past: [Entry], number: Int) -> Bool {
   any entry in past { entry.outcome is :cut(list) and list.number == number }
 }
 
-pub spec fn is_open(past: [Entry], order: Order) -> Bool {
-  (any entry in past { entry.outcome == :added(order) })
-    and not was_canceled(past, order.ticket)
-    and not was_listed(past, order.ticket)
+pub spec fn is_open(past: [Entry], ticket: Ticket) -> Bool {
+  was_added(past, ticket) and not was_canceled(past, ticket) and not was_listed(past, ticket)
+}
+
+// The order as this outcome left it, if it took the order or replaced its cloth.
+pub spec fn Outcome.version(self) -> Order? {
+  if self is :added(order) | :amended(order, _) { order } else { none }
+}
+
+// The order was given this cloth, and hasn't been given any since.
+pub spec fn is_latest(past: [Entry], order: Order) -> Bool {
+  any entry in past {
+    entry.outcome.version() == order and not was_changed_after(past, order.ticket, entry.stamp)
+  }
+}
+
+pub spec fn was_changed_after(past: [Entry], ticket: Ticket, stamp: Stamp) -> Bool {
+  any entry in past {
+    entry.outcome.version()?.ticket == ticket and stamp.is_before(entry.stamp)
+  }
 }
 
 spec fn has_no_repeats(orders: [Order]) -> Bool {
   every i, order in orders {
-    every j in 0..i { orders[j] != order }
+    every j in 0..i { orders[j].ticket != order.ticket }
   }
+}
+
+// These are all the open orders, once each and with their latest cloth.
+pub spec fn are_the_open_orders(orders: [Order], past: [Entry]) -> Bool {
+  (every order in orders { is_open(past, order.ticket) and is_latest(past, order) })
+    and has_no_repeats(orders)
+    and every ticket: Ticket {
+      if is_open(past, ticket) { includes(orders, ticket) }
+    }
 }
 
 // Lists are numbered 1, 2, 3 and so on.
@@ -116,17 +159,8 @@ pub spec fn is_right(outcome: Outcome, past: [Entry]) -> Bool {
     :added(_) => true
     :canceled(ticket) => was_added(past, ticket) and not was_listed(past, ticket)
     :no_such_order(ticket) => not was_added(past, ticket)
-    :too_late(ticket, number) => any entry in past {
-      entry.outcome is :closed(list)
-        and list.number == number
-        and any order in list.orders { order.ticket == ticket }
-    }
-    :closed(list) => (every order in list.orders { is_open(past, order) })
-      and has_no_repeats(list.orders)
-      and is_next_number(past, list.number)
-      and every entry in past {
-        if entry.outcome is :added(order) and is_open(past, order) { list.orders.has(order) }
-      }
+    :too_late(ticket, number) => is_on_list(past, ticket, number)
+    :closed(list) => are_the_open_orders(list.orders, past) and is_next_number(past, list.number)
     :cut(list) => (any entry in past { entry.outcome == :closed(list) })
       and not was_cut(past, list.number)
       and every entry in past {
@@ -137,6 +171,11 @@ pub spec fn is_right(outcome: Outcome, past: [Entry]) -> Bool {
     :nothing_to_cut => every entry in past {
       if entry.outcome is :closed(list) { was_cut(past, list.number) }
     }
+    :amended(order, cloth) =>
+      is_open(past, order.ticket) and is_latest(past, Order { ticket: order.ticket, cloth })
+    :not_amended(order, :on_list(number)) => is_on_list(past, order.ticket, number)
+    :not_amended(order, :canceled) => was_canceled(past, order.ticket)
+    :not_amended(order, :no_such_order) => not was_added(past, order.ticket)
   }
 }
 
@@ -152,17 +191,78 @@ pub spec fn is_one_book(entries: [Entry]) -> Bool {
   }
 }
 
-fn cancel(ticket: Ticket, past: [Entry]) -> Outcome {
-  claim is_right(result, past) and result.answers(:cancel(ticket))
+// The number of the list that has the order.
+fn list_of(ticket: Ticket, past: [Entry]) -> Int? {
+  claim match result {
+    some(number) => is_on_list(past, ticket, number)
+    none => not was_listed(past, ticket)
+  }
 
   for entry in past {
     if entry.outcome is :closed(list) and list.orders.any(order => order.ticket == ticket) {
-      return :too_late(ticket, list.number)
+      return list.number
     }
   }
 
-  is_known = past.any(entry => entry.outcome is :added(order) and order.ticket == ticket)
-  if is_known { :canceled(ticket) } else { :no_such_order(ticket) }
+  none
+}
+
+fn is_known(ticket: Ticket, past: [Entry]) -> Bool {
+  claim result == was_added(past, ticket)
+
+  past.any(entry => entry.outcome is :added(order) and order.ticket == ticket)
+}
+
+fn cancel(ticket: Ticket, past: [Entry]) -> Outcome {
+  claim is_right(result, past) and result.answers(:cancel(ticket))
+
+  if list_of(ticket, past) is some(number) { return :too_late(ticket, number) }
+  if is_known(ticket, past) { :canceled(ticket) } else { :no_such_order(ticket) }
+}
+
+// An order, and the stamp of the entry that gave it this cloth.
+data Version { stamp: Stamp, order: Order }
+
+// The orders that have these tickets, each with its latest cloth.
+fn latest_orders(tickets: Set<Ticket>, past: [Entry]) -> List<Order> {
+  claim every order in result { tickets.has(order.ticket) and is_latest(past, order) }
+  claim every ticket in tickets {
+    if was_added(past, ticket) { includes(result, ticket) }
+  }
+
+  claim has_no_repeats(result)
+
+  var latest = Map<Ticket, Version>()
+  for entry in past {
+    if entry.outcome is :added(order) | :amended(order, _) and tickets.has(order.ticket) {
+      if not (latest.get(order.ticket) is some(best) and not best.stamp.is_before(entry.stamp)) {
+        latest[order.ticket] = Version { stamp: entry.stamp, order }
+      }
+    }
+  }
+
+  latest.map((_, version) => version.order)
+}
+
+// Returns none if no order has the ticket.
+fn latest_order(ticket: Ticket, past: [Entry]) -> Order? {
+  claim (result is not none) == was_added(past, ticket)
+  claim if result is some(order) { order.ticket == ticket and is_latest(past, order) }
+
+  if not is_known(ticket, past) { return none }
+  latest_orders(Set.of([ticket]), past)[0]
+}
+
+fn amend(order: Order, past: [Entry]) -> Outcome {
+  claim is_right(result, past) and result.answers(:amend(order))
+
+  current = latest_order(order.ticket, past) else return :not_amended(order, :no_such_order)
+  if list_of(order.ticket, past) is some(number) { return :not_amended(order, :on_list(number)) }
+  if past.any(entry => entry.outcome == :canceled(order.ticket)) {
+    return :not_amended(order, :canceled)
+  }
+
+  :amended(order, current.cloth)
 }
 
 // The tickets of the orders that were canceled or put on a list.
@@ -185,22 +285,19 @@ fn settled_tickets(past: [Entry]) -> Set<Ticket> {
 }
 
 fn open_orders(past: [Entry]) -> List<Order> {
-  claim every order: Order { result.has(order) == is_open(past, order) }
-  claim has_no_repeats(result)
+  claim are_the_open_orders(result, past)
 
   settled = settled_tickets(past)
-  var orders = Set<Order>()
+  var open = Set<Ticket>()
   for at, entry in past {
-    invariant every order: Order {
-      orders.has(order)
-        == (not settled.has(order.ticket)
-          and any seen in past[..at] { seen.outcome == :added(order) })
+    invariant every ticket: Ticket {
+      open.has(ticket) == (was_added(past[..at], ticket) and not settled.has(ticket))
     }
 
-    if entry.outcome is :added(order) and not settled.has(order.ticket) { orders.add(order) }
+    if entry.outcome is :added(order) and not settled.has(order.ticket) { open.add(order.ticket) }
   }
 
-  orders.keys().sorted_by(order => (order.ticket.shop, order.ticket.number))
+  latest_orders(open, past).sorted_by(order => (order.ticket.shop, order.ticket.number))
 }
 
 fn close(past: [Entry]) -> Outcome {
@@ -251,6 +348,7 @@ pub fn decide(request: Request, next_ticket: Ticket, past: [Entry]) -> Outcome {
     :cancel(ticket) => cancel(ticket, past)
     :close => close(past)
     :cut => cut(past)
+    :amend(order) => amend(order, past)
   }
 }
 
@@ -273,5 +371,5 @@ pub proof fn does_no_harm(entries: [Entry], a: Entry, b: Entry, ticket: Ticket) 
 }
 
 spec fn lists(entry: Entry, ticket: Ticket) -> Bool {
-  entry.outcome is :closed(list) and any order in list.orders { order.ticket == ticket }
+  entry.outcome is :closed(list) and includes(list.orders, ticket)
 }

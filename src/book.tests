@@ -1,3 +1,5 @@
+import random
+
 fn ticket(number: Int) -> Ticket { Ticket { shop: 0, number } }
 fn order(number: Int) -> Order { Order { ticket: ticket(number), cloth: "linen" } }
 
@@ -42,4 +44,48 @@ test "lists are cut oldest first, and once" {
   past: List<Outcome> = [:closed(list(3, [7])), :closed(list(1, [])), :closed(list(2, [5]))]
   expect answer(:cut, past + [Outcome.cut(list(1, []))]) == :cut(list(2, [5]))
   expect answer(:cut, [:cut(list(1, [])), :closed(list(1, []))]) == :nothing_to_cut
+}
+
+fn order_of(cloth: Str) -> Order { Order { ticket: ticket(1), cloth } }
+
+test "only an open order can be amended" {
+  silk = order_of("silk")
+  taken: List<Outcome> = [:added(order(1))]
+  expect answer(:amend(silk), taken) == :amended(silk, "linen")
+  expect answer(:amend(order(1)), taken) == :amended(order(1), "linen")
+  expect answer(:amend(order(2)), taken) == :not_amended(order(2), :no_such_order)
+  expect answer(:amend(silk), taken + [Outcome.canceled(ticket(1))])
+    == :not_amended(silk, :canceled)
+  expect answer(:amend(silk), taken + [Outcome.closed(list(2, [1]))])
+    == :not_amended(silk, :on_list(2))
+}
+
+// Order 1 is amended to silk and then to wool, at the same logical time. An amend to tweed has the
+// latest stamp, but changes nothing.
+fn jumbled_amends(seed: Int) -> List<Entry> {
+  outcomes: List<(Int, ShopId, Outcome)> = [
+    (1, 0, :added(order(1))),
+    (2, 0, :added(order(2))),
+    (3, 0, :amended(order_of("silk"), "linen")),
+    (3, 1, :amended(order_of("wool"), "silk")),
+    (4, 0, :not_amended(order_of("tweed"), :canceled)),
+  ]
+
+  var past = (outcomes + outcomes).map(((time, shop, outcome)) => Entry {
+    stamp: Stamp { time, shop, operation: outcome.operation() },
+    outcome,
+  })
+
+  var rng = random.new(seed)
+  rng.shuffle(edit past)
+  past
+}
+
+test "an order keeps its place and has its latest cloth, however the histories were joined" (
+  seed: Int,
+) {
+  past = jumbled_amends(seed)
+  expect decide(:amend(order(1)), ticket(9), past) == :amended(order(1), "wool")
+  expect decide(:close, ticket(9), past)
+    == :closed(CuttingList { number: 1, orders: [order_of("wool"), order(2)] })
 }

@@ -1,6 +1,6 @@
 import random
-import ./book { Ticket }
-import ./model { Served }
+import ./book { Order, Ticket }
+import ./model { Served, one_of_each }
 import ./operations { Operation, must_see }
 import ./quorums
 
@@ -22,12 +22,17 @@ fn Trial.ask(edit self, shop: ShopId, request: Request) {
 
 fn Trial.any_shop(edit self) -> ShopId { @rng.below(@cluster.shops.size) }
 
+fn Trial.any_ticket(edit self) -> Ticket {
+  Ticket { shop: @any_shop(), number: @rng.between(1, 2) }
+}
+
 fn Trial.any_request(edit self) -> Request {
-  match @rng.below(6) {
+  match @rng.below(8) {
     0 | 1 => :add("bolt {@asked.size}")
-    2 | 3 => :cancel(Ticket { shop: @any_shop(), number: @rng.between(1, 2) })
+    2 | 3 => :cancel(@any_ticket())
     4 => :close
-    else => :cut
+    5 => :cut
+    else => :amend(Order { ticket: @any_ticket(), cloth: "bolt {@asked.size}" })
   }
 }
 
@@ -98,7 +103,7 @@ test "shops that act at once on a hostile network keep one book, and drop no req
 test "an operation proceeds exactly when its quorum can be reached, and otherwise waits" {
   set_time_limit(120s)
   var trial = Trial.new(4, [each(Operation.all)], each(1, 2), 0)
-  request = each(Request.add("linen"), :cancel(Ticket { shop: 0, number: 1 }), :close, :cut)
+  request = each(one_of_each)
   reachable = each(1..5)
   trial.ask(0, request)
   trial.settle(List.filled_by(reachable, shop => shop))

@@ -3,7 +3,8 @@ import ./quorums
 
 // Shop 0's desk, of three shops that each operation needs two of, with one request under way.
 fn desk_with(request: Request) -> Desk {
-  var desk = Desk.new(quorums.pick(3, [:close, :add, :cancel, :cut], 1), 0, request.operation())
+  var desk =
+    Desk.new(quorums.pick(3, [:close, :add, :cancel, :cut, :amend], 1), 0, request.operation())
   expect desk.submit(request, proof_only([])) == messages.to_all(0, 3, :roll_call(desk.stamp))
   desk
 }

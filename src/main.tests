@@ -13,8 +13,9 @@ test "plan prints the sizes" with scenarios {
       operation  reads  writes   needs  must see
       add            0       2  2 of 5  nothing
       cancel         4       2  4 of 5  add, close
-      close          4       3  4 of 5  add, cancel, close
+      close          4       3  4 of 5  add, cancel, close, amend
       cut            3       3  3 of 5  close, cut
+      amend          4       2  4 of 5  add, cancel, close, amend
 
       """
   })
@@ -24,7 +25,7 @@ test "options that make no sense are refused" with scenarios {
   with_tool(() => {
     expect run_command("plan --rank add,add") == refused("--rank names an operation twice")
     expect run_command("plan --rank sew")
-      == refused("--rank takes add, cancel, close and cut, with commas between")
+      == refused("--rank takes add, cancel, close, cut and amend, with commas between")
     expect run_command("plan --copies 6") == refused("--copies is more than the number of shops")
     expect run_command("plan --shops 0").exit_code == 2
   })
@@ -81,8 +82,9 @@ test "run prints every kind of outcome, and says when nothing can proceed" with 
       operation  reads  writes   needs  must see
       add            0       2  2 of 3  nothing
       cancel         2       2  2 of 3  add, close
-      close          2       2  2 of 3  add, cancel, close
+      close          2       2  2 of 3  add, cancel, close, amend
       cut            2       2  2 of 3  close, cut
+      amend          2       2  2 of 3  add, cancel, close, amend
 
       09:00:00  a  close: list 1 has 0 orders
       09:01:00  b  add silk: taken as b-1
@@ -111,6 +113,7 @@ test "run prints every kind of outcome, and says when nothing can proceed" with 
       cancel         2        2                 0           0       0             -
       close          2        2                 0           0       0             -
       cut            3        1                 2           0       0         1h 6m
+      amend          0        0                 0           0       0             -
 
       """
   })
@@ -169,6 +172,7 @@ test "the summary tells a dark shop from a missing quorum" with scenarios {
       cancel         0        0                 0           0       0             -
       close          1        0                 0           0       1             -
       cut            1        0                 0           1       0           30s
+      amend          0        0                 0           0       0             -
 
       """
   })
@@ -188,11 +192,12 @@ test "an outage's line says what a doubt holds up" with scenarios {
       operation  reads  writes   needs  must see
       add            0       2  2 of 3  nothing
       cancel         2       2  2 of 3  add, close
-      close          2       2  2 of 3  add, cancel, close
+      close          2       2  2 of 3  add, cancel, close, amend
       cut            2       2  2 of 3  close, cut
+      amend          2       2  2 of 3  add, cancel, close, amend
 
       09:00:00     POWER OFF at a
-                     2 of 3 (b, c): add, cut can proceed; cancel, close must wait (in doubt: a)
+                     2 of 3 (b, c): add, cut can proceed; cancel, close, amend must wait (in doubt: a)
       09:00:05  a  add silk: waits, as the shop has no power
       09:01:05  b  close: waits, as only a knows if its add was completed
       09:05:00     POWER ON at a
@@ -206,6 +211,7 @@ test "an outage's line says what a doubt holds up" with scenarios {
       cancel         0        0                 0           0       0             -
       close          1        0                 0           1       0         4m 0s
       cut            0        0                 0           0       0             -
+      amend          0        0                 0           0       0             -
 
       """
   })
@@ -228,12 +234,13 @@ test "each later line says so too, while the group has enough shops" with scenar
       operation  reads  writes   needs  must see
       add            0       2  2 of 3  nothing
       cancel         2       2  2 of 3  add, close
-      close          2       2  2 of 3  add, cancel, close
+      close          2       2  2 of 3  add, cancel, close, amend
       cut            2       2  2 of 3  close, cut
+      amend          2       2  2 of 3  add, cancel, close, amend
 
       09:00:00     LINKS DOWN between a and the rest
                      1 of 3 (a): everything must wait
-                     2 of 3 (b, c): add, cut can proceed; cancel, close must wait (in doubt: a)
+                     2 of 3 (b, c): add, cut can proceed; cancel, close, amend must wait (in doubt: a)
       09:00:05  a  add silk: waits, as it needs 2 shops and can reach 1
       09:01:05  b  close: waits, as only a knows if its add was completed
       09:02:00  c  cut: no list is ready
@@ -242,7 +249,7 @@ test "each later line says so too, while the group has enough shops" with scenar
                      1 of 3 (b): everything must wait
       09:04:00     POWER ON at c
                      1 of 3 (a): everything must wait
-                     2 of 3 (b, c): add, cut can proceed; cancel, close must wait (in doubt: a)
+                     2 of 3 (b, c): add, cut can proceed; cancel, close, amend must wait (in doubt: a)
       09:05:00     LINKS UP
                      3 of 3 (a, b, c): everything can proceed
       09:05:00  a  add silk: taken as a-1 (waited 5m 0s)
@@ -254,6 +261,7 @@ test "each later line says so too, while the group has enough shops" with scenar
       cancel         0        0                 0           0       0             -
       close          1        0                 0           1       0         4m 0s
       cut            1        1                 0           0       0             -
+      amend          0        0                 0           0       0             -
 
       """
   })
@@ -272,8 +280,9 @@ test "a doubt isn't counted if its verdict is on its way" with scenarios {
       operation  reads  writes   needs  must see
       add            0       2  2 of 3  nothing
       cancel         2       2  2 of 3  add, close
-      close          2       2  2 of 3  add, cancel, close
+      close          2       2  2 of 3  add, cancel, close, amend
       cut            2       2  2 of 3  close, cut
+      amend          2       2  2 of 3  add, cancel, close, amend
 
       09:00:00  a  add silk: taken as a-1
       09:00:00     POWER OFF at a
@@ -286,6 +295,7 @@ test "a doubt isn't counted if its verdict is on its way" with scenarios {
       cancel         0        0                 0           0       0             -
       close          1        1                 0           0       0             -
       cut            0        0                 0           0       0             -
+      amend          0        0                 0           0       0             -
 
       """
   })
@@ -296,7 +306,9 @@ test "a doubt is counted if its entry is still on its way from a dark shop" with
     input = "shops a b c\n09:00 add a silk\n09:00:00.100 off a\n09:01 close b"
     output = run_command("--rank close run -", input: input).stdout
     expect output.contains("close: still waits, as only a knows if its add was completed\n")
-    expect output.contains("(b, c): add, cut can proceed; cancel, close must wait (in doubt: a)\n")
+    expect output.contains(
+      "(b, c): add, cut can proceed; cancel, close, amend must wait (in doubt: a)\n"
+    )
   })
 }
 
@@ -317,6 +329,7 @@ test "a minute in the dark doesn't hide eight hours of waiting for others" with 
       cancel         0        0                 0           0       0             -
       close          1        0                 0           1       0        7h 59m
       cut            0        0                 0           0       0             -
+      amend          0        0                 0           0       0             -
 
       """
   })
@@ -339,6 +352,7 @@ test "a wait that began for others counts under power if that took most of it" w
       cancel         0        0                 0           0       0             -
       close          1        0                 1           0       0        7h 59m
       cut            0        0                 0           0       0             -
+      amend          0        0                 0           0       0             -
 
       """
   })
@@ -366,6 +380,7 @@ test "all of a shop's power cuts during a wait are added up" with scenarios {
       cancel         1        0                 0           1       0        2h 20m
       close          1        0                 1           0       0        2h 20m
       cut            0        0                 0           0       0             -
+      amend          0        0                 0           0       0             -
 
       """
   })
@@ -399,8 +414,9 @@ test "a # inside a name, or anywhere in a cloth, is an ordinary character" with 
       operation  reads  writes   needs  must see
       add            0       1  1 of 2  nothing
       cancel         2       1  2 of 2  add, close
-      close          2       1  2 of 2  add, cancel, close
+      close          2       1  2 of 2  add, cancel, close, amend
       cut            2       1  2 of 2  close, cut
+      amend          2       1  2 of 2  add, cancel, close, amend
 
       09:00:00  no#2  add linen #4 blue # rush: taken as no#2-1
       09:01:00  a     close: list 1 has 1 order
@@ -411,6 +427,7 @@ test "a # inside a name, or anywhere in a cloth, is an ordinary character" with 
       cancel         0        0                 0           0       0             -
       close          1        1                 0           0       0             -
       cut            0        0                 0           0       0             -
+      amend          0        0                 0           0       0             -
 
       """
   })

@@ -8,6 +8,10 @@ type Model {
   cut_count: Size = 0,
 }
 
+fn Model.list_with(self, ticket: Ticket) -> CuttingList? {
+  @lists.first_where(list => list.orders.any(order => order.ticket == ticket))
+}
+
 fn Model.serve(edit self, request: Request, next_ticket: Ticket) -> Outcome {
   match request {
     :add(cloth) => {
@@ -16,12 +20,7 @@ fn Model.serve(edit self, request: Request, next_ticket: Ticket) -> Outcome {
       :added(order)
     }
     :cancel(ticket) => {
-      for list in @lists {
-        if list.orders.any(order => order.ticket == ticket) {
-          return :too_late(ticket, list.number)
-        }
-      }
-
+      if @list_with(ticket) is some(list) { return :too_late(ticket, list.number) }
       if @open.any(order => order.ticket == ticket) { @canceled.push(ticket) }
       @open.retain(order => order.ticket != ticket)
       if @canceled.has(ticket) { :canceled(ticket) } else { :no_such_order(ticket) }
@@ -37,6 +36,16 @@ fn Model.serve(edit self, request: Request, next_ticket: Ticket) -> Outcome {
       list = @lists.get(@cut_count) else return :nothing_to_cut
       @cut_count += 1
       :cut(list)
+    }
+    :amend(order) => {
+      if @list_with(order.ticket) is some(list) {
+        return :not_amended(order, :on_list(list.number))
+      }
+
+      if @canceled.has(order.ticket) { return :not_amended(order, :canceled) }
+      at = @open.find_where(each => each.ticket == order.ticket)
+        else return :not_amended(order, :no_such_order)
+      :amended(order, replace(edit @open[at], order).cloth)
     }
   }
 }
@@ -57,3 +66,13 @@ pub fn expect_one_book(served: [Served]) {
     expect each.entry.outcome == model.serve(each.request, ticket)
   }
 }
+
+const first_ticket = Ticket { shop: 0, number: 1 }
+
+pub const one_of_each: List<Request> = [
+  :add("silk"),
+  :cancel(first_ticket),
+  :close,
+  :cut,
+  :amend(Order { ticket: first_ticket, cloth: "wool" }),
+]

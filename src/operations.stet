@@ -1,14 +1,15 @@
 // The order book's operations, and which of them must see which.
 
 // They're declared in the default ranking, most important first.
-pub type Operation = add | cancel | close | cut
+pub type Operation = add | cancel | close | cut | amend
 
 pub const operation_count = Operation.all.size
 
 // Whether the answer to `reader` can depend on an earlier `writer`.
 pub table must_see(reader: Operation, writer: Operation) -> Bool {
-  :cancel | :add or :close            => true  // Was the order taken, and is it too late?
-  :close  | :add or :cancel or :close => true  // Which orders are still open?
-  :cut    | :close or :cut            => true  // Which list is next?
-  _       | _                         => false
+  :cancel | :add or :close                      => true  // Was the order taken, and is it too late?
+  :close  | :add or :cancel or :close or :amend => true  // Which orders are open, and for what?
+  :cut    | :close or :cut                      => true  // Which list is next?
+  :amend  | :add or :cancel or :close or :amend => true  // Is the order open, and for what?
+  _       | _                                   => false
 }

@@ -53,6 +53,7 @@ fn Narrator.request(self, request: Request) -> Text {
     :cancel(ticket) => "cancel {@ticket(ticket)}"
     :close => "close"
     :cut => "cut"
+    :amend(order) => "amend {@ticket(order.ticket)} {order.cloth}"
   }
 }
 
@@ -60,11 +61,13 @@ fn Narrator.outcome(self, outcome: Outcome) -> Text {
   match outcome {
     :added(order) => "taken as {@ticket(order.ticket)}"
     :canceled(_) => "canceled"
-    :too_late(_, list) => "too late, it's on list {list}"
-    :no_such_order(_) => "no such order is in the book"
+    :too_late(_, list) | :not_amended(_, :on_list(list)) => "too late, it's on list {list}"
+    :no_such_order(_) | :not_amended(_, :no_such_order) => "no such order is in the book"
     :closed(list) => "list {list.number} has {list.orders.size.with_noun("order", "orders")}"
     :cut(list) => "list {list.number} goes to the cutters"
     :nothing_to_cut => "no list is ready"
+    :amended(_, old_cloth) => "amended from {old_cloth}"
+    :not_amended(_, :canceled) => "too late, it's canceled"
   }
 }
 

@@ -1,6 +1,6 @@
 // A day's requests and outages, and the file that describes one.
 import time
-import ./book { Request, ShopId, Ticket }
+import ./book { Order, Request, ShopId, Ticket }
 
 pub type Outage =
   | power_off(List<ShopId>)
@@ -64,13 +64,17 @@ fn parse_action(words: [Str], shops: [Text]) -> Action {
     ["cancel", shop, ticket] => :ask(parse_shop(shop, shops), :cancel(parse_ticket(ticket, shops)))
     ["close", shop] => :ask(parse_shop(shop, shops), :close)
     ["cut", shop] => :ask(parse_shop(shop, shops), :cut)
+    ["amend", shop, ticket, _, ..] => :ask(
+      parse_shop(shop, shops),
+      :amend(Order { ticket: parse_ticket(ticket, shops), cloth: words[3..].join(" ") }),
+    )
     ["off", _, ..] => :change(:power_off(parse_shops(words[1..], shops)))
     ["on", _, ..] => :change(:power_on(parse_shops(words[1..], shops)))
     ["split", _, ..] => :change(:split(parse_shops(words[1..], shops)))
     ["join"] => :change(:join)
     else => fail Problem {
-      text: "expected add SHOP CLOTH, cancel SHOP TICKET, close SHOP, cut SHOP, off SHOPS, "
-        + "on SHOPS, split SHOPS or join",
+      text: "expected add SHOP CLOTH, cancel SHOP TICKET, close SHOP, cut SHOP, "
+        + "amend SHOP TICKET CLOTH, off SHOPS, on SHOPS, split SHOPS or join",
     }
   }
 }

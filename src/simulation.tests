@@ -1,6 +1,6 @@
-import ./book { Ticket }
+import ./book { Order, Outcome, Ticket }
 import ./ledger { Completion }
-import ./model { Served }
+import ./model { Served, one_of_each }
 import ./operations { Operation }
 import ./quorums
 import ./report
@@ -89,6 +89,44 @@ test "a shop loses power at each moment of taking an order" {
 test "an order that's taken at once is on a list that's asked for in the same millisecond" {
   run = play_text(:add, "09:00 add c linen\n09:00 add c wool\n09:00 close a")
   expect run.completion(1).at == 9h and run.listed(2) == ["linen", "wool"]
+}
+
+// An order for linen is amended to silk, up to 400 ms before or after another shop's request. A
+// list is closed once both have been answered.
+fn amend_race(first: Operation, rival: Str, lead: Int) -> (Outcome, Outcome, Run) {
+  amend = "09:01:00.{max(-lead, 0).zero_pad(3)} amend b a-1 silk"
+  other = "09:01:00.{max(lead, 0).zero_pad(3)} {rival}"
+  (race, amend_job) = if lead >= 0 { ("{amend}\n{other}", 1) } else { ("{other}\n{amend}", 2) }
+  run = play_text(first, "09:00 add a linen\n{race}\n09:02 close a")
+  (run.completion(amend_job).entry.outcome, run.completion(3 - amend_job).entry.outcome, run)
+}
+
+test "an amend comes wholly before or after its rival, and the answers agree on which" {
+  set_time_limit(120s)
+  first = each(Operation.add, :cancel, :close)
+  lead = each(-10..=10) * 40
+  match each(Operation.close, :cancel, :amend) {
+    :close => {
+      (amend, :closed(list), run) = amend_race(first, "close c", lead) else panic("no list")
+      expect (amend, list.orders[0].cloth) is (:amended(_, "linen"), "silk")
+        | (:not_amended(_, :on_list(1)), "linen")
+      expect list.orders.size == 1 and run.listed(3).is_empty()
+    }
+    :cancel => {
+      (amend, cancel, run) = amend_race(first, "cancel c a-1", lead)
+      expect amend is :amended(_, "linen") | :not_amended(_, :canceled)
+      expect cancel is :canceled(_) and run.listed(3).is_empty()
+    }
+    else => {
+      (amend, other, run) = amend_race(first, "amend c a-1 wool", lead)
+      if run.listed(3) == ["wool"] {
+        expect amend is :amended(_, "linen") and other is :amended(_, "silk")
+      } else {
+        expect other is :amended(_, "linen") and amend is :amended(_, "wool")
+        expect run.listed(3) == ["silk"]
+      }
+    }
+  }
 }
 
 test "a request whose quorum never comes back still waits at the end" {
@@ -196,17 +234,25 @@ fn expect_quorums_were_reached(run: Run, steps: [Step], plan: Plan) {
   }
 }
 
+fn any_ticket(edit rng: random.Rng, shops: Int) -> Ticket {
+  Ticket { shop: rng.below(shops), number: rng.between(1, 3) }
+}
+
 fn any_action(edit rng: random.Rng, shops: Int) -> Action {
   shop = rng.below(shops)
-  match rng.below(12) {
+  match rng.below(14) {
     0..=2 => :ask(shop, :add("linen"))
-    3 | 4 => :ask(shop, :cancel(Ticket { shop: rng.below(shops), number: rng.between(1, 3) }))
+    3 | 4 => :ask(shop, :cancel(any_ticket(edit rng, shops)))
     5 => :ask(shop, :close)
     6 => :ask(shop, :cut)
     7 => :change(:power_off([shop]))
     8 => :change(:split([shop, rng.below(shops)]))
     9 => :change(:join)
-    else => :change(:power_on([shop]))
+    10 | 11 => :change(:power_on([shop]))
+    else => {
+      ticket = any_ticket(edit rng, shops)
+      :ask(shop, :amend(Order { ticket, cloth: "bolt {rng.below(1000)}" }))
+    }
   }
 }
 
@@ -323,10 +369,9 @@ fn add_rush(edit steps: List<Step>, edit rng: random.Rng, shops: Int, start: Dur
 }
 
 fn any_reader(edit rng: random.Rng, shops: Int) -> Action {
-  :ask(
-    rng.below(shops),
-    [Request.close, :cut, :cancel(Ticket { shop: 1, number: 1 })][rng.below(3)],
-  )
+  ticket = Ticket { shop: 1, number: 1 }
+  readers: List<Request> = [:close, :cut, :cancel(ticket), :amend(Order { ticket, cloth: "tweed" })]
+  :ask(rng.below(shops), readers[rng.below(readers.size)])
 }
 
 // Some of the shops lose their power or their links.
@@ -459,13 +504,6 @@ fn any_outage(edit rng: random.Rng, shops: Int) -> Action {
   }
 }
 
-const one_of_each: List<Request> = [
-  :add("silk"),
-  :cancel(Ticket { shop: 0, number: 1 }),
-  :close,
-  :cut,
-]
-
 test "whatever the last outage's line says can proceed is served" (seed: Int) {
   set_time_limit(120s)
   var rng = random.stream(seed, each(1..=8))
@@ -536,7 +574,7 @@ test "a line that cuts a request short names just the doubts that will last" (se
   lost: List<ShopId> = [0, rng.below(2)]
   outage: Outage = if rng.below(3) == 0 { :split(lost) } else { :power_off(lost) }
   steps = [
-    Step { at: 9h, action: :ask(0, one_of_each[rng.below(4)]) },
+    Step { at: 9h, action: :ask(0, one_of_each[rng.below(one_of_each.size)]) },
     Step { at: 9h + 20ms * each(0..20), action: :change(outage) },
   ]
 
@@ -566,7 +604,7 @@ test "messages are foreseen in the order of their arrival, so a verdict may come
   expect foreseen.any(doubts => not doubts.is_empty())
 }
 
-// Shop 0 goes dark while it records a cancel, which holds up closes and nothing else. Each other
+// Shop 0 goes dark while it records a cancel, which holds up only what must see it. Each other
 // shop is then asked for a close, `gap` after the one before.
 fn with_stuck_closes(shops: Int, gap: Duration, seed: Int) -> Simulation {
   var simulation = Simulation.new(plan_for(shops, :close), 0, seed)
@@ -606,7 +644,7 @@ test "requests that must wait never starve those that can proceed" {
 
   simulation.finish()
   for job in simulation.ledger.jobs[1..] {
-    expect (job.completion is none) == (job.request == :close)
+    expect (job.completion is none) == (job.request is :close | :amend(_))
   }
 
   // Nor are the closes any the worse for it.
@@ -662,7 +700,7 @@ test "the summary counts each request once, and a wait under the cause that took
 test "a backlog is served to its end, however long after the last step that is" {
   set_time_limit(120s)
   steps = List.filled(4000, Step { at: 9h, action: :ask(0, :add("linen")) })
-  run = play_steps(steps, quorums.pick(2, [:add, :cancel, :close, :cut], 2), 0, 1)
+  run = play_steps(steps, quorums.pick(2, Operation.all.map(each => each), 2), 0, 1)
   expect run.completion(3999).at > 9h + 10m
 }
 
