@@ -9,10 +9,13 @@ pub data Ticket { shop: ShopId, number: Int }
 pub data Order { ticket: Ticket, cloth: Text }
 pub data CuttingList { number: Int, orders: List<Order> }
 
-pub type Request = add(cloth: Text) | cancel(Ticket) | close | cut | amend(Order)
+pub type Request = add(cloth: Text) | cancel(Ticket) | close | cut | amend(Order) | look(Ticket?)
 
 // Why an order can't be amended.
 pub type Refusal = on_list(Int) | canceled | no_such_order
+
+// Where an order is.
+pub type Standing = open | canceled | on_list(Int) | cut_with(Int)
 
 pub type Outcome =
   | added(Order)
@@ -24,6 +27,9 @@ pub type Outcome =
   | nothing_to_cut
   | amended(Order, old_cloth: Text)
   | not_amended(Order, Refusal)
+  | found(Order, Standing)
+  | not_found(Ticket)
+  | overview(open: List<Order>, lists_to_cut: List<Int>)
 
 // An operation's place in the book. The time is a logical one, so no clock has to be right.
 pub data Stamp { time: Int, shop: ShopId, operation: Operation }
@@ -37,6 +43,7 @@ pub fn Request.operation(self) -> Operation {
     :close => :close
     :cut => :cut
     :amend(_) => :amend
+    :look(_) => :look
   }
 }
 
@@ -47,6 +54,7 @@ pub fn Outcome.operation(self) -> Operation {
     :closed(_) => :close
     :cut(_) | :nothing_to_cut => :cut
     :amended(_, _) | :not_amended(_, _) => :amend
+    :found(_, _) | :not_found(_) | :overview(_, _) => :look
   }
 }
 
@@ -69,6 +77,9 @@ pub spec fn Outcome.answers(self, request: Request) -> Bool {
     :closed(_) => request is :close
     :cut(_) | :nothing_to_cut => request is :cut
     :amended(order, _) | :not_amended(order, _) => request == :amend(order)
+    :found(order, _) => request == :look(order.ticket)
+    :not_found(ticket) => request == :look(ticket)
+    :overview(_, _) => request == :look(none)
   }
 }
 
@@ -100,6 +111,10 @@ pub spec fn is_on_list(past: [Entry], ticket: Ticket, number: Int) -> Bool {
 
 pub spec fn was_canceled(past: [Entry], ticket: Ticket) -> Bool {
   any entry in past { entry.outcome == :canceled(ticket) }
+}
+
+pub spec fn was_closed(past: [Entry], number: Int) -> Bool {
+  any entry in past { entry.outcome is :closed(list) and list.number == number }
 }
 
 pub spec fn was_cut(past: [Entry], number: Int) -> Bool {
@@ -149,8 +164,26 @@ spec fn is_next_number(past: [Entry], number: Int) -> Bool {
     and (every entry in past {
       if entry.outcome is :closed(list) { list.number < number }
     })
-    and (number == 1
-      or any entry in past { entry.outcome is :closed(list) and list.number == number - 1 })
+    and (number == 1 or was_closed(past, number - 1))
+}
+
+// These are the numbers of all the closed lists that haven't been cut, once each.
+pub spec fn are_the_lists_to_cut(numbers: [Int], past: [Entry]) -> Bool {
+  (every number: Int {
+    numbers.has(number) == (was_closed(past, number) and not was_cut(past, number))
+  })
+    and every i, number in numbers {
+      every j in 0..i { numbers[j] != number }
+    }
+}
+
+pub spec fn stands_at(past: [Entry], ticket: Ticket, standing: Standing) -> Bool {
+  was_added(past, ticket) and match standing {
+    :open => is_open(past, ticket)
+    :canceled => was_canceled(past, ticket)
+    :on_list(number) => is_on_list(past, ticket, number) and not was_cut(past, number)
+    :cut_with(number) => is_on_list(past, ticket, number) and was_cut(past, number)
+  }
 }
 
 // What it means for an outcome to be right, when `past` is all that was completed before it.
@@ -176,6 +209,10 @@ pub spec fn is_right(outcome: Outcome, past: [Entry]) -> Bool {
     :not_amended(order, :on_list(number)) => is_on_list(past, order.ticket, number)
     :not_amended(order, :canceled) => was_canceled(past, order.ticket)
     :not_amended(order, :no_such_order) => not was_added(past, order.ticket)
+    :found(order, standing) => is_latest(past, order) and stands_at(past, order.ticket, standing)
+    :not_found(ticket) => not was_added(past, ticket)
+    :overview(orders, lists) =>
+      are_the_open_orders(orders, past) and are_the_lists_to_cut(lists, past)
   }
 }
 
@@ -211,6 +248,12 @@ fn is_known(ticket: Ticket, past: [Entry]) -> Bool {
   claim result == was_added(past, ticket)
 
   past.any(entry => entry.outcome is :added(order) and order.ticket == ticket)
+}
+
+fn is_canceled(ticket: Ticket, past: [Entry]) -> Bool {
+  claim result == was_canceled(past, ticket)
+
+  past.any(entry => entry.outcome == :canceled(ticket))
 }
 
 fn cancel(ticket: Ticket, past: [Entry]) -> Outcome {
@@ -258,10 +301,7 @@ fn amend(order: Order, past: [Entry]) -> Outcome {
 
   current = latest_order(order.ticket, past) else return :not_amended(order, :no_such_order)
   if list_of(order.ticket, past) is some(number) { return :not_amended(order, :on_list(number)) }
-  if past.any(entry => entry.outcome == :canceled(order.ticket)) {
-    return :not_amended(order, :canceled)
-  }
-
+  if is_canceled(order.ticket, past) { return :not_amended(order, :canceled) }
   :amended(order, current.cloth)
 }
 
@@ -336,6 +376,30 @@ fn cut(past: [Entry]) -> Outcome {
   oldest
 }
 
+fn look_up(ticket: Ticket, past: [Entry]) -> Outcome {
+  claim is_right(result, past) and result.answers(:look(ticket))
+
+  order = latest_order(ticket, past) else return :not_found(ticket)
+  :found(order, match list_of(ticket, past) {
+    some(number) if cut_numbers(past).has(number) => :cut_with(number)
+    some(number) => :on_list(number)
+    none if is_canceled(ticket, past) => :canceled
+    none => :open
+  })
+}
+
+fn lists_to_cut(past: [Entry]) -> List<Int> {
+  claim are_the_lists_to_cut(result, past)
+
+  done = cut_numbers(past)
+  var numbers = Set<Int>()
+  for entry in past {
+    if entry.outcome is :closed(list) and not done.has(list.number) { numbers.add(list.number) }
+  }
+
+  numbers.keys().sorted()
+}
+
 // `past` may be in any order and repeat entries, as it's joined from several shops' histories. A
 // new order gets `next_ticket`.
 pub fn decide(request: Request, next_ticket: Ticket, past: [Entry]) -> Outcome {
@@ -349,6 +413,8 @@ pub fn decide(request: Request, next_ticket: Ticket, past: [Entry]) -> Outcome {
     :close => close(past)
     :cut => cut(past)
     :amend(order) => amend(order, past)
+    :look(some(ticket)) => look_up(ticket, past)
+    :look(none) => :overview(open_orders(past), lists_to_cut(past))
   }
 }
 

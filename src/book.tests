@@ -88,4 +88,20 @@ test "an order keeps its place and has its latest cloth, however the histories w
   expect decide(:amend(order(1)), ticket(9), past) == :amended(order(1), "wool")
   expect decide(:close, ticket(9), past)
     == :closed(CuttingList { number: 1, orders: [order_of("wool"), order(2)] })
+  expect decide(:look(ticket(1)), ticket(9), past) == :found(order_of("wool"), :open)
+  expect decide(:look(none), ticket(9), past) == :overview([order_of("wool"), order(2)], [])
+}
+
+test "a look tells where each order is, and counts each list to cut once" {
+  closes: List<Outcome> = [:closed(list(3, [])), :closed(list(1, [1])), :closed(list(2, [2]))]
+  past = List.filled_by(4, at => Outcome.added(order(at + 1)))
+    + closes
+    + closes
+    + [Outcome.cut(list(1, [1])), :canceled(ticket(3))]
+  expect answer(:look(ticket(1)), past) == :found(order(1), :cut_with(1))
+  expect answer(:look(ticket(2)), past) == :found(order(2), :on_list(2))
+  expect answer(:look(ticket(3)), past) == :found(order(3), :canceled)
+  expect answer(:look(ticket(4)), past) == :found(order(4), :open)
+  expect answer(:look(ticket(5)), past) == :not_found(ticket(5))
+  expect answer(:look(none), past) == :overview([order(4)], [2, 3])
 }

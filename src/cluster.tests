@@ -27,11 +27,13 @@ fn Trial.any_ticket(edit self) -> Ticket {
 }
 
 fn Trial.any_request(edit self) -> Request {
-  match @rng.below(8) {
+  match @rng.below(10) {
     0 | 1 => :add("bolt {@asked.size}")
     2 | 3 => :cancel(@any_ticket())
     4 => :close
     5 => :cut
+    6 => :look(@any_ticket())
+    7 => :look(none)
     else => :amend(Order { ticket: @any_ticket(), cloth: "bolt {@asked.size}" })
   }
 }

@@ -1,7 +1,7 @@
 // Serves one shop's requests for one operation, in the order that they came. An attempt at a
 // request has three rounds: call the roll, gather histories from a read quorum, and record the
 // outcome at a write quorum. One that's overtaken or hears nothing is abandoned, and the request is
-// tried again.
+// tried again. A look has no third round, as it records nothing.
 import ./book { Entry, Request, ShopId, Stamp, Ticket }
 import ./evidence { Submission, Said, is_decided, is_gathered, is_recorded, is_written }
 import ./messages { Envelope, Message, Verdict }
@@ -240,6 +240,23 @@ fn Desk.start_afresh(edit self) -> List<Envelope> {
   sent + @call_roll()
 }
 
+// This is the moment at which an operation is completed.
+fn Desk.complete(edit self, entry: Entry) -> List<Envelope> {
+  proved require @can_record(entry) and @has_late_stamp()
+  proved require is_written(@heard, entry, @quorum().writes)
+  claim @follows(old self, result) and @heard == old @heard
+  claim @completed == old @completed + [entry] and @asked == old @asked
+
+  @round = :resting
+  @stamp.time += 1
+  @completed.push(entry)
+  @queue.pop_front()
+  @pace = :prompt
+  @setbacks = 0
+  @streak = 0
+  @call_roll()
+}
+
 fn Desk.hear_present(edit self, from: ShopId, stamp: Stamp, time: Int) -> List<Envelope> {
   proved require stamp != @stamp or @is_fresh(from, time)
   claim @follows(old self, result) and @heard == old @heard
@@ -268,27 +285,20 @@ fn Desk.hear_history(
   if @round is :gathering(past) and @poll.answered.size >= @quorum().reads {
     if @pace == :held_up { return @start_afresh() }
     entry = @entry_after(past)
+    if not @stamp.operation.records() { return @complete(entry) }
     return @begin(:recording(entry))
   }
 
   []
 }
 
-// This is the moment at which an operation is completed.
 fn Desk.hear_recorded(edit self, from: ShopId, entry: Entry) -> List<Envelope> {
   proved require @heard.has(Said { from, message: :recorded(entry) })
   claim @follows(old self, result) and @heard == old @heard
 
   if not (@round is :recording(current) and current == entry) { return [] }
   if not @poll.add(from) or @poll.answered.size < @quorum().writes { return [] }
-  @round = :resting
-  @stamp.time += 1
-  @completed.push(entry)
-  @queue.pop_front()
-  @pace = :prompt
-  @setbacks = 0
-  @streak = 0
-  messages.to_all(@stamp.shop, @plan.shops, :verdict(entry, :completed)) + @call_roll()
+  messages.to_all(@stamp.shop, @plan.shops, :verdict(entry, :completed)) + @complete(entry)
 }
 
 pub fn Desk.hear(edit self, from: ShopId, message: Message) -> List<Envelope> {

@@ -3,8 +3,11 @@ import ./quorums
 
 // Shop 0's desk, of three shops that each operation needs two of, with one request under way.
 fn desk_with(request: Request) -> Desk {
-  var desk =
-    Desk.new(quorums.pick(3, [:close, :add, :cancel, :cut, :amend], 1), 0, request.operation())
+  var desk = Desk.new(
+    quorums.pick(3, [:close, :add, :cancel, :cut, :amend, :look], 1),
+    0,
+    request.operation(),
+  )
   expect desk.submit(request, proof_only([])) == messages.to_all(0, 3, :roll_call(desk.stamp))
   desk
 }
@@ -38,6 +41,15 @@ test "a close calls the roll, joins two histories and records the list" {
   expect desk.hear(0, :recorded(entry)).is_empty()
   expect desk.hear(1, :recorded(entry)) == messages.to_all(0, 3, :verdict(entry, :completed))
   expect desk.completed == [entry] and desk.queue.is_empty()
+}
+
+test "a look is completed by its histories, and sends nothing more" {
+  var desk = desk_with(:look(none))
+  for shop in [1, 2] { _ = desk.hear(shop, :present(desk.stamp, 7)) }
+  stamp = desk.stamp
+  expect desk.hear(2, :history(stamp, [added(2)])).is_empty() and desk.completed.is_empty()
+  expect desk.hear(1, :history(stamp, [added(1)])).is_empty()
+  expect desk.completed == [Entry { stamp, outcome: :overview([order(1), order(2)], []) }]
 }
 
 test "one shop's answer counts once, and only the others are asked again" {

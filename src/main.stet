@@ -11,11 +11,11 @@ import ./simulation { Percent }
 
 // Picks quorum sizes for a fabric wholesaler's order book, and simulates its shops' outages.
 data Options {
-  rank: Text = "add,cancel,close,cut,amend",  // the operations, most important first
-  copies: ShopCount = 1,                      // the fewest shops that record any result
-  loss: Percent = 0,                          // the percentage of messages that are lost
-  seed: Int = 1,                              // decides all that's random
-  summary: Bool,                              // print only the totals of a run
+  rank: Text = "add,cancel,close,cut,amend,look",  // the operations, most important first
+  copies: ShopCount = 1,                           // the fewest shops that record any result
+  loss: Percent = 0,                               // the percentage of messages that are lost
+  seed: Int = 1,                                   // decides all that's random
+  summary: Bool,                                   // print only the totals of a run
   command: Command,
 }
 
@@ -43,7 +43,7 @@ fn pick_plan(shops: ShopCount, options: Options) -> Plan {
   var named = List<Operation>()
   for word in options.rank.split(',') {
     operation = Operation.from_name(word.trim()) else fail BadInput {
-      message: "--rank takes add, cancel, close, cut and amend, with commas between",
+      message: "--rank takes add, cancel, close, cut, amend and look, with commas between",
     }
 
     named.push(operation)

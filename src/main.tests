@@ -16,6 +16,7 @@ test "plan prints the sizes" with scenarios {
       close          4       3  4 of 5  add, cancel, close, amend
       cut            3       3  3 of 5  close, cut
       amend          4       2  4 of 5  add, cancel, close, amend
+      look           4       0  4 of 5  add, cancel, close, cut, amend
 
       """
   })
@@ -25,7 +26,7 @@ test "options that make no sense are refused" with scenarios {
   with_tool(() => {
     expect run_command("plan --rank add,add") == refused("--rank names an operation twice")
     expect run_command("plan --rank sew")
-      == refused("--rank takes add, cancel, close, cut and amend, with commas between")
+      == refused("--rank takes add, cancel, close, cut, amend and look, with commas between")
     expect run_command("plan --copies 6") == refused("--copies is more than the number of shops")
     expect run_command("plan --shops 0").exit_code == 2
   })
@@ -85,6 +86,7 @@ test "run prints every kind of outcome, and says when nothing can proceed" with 
       close          2       2  2 of 3  add, cancel, close, amend
       cut            2       2  2 of 3  close, cut
       amend          2       2  2 of 3  add, cancel, close, amend
+      look           2       0  2 of 3  add, cancel, close, cut, amend
 
       09:00:00  a  close: list 1 has 0 orders
       09:01:00  b  add silk: taken as b-1
@@ -114,6 +116,7 @@ test "run prints every kind of outcome, and says when nothing can proceed" with 
       close          2        2                 0           0       0             -
       cut            3        1                 2           0       0         1h 6m
       amend          0        0                 0           0       0             -
+      look           0        0                 0           0       0             -
 
       """
   })
@@ -173,6 +176,7 @@ test "the summary tells a dark shop from a missing quorum" with scenarios {
       close          1        0                 0           0       1             -
       cut            1        0                 0           1       0           30s
       amend          0        0                 0           0       0             -
+      look           0        0                 0           0       0             -
 
       """
   })
@@ -195,9 +199,10 @@ test "an outage's line says what a doubt holds up" with scenarios {
       close          2       2  2 of 3  add, cancel, close, amend
       cut            2       2  2 of 3  close, cut
       amend          2       2  2 of 3  add, cancel, close, amend
+      look           2       0  2 of 3  add, cancel, close, cut, amend
 
       09:00:00     POWER OFF at a
-                     2 of 3 (b, c): add, cut can proceed; cancel, close, amend must wait (in doubt: a)
+                     2 of 3 (b, c): add, cut can proceed; cancel, close, amend, look must wait (in doubt: a)
       09:00:05  a  add silk: waits, as the shop has no power
       09:01:05  b  close: waits, as only a knows if its add was completed
       09:05:00     POWER ON at a
@@ -212,6 +217,7 @@ test "an outage's line says what a doubt holds up" with scenarios {
       close          1        0                 0           1       0         4m 0s
       cut            0        0                 0           0       0             -
       amend          0        0                 0           0       0             -
+      look           0        0                 0           0       0             -
 
       """
   })
@@ -237,10 +243,11 @@ test "each later line says so too, while the group has enough shops" with scenar
       close          2       2  2 of 3  add, cancel, close, amend
       cut            2       2  2 of 3  close, cut
       amend          2       2  2 of 3  add, cancel, close, amend
+      look           2       0  2 of 3  add, cancel, close, cut, amend
 
       09:00:00     LINKS DOWN between a and the rest
                      1 of 3 (a): everything must wait
-                     2 of 3 (b, c): add, cut can proceed; cancel, close, amend must wait (in doubt: a)
+                     2 of 3 (b, c): add, cut can proceed; cancel, close, amend, look must wait (in doubt: a)
       09:00:05  a  add silk: waits, as it needs 2 shops and can reach 1
       09:01:05  b  close: waits, as only a knows if its add was completed
       09:02:00  c  cut: no list is ready
@@ -249,7 +256,7 @@ test "each later line says so too, while the group has enough shops" with scenar
                      1 of 3 (b): everything must wait
       09:04:00     POWER ON at c
                      1 of 3 (a): everything must wait
-                     2 of 3 (b, c): add, cut can proceed; cancel, close, amend must wait (in doubt: a)
+                     2 of 3 (b, c): add, cut can proceed; cancel, close, amend, look must wait (in doubt: a)
       09:05:00     LINKS UP
                      3 of 3 (a, b, c): everything can proceed
       09:05:00  a  add silk: taken as a-1 (waited 5m 0s)
@@ -262,6 +269,7 @@ test "each later line says so too, while the group has enough shops" with scenar
       close          1        0                 0           1       0         4m 0s
       cut            1        1                 0           0       0             -
       amend          0        0                 0           0       0             -
+      look           0        0                 0           0       0             -
 
       """
   })
@@ -283,6 +291,7 @@ test "a doubt isn't counted if its verdict is on its way" with scenarios {
       close          2       2  2 of 3  add, cancel, close, amend
       cut            2       2  2 of 3  close, cut
       amend          2       2  2 of 3  add, cancel, close, amend
+      look           2       0  2 of 3  add, cancel, close, cut, amend
 
       09:00:00  a  add silk: taken as a-1
       09:00:00     POWER OFF at a
@@ -296,6 +305,7 @@ test "a doubt isn't counted if its verdict is on its way" with scenarios {
       close          1        1                 0           0       0             -
       cut            0        0                 0           0       0             -
       amend          0        0                 0           0       0             -
+      look           0        0                 0           0       0             -
 
       """
   })
@@ -307,7 +317,7 @@ test "a doubt is counted if its entry is still on its way from a dark shop" with
     output = run_command("--rank close run -", input: input).stdout
     expect output.contains("close: still waits, as only a knows if its add was completed\n")
     expect output.contains(
-      "(b, c): add, cut can proceed; cancel, close, amend must wait (in doubt: a)\n"
+      "(b, c): add, cut can proceed; cancel, close, amend, look must wait (in doubt: a)\n"
     )
   })
 }
@@ -330,6 +340,7 @@ test "a minute in the dark doesn't hide eight hours of waiting for others" with 
       close          1        0                 0           1       0        7h 59m
       cut            0        0                 0           0       0             -
       amend          0        0                 0           0       0             -
+      look           0        0                 0           0       0             -
 
       """
   })
@@ -353,6 +364,7 @@ test "a wait that began for others counts under power if that took most of it" w
       close          1        0                 1           0       0        7h 59m
       cut            0        0                 0           0       0             -
       amend          0        0                 0           0       0             -
+      look           0        0                 0           0       0             -
 
       """
   })
@@ -381,6 +393,7 @@ test "all of a shop's power cuts during a wait are added up" with scenarios {
       close          1        0                 1           0       0        2h 20m
       cut            0        0                 0           0       0             -
       amend          0        0                 0           0       0             -
+      look           0        0                 0           0       0             -
 
       """
   })
@@ -417,6 +430,7 @@ test "a # inside a name, or anywhere in a cloth, is an ordinary character" with 
       close          2       1  2 of 2  add, cancel, close, amend
       cut            2       1  2 of 2  close, cut
       amend          2       1  2 of 2  add, cancel, close, amend
+      look           2       0  2 of 2  add, cancel, close, cut, amend
 
       09:00:00  no#2  add linen #4 blue # rush: taken as no#2-1
       09:01:00  a     close: list 1 has 1 order
@@ -428,6 +442,7 @@ test "a # inside a name, or anywhere in a cloth, is an ordinary character" with 
       close          1        1                 0           0       0             -
       cut            0        0                 0           0       0             -
       amend          0        0                 0           0       0             -
+      look           0        0                 0           0       0             -
 
       """
   })

@@ -3,9 +3,17 @@ import ./book { CuttingList, Entry, Order, Outcome, Request, Ticket }
 
 type Model {
   open: List<Order> = [],
-  canceled: List<Ticket> = [],
+  canceled: List<Order> = [],
   lists: List<CuttingList> = [],
   cut_count: Size = 0,
+}
+
+fn order_in(orders: [Order], ticket: Ticket) -> Order? {
+  orders.first_where(order => order.ticket == ticket)
+}
+
+fn Model.open_in_order(self) -> List<Order> {
+  @open.sorted_by(order => (order.ticket.shop, order.ticket.number))
 }
 
 fn Model.list_with(self, ticket: Ticket) -> CuttingList? {
@@ -21,13 +29,16 @@ fn Model.serve(edit self, request: Request, next_ticket: Ticket) -> Outcome {
     }
     :cancel(ticket) => {
       if @list_with(ticket) is some(list) { return :too_late(ticket, list.number) }
-      if @open.any(order => order.ticket == ticket) { @canceled.push(ticket) }
+      if order_in(@open, ticket) is some(order) { @canceled.push(order) }
       @open.retain(order => order.ticket != ticket)
-      if @canceled.has(ticket) { :canceled(ticket) } else { :no_such_order(ticket) }
+      if order_in(@canceled, ticket) is not none {
+        :canceled(ticket)
+      } else {
+        :no_such_order(ticket)
+      }
     }
     :close => {
-      orders = @open.sorted_by(order => (order.ticket.shop, order.ticket.number))
-      list = CuttingList { number: @lists.size + 1, orders }
+      list = CuttingList { number: @lists.size + 1, orders: @open_in_order() }
       @open.clear()
       @lists.push(list)
       :closed(list)
@@ -42,11 +53,22 @@ fn Model.serve(edit self, request: Request, next_ticket: Ticket) -> Outcome {
         return :not_amended(order, :on_list(list.number))
       }
 
-      if @canceled.has(order.ticket) { return :not_amended(order, :canceled) }
+      if order_in(@canceled, order.ticket) is not none { return :not_amended(order, :canceled) }
       at = @open.find_where(each => each.ticket == order.ticket)
         else return :not_amended(order, :no_such_order)
       :amended(order, replace(edit @open[at], order).cloth)
     }
+    :look(some(ticket)) => {
+      if order_in(@open, ticket) is some(order) { return :found(order, :open) }
+      if order_in(@canceled, ticket) is some(order) { return :found(order, :canceled) }
+      for at, list in @lists {
+        order = order_in(list.orders, ticket) else continue
+        return :found(order, if at < @cut_count { :cut_with(at + 1) } else { :on_list(at + 1) })
+      }
+
+      :not_found(ticket)
+    }
+    :look(none) => :overview(@open_in_order(), @lists[@cut_count..].map(list => list.number))
   }
 }
 
@@ -75,4 +97,6 @@ pub const one_of_each: List<Request> = [
   :close,
   :cut,
   :amend(Order { ticket: first_ticket, cloth: "wool" }),
+  :look(first_ticket),
+  :look(none),
 ]

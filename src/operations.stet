@@ -1,9 +1,12 @@
 // The order book's operations, and which of them must see which.
 
 // They're declared in the default ranking, most important first.
-pub type Operation = add | cancel | close | cut | amend
+pub type Operation = add | cancel | close | cut | amend | look
 
 pub const operation_count = Operation.all.size
+
+// Whether it leaves an entry with the shops.
+pub fn Operation.records(self) -> Bool { self != :look }
 
 // Whether the answer to `reader` can depend on an earlier `writer`.
 pub table must_see(reader: Operation, writer: Operation) -> Bool {
@@ -11,5 +14,7 @@ pub table must_see(reader: Operation, writer: Operation) -> Bool {
   :close  | :add or :cancel or :close or :amend => true  // Which orders are open, and for what?
   :cut    | :close or :cut                      => true  // Which list is next?
   :amend  | :add or :cancel or :close or :amend => true  // Is the order open, and for what?
+  :look   | :look                               => false
+  :look   | _                                   => true  // Where does everything stand?
   _       | _                                   => false
 }

@@ -22,7 +22,10 @@ pub type Plan { pub readonly shops: ShopCount, quorums: [Quorum; operation_count
   claim is_safe(@quorums, @shops)
 
 pub spec fn is_safe(quorums: [Quorum; operation_count], shops: Int) -> Bool {
-  (every quorum in quorums { 0 <= quorum.reads <= shops and 1 <= quorum.writes <= shops })
+  (every quorum in quorums { 0 <= quorum.reads <= shops and 0 <= quorum.writes <= shops })
+    and (every operation: Operation {
+      (quorums[Int(operation)].writes == 0) == (operation == :look)
+    })
     and every reader: Operation {
       every writer: Operation {
         if must_see(reader, writer) {
@@ -50,12 +53,16 @@ pub fn complete_ranking(named: [Operation]) -> Ranking? {
 // The smallest number of shops that's sure to include one of any `others`.
 fn to_overlap(others: Int, shops: ShopCount) -> Int { shops - others + 1 }
 
+fn fewest_writes(operation: Operation, copies: Int) -> Int {
+  if operation.records() { copies } else { 0 }
+}
+
 // Gives each operation in turn the fewest shops that those above it allow. One that hasn't had its
 // turn counts as needing every shop, which asks nothing of the rest.
 fn shops_needed(shops: ShopCount, ranking: Ranking, copies: ShopCount) -> [Int; operation_count] {
   var needs: [Int; operation_count] = [shops; operation_count]
   for operation in ranking {
-    var fewest: Int = copies
+    var fewest = fewest_writes(operation, copies)
     for other in Operation.all {
       if must_see(operation, other) or must_see(other, operation) {
         bound = if other == operation {
@@ -75,13 +82,13 @@ fn shops_needed(shops: ShopCount, ranking: Ranking, copies: ShopCount) -> [Int; 
 }
 
 // The operation at this place in the ranking couldn't do with one shop fewer. It would keep too few
-// copies, or miss itself or an operation above it.
+// copies, have no shop at all, or miss itself or an operation above it.
 spec fn is_tight(plan: Plan, ranking: Ranking, copies: Int, place: Int) -> Bool {
   require 0 <= place < operation_count
 
   operation = ranking[place]
   fewer = plan.quorum(operation).needs() - 1
-  fewer < copies
+  fewer < (if operation == :look { 1 } else { copies })
     or (must_see(operation, operation) and fewer + fewer <= plan.shops)
     or any above in ranking[..place] {
       (must_see(operation, above) or must_see(above, operation))
@@ -89,18 +96,22 @@ spec fn is_tight(plan: Plan, ranking: Ranking, copies: Int, place: Int) -> Bool 
     }
 }
 
-// Every result is written to at least `copies` shops.
+// Every result but a look's is written to at least `copies` shops.
 pub fn pick(shops: ShopCount, ranking: Ranking, copies: ShopCount) -> Plan {
   require copies <= shops
 
   claim result.shops == shops
-  claim every operation: Operation { result.quorum(operation).writes >= copies }
+  claim every operation: Operation {
+    operation == :look or result.quorum(operation).writes >= copies
+  }
+
   claim every place in 0..operation_count { is_tight(result, ranking, copies, place) }
 
   needs = shops_needed(shops, ranking, copies)
-  var quorums = [Quorum { reads: 0, writes: copies }; operation_count]
+  var quorums = [Quorum { reads: 0, writes: 0 }; operation_count]
   for writer in Operation.all {
     edit writes = quorums[Int(writer)].writes
+    writes = fewest_writes(writer, copies)
     for reader in Operation.all {
       if must_see(reader, writer) { writes = max(writes, to_overlap(needs[Int(reader)], shops)) }
     }
@@ -127,7 +138,11 @@ pub proof fn nothing_is_better(
   place: Int,
 ) {
   require copies <= shops, 0 <= place < operation_count
-  require is_safe(rival, shops), every quorum in rival { quorum.writes >= copies }
+  require is_safe(rival, shops)
+  require every operation: Operation {
+    operation == :look or rival[Int(operation)].writes >= copies
+  }
+
   require every above in ranking[..place] {
     rival[Int(above)].needs() <= pick(shops, ranking, copies).quorum(above).needs()
   }

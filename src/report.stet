@@ -1,6 +1,6 @@
 // Words what the command prints.
 import unicode
-import ./book { Outcome, Request, ShopId, Ticket }
+import ./book { Order, Outcome, Request, ShopId, Ticket }
 import ./darkness { Darkness }
 import ./forecast { Forecast }
 import ./ledger { Job, Note, Obstacle, Run }
@@ -54,6 +54,8 @@ fn Narrator.request(self, request: Request) -> Text {
     :close => "close"
     :cut => "cut"
     :amend(order) => "amend {@ticket(order.ticket)} {order.cloth}"
+    :look(some(ticket)) => "look {@ticket(ticket)}"
+    :look(none) => "look"
   }
 }
 
@@ -62,12 +64,29 @@ fn Narrator.outcome(self, outcome: Outcome) -> Text {
     :added(order) => "taken as {@ticket(order.ticket)}"
     :canceled(_) => "canceled"
     :too_late(_, list) | :not_amended(_, :on_list(list)) => "too late, it's on list {list}"
-    :no_such_order(_) | :not_amended(_, :no_such_order) => "no such order is in the book"
+    :no_such_order(_) | :not_amended(_, :no_such_order) | :not_found(_) =>
+      "no such order is in the book"
     :closed(list) => "list {list.number} has {list.orders.size.with_noun("order", "orders")}"
     :cut(list) => "list {list.number} goes to the cutters"
     :nothing_to_cut => "no list is ready"
     :amended(_, old_cloth) => "amended from {old_cloth}"
     :not_amended(_, :canceled) => "too late, it's canceled"
+    :found(_, :open) => "open"
+    :found(_, :canceled) => "canceled"
+    :found(_, :on_list(list)) => "on list {list}"
+    :found(_, :cut_with(list)) => "cut with list {list}"
+    :overview(open, lists) => "{open.size.with_noun("open order", "open orders")}, "
+      + "{lists.size.with_noun("list", "lists")} to cut"
+  }
+}
+
+// The orders that are printed under the outcome.
+fn orders_under(outcome: Outcome) -> List<Order> {
+  match outcome {
+    :closed(list) => list.orders
+    :found(order, _) => [order]
+    :overview(open, _) => open
+    else => []
   }
 }
 
@@ -121,8 +140,8 @@ fn Narrator.note(self, note: Note, jobs: [Job]) -> (Text, List<Text>) {
       done = job.completion else panic("a completed job has a completion")
       waited = if job.obstacle is none { "" } else { " (waited {length(done.at - job.asked_at)})" }
       var lines: List<Text> = ["{@request(job.request)}: {@outcome(done.entry.outcome)}{waited}"]
-      if done.entry.outcome is :closed(list) {
-        for order in list.orders { lines.push("  {@ticket(order.ticket)}: {order.cloth}") }
+      for order in orders_under(done.entry.outcome) {
+        lines.push("  {@ticket(order.ticket)}: {order.cloth}")
       }
 
       (@shops[job.shop], lines)

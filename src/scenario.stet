@@ -68,13 +68,16 @@ fn parse_action(words: [Str], shops: [Text]) -> Action {
       parse_shop(shop, shops),
       :amend(Order { ticket: parse_ticket(ticket, shops), cloth: words[3..].join(" ") }),
     )
+    ["look", shop, ticket] => :ask(parse_shop(shop, shops), :look(parse_ticket(ticket, shops)))
+    ["look", shop] => :ask(parse_shop(shop, shops), :look(none))
     ["off", _, ..] => :change(:power_off(parse_shops(words[1..], shops)))
     ["on", _, ..] => :change(:power_on(parse_shops(words[1..], shops)))
     ["split", _, ..] => :change(:split(parse_shops(words[1..], shops)))
     ["join"] => :change(:join)
     else => fail Problem {
       text: "expected add SHOP CLOTH, cancel SHOP TICKET, close SHOP, cut SHOP, "
-        + "amend SHOP TICKET CLOTH, off SHOPS, on SHOPS, split SHOPS or join",
+        + "amend SHOP TICKET CLOTH, look SHOP TICKET, look SHOP, off SHOPS, on SHOPS, "
+        + "split SHOPS or join",
     }
   }
 }

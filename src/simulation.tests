@@ -240,7 +240,7 @@ fn any_ticket(edit rng: random.Rng, shops: Int) -> Ticket {
 
 fn any_action(edit rng: random.Rng, shops: Int) -> Action {
   shop = rng.below(shops)
-  match rng.below(14) {
+  match rng.below(16) {
     0..=2 => :ask(shop, :add("linen"))
     3 | 4 => :ask(shop, :cancel(any_ticket(edit rng, shops)))
     5 => :ask(shop, :close)
@@ -249,6 +249,8 @@ fn any_action(edit rng: random.Rng, shops: Int) -> Action {
     8 => :change(:split([shop, rng.below(shops)]))
     9 => :change(:join)
     10 | 11 => :change(:power_on([shop]))
+    12 => :ask(shop, :look(any_ticket(edit rng, shops)))
+    13 => :ask(shop, :look(none))
     else => {
       ticket = any_ticket(edit rng, shops)
       :ask(shop, :amend(Order { ticket, cloth: "bolt {rng.below(1000)}" }))
@@ -370,7 +372,14 @@ fn add_rush(edit steps: List<Step>, edit rng: random.Rng, shops: Int, start: Dur
 
 fn any_reader(edit rng: random.Rng, shops: Int) -> Action {
   ticket = Ticket { shop: 1, number: 1 }
-  readers: List<Request> = [:close, :cut, :cancel(ticket), :amend(Order { ticket, cloth: "tweed" })]
+  readers: List<Request> = [
+    :close,
+    :cut,
+    :cancel(ticket),
+    :amend(Order { ticket, cloth: "tweed" }),
+    :look(ticket),
+    :look(none),
+  ]
   :ask(rng.below(shops), readers[rng.below(readers.size)])
 }
 
@@ -644,7 +653,7 @@ test "requests that must wait never starve those that can proceed" {
 
   simulation.finish()
   for job in simulation.ledger.jobs[1..] {
-    expect (job.completion is none) == (job.request is :close | :amend(_))
+    expect (job.completion is none) == (job.request is :close | :amend(_) | :look(_))
   }
 
   // Nor are the closes any the worse for it.
