@@ -447,3 +447,269 @@ test "a # inside a name, or anywhere in a cloth, is an ordinary character" with 
       """
   })
 }
+
+test "amend and look are ranked like the others, but a look writes nowhere" with scenarios {
+  with_tool(() => {
+    expect run_command("plan --shops 5 --rank look --copies 2").stdout == """
+      operation  reads  writes   needs  must see
+      add            0       5  5 of 5  nothing
+      cancel         1       5  5 of 5  add, close
+      close          1       5  5 of 5  add, cancel, close, amend
+      cut            1       5  5 of 5  close, cut
+      amend          1       5  5 of 5  add, cancel, close, amend
+      look           1       0  1 of 5  add, cancel, close, cut, amend
+
+      """
+
+    expect run_command("plan --shops 4 --rank amend,look").stdout == """
+      operation  reads  writes   needs  must see
+      add            0       3  3 of 4  nothing
+      cancel         2       3  3 of 4  add, close
+      close          2       3  3 of 4  add, cancel, close, amend
+      cut            2       3  3 of 4  close, cut
+      amend          2       3  3 of 4  add, cancel, close, amend
+      look           2       0  2 of 4  add, cancel, close, cut, amend
+
+      """
+  })
+}
+
+test "an order is amended and looked at, all the way to the cutters" with scenarios {
+  with_tool(() => {
+    input = """
+      shops a b c
+      09:00 add b 30 m of denim
+      09:01 add a 12 m of linen
+      09:02 amend c a-1 15 m of linen
+      09:03 amend b a-1 15 m of silk #2
+      09:04 look a a-1
+      09:05 look c
+      09:06 close b
+      09:07 amend a a-1 20 m of silk
+      09:08 look c a-1
+      09:09 add c tweed
+      09:10 look b
+      09:11 cut a
+      09:12 look b a-1
+      09:13 amend b b-1 wool
+      """
+
+    expect run_command("run -", input: input).stdout == """
+      operation  reads  writes   needs  must see
+      add            0       1  1 of 3  nothing
+      cancel         3       1  3 of 3  add, close
+      close          3       2  3 of 3  add, cancel, close, amend
+      cut            2       2  2 of 3  close, cut
+      amend          3       1  3 of 3  add, cancel, close, amend
+      look           3       0  3 of 3  add, cancel, close, cut, amend
+
+      09:00:00  b  add 30 m of denim: taken as b-1
+      09:01:00  a  add 12 m of linen: taken as a-1
+      09:02:00  c  amend a-1 15 m of linen: amended from 12 m of linen
+      09:03:00  b  amend a-1 15 m of silk #2: amended from 15 m of linen
+      09:04:00  a  look a-1: open
+                     a-1: 15 m of silk #2
+      09:05:00  c  look: 2 open orders, 0 lists to cut
+                     a-1: 15 m of silk #2
+                     b-1: 30 m of denim
+      09:06:00  b  close: list 1 has 2 orders
+                     a-1: 15 m of silk #2
+                     b-1: 30 m of denim
+      09:07:00  a  amend a-1 20 m of silk: too late, it's on list 1
+      09:08:00  c  look a-1: on list 1
+                     a-1: 15 m of silk #2
+      09:09:00  c  add tweed: taken as c-1
+      09:10:00  b  look: 1 open order, 1 list to cut
+                     c-1: tweed
+      09:11:00  a  cut: list 1 goes to the cutters
+      09:12:00  b  look a-1: cut with list 1
+                     a-1: 15 m of silk #2
+      09:13:00  b  amend b-1 wool: too late, it's on list 1
+
+      operation  asked  at once  waited for power  for others  undone  longest wait
+      add            3        3                 0           0       0             -
+      cancel         0        0                 0           0       0             -
+      close          1        1                 0           0       0             -
+      cut            1        1                 0           0       0             -
+      amend          4        4                 0           0       0             -
+      look           5        5                 0           0       0             -
+
+      """
+  })
+}
+
+test "an unknown or canceled order isn't amended" with scenarios {
+  with_tool(() => {
+    input = """
+      shops a b c
+      09:00 look a a-1
+      09:01 amend b a-1 wool
+      09:02 add a silk
+      09:03 amend c a-1 silk
+      09:04 amend a a-1 velvet
+      09:05 cancel b a-1
+      09:06 amend c a-1 denim
+      09:07 look c a-1
+      09:08 look a
+      09:09 close b
+      """
+
+    expect run_command("--rank close run -", input: input).stdout == """
+      operation  reads  writes   needs  must see
+      add            0       2  2 of 3  nothing
+      cancel         2       2  2 of 3  add, close
+      close          2       2  2 of 3  add, cancel, close, amend
+      cut            2       2  2 of 3  close, cut
+      amend          2       2  2 of 3  add, cancel, close, amend
+      look           2       0  2 of 3  add, cancel, close, cut, amend
+
+      09:00:00  a  look a-1: no such order is in the book
+      09:01:00  b  amend a-1 wool: no such order is in the book
+      09:02:00  a  add silk: taken as a-1
+      09:03:00  c  amend a-1 silk: amended from silk
+      09:04:00  a  amend a-1 velvet: amended from silk
+      09:05:00  b  cancel a-1: canceled
+      09:06:00  c  amend a-1 denim: too late, it's canceled
+      09:07:00  c  look a-1: canceled
+                     a-1: velvet
+      09:08:00  a  look: 0 open orders, 0 lists to cut
+      09:09:00  b  close: list 1 has 0 orders
+
+      operation  asked  at once  waited for power  for others  undone  longest wait
+      add            1        1                 0           0       0             -
+      cancel         1        1                 0           0       0             -
+      close          1        1                 0           0       0             -
+      cut            0        0                 0           0       0             -
+      amend          4        4                 0           0       0             -
+      look           3        3                 0           0       0             -
+
+      """
+  })
+}
+
+test "a lone shop can look, if that's ranked first" with scenarios {
+  with_tool(() => {
+    input = """
+      shops a b c
+      09:00 add b silk
+      09:01 amend c b-1 wool
+      09:02 off b c
+      09:03 look a b-1
+      09:04 amend a b-1 denim
+      09:05 look a
+      09:06 look b
+      """
+
+    expect run_command("--rank look run -", input: input).stdout == """
+      operation  reads  writes   needs  must see
+      add            0       3  3 of 3  nothing
+      cancel         1       3  3 of 3  add, close
+      close          1       3  3 of 3  add, cancel, close, amend
+      cut            1       3  3 of 3  close, cut
+      amend          1       3  3 of 3  add, cancel, close, amend
+      look           1       0  1 of 3  add, cancel, close, cut, amend
+
+      09:00:00  b  add silk: taken as b-1
+      09:01:00  c  amend b-1 wool: amended from silk
+      09:02:00     POWER OFF at b, c
+                     1 of 3 (a): look can proceed; add, cancel, close, cut, amend must wait
+      09:03:00  a  look b-1: open
+                     b-1: wool
+      09:04:00  a  amend b-1 denim: waits, as it needs 3 shops and can reach 1
+      09:05:00  a  look: 1 open order, 0 lists to cut
+                     b-1: wool
+      09:06:00  b  look: waits, as the shop has no power
+      09:16:00  a  amend b-1 denim: still waits, as it needs 3 shops and can reach 1
+      09:16:00  b  look: still waits, as the shop has no power
+
+      operation  asked  at once  waited for power  for others  undone  longest wait
+      add            1        1                 0           0       0             -
+      cancel         0        0                 0           0       0             -
+      close          0        0                 0           0       0             -
+      cut            0        0                 0           0       0             -
+      amend          2        1                 0           0       1             -
+      look           3        2                 0           0       1             -
+
+      """
+  })
+}
+
+test "an amend in doubt holds up closes, amends and looks" with scenarios {
+  with_tool(() => {
+    input = """
+      shops a b c
+      09:00 add a silk
+      09:01 amend a a-1 wool
+      09:01:00.140 off a
+      09:02 look b a-1
+      09:03 add c tweed
+      09:04 close c
+      """
+
+    expect run_command("--rank close run -", input: input).stdout == """
+      operation  reads  writes   needs  must see
+      add            0       2  2 of 3  nothing
+      cancel         2       2  2 of 3  add, close
+      close          2       2  2 of 3  add, cancel, close, amend
+      cut            2       2  2 of 3  close, cut
+      amend          2       2  2 of 3  add, cancel, close, amend
+      look           2       0  2 of 3  add, cancel, close, cut, amend
+
+      09:00:00  a  add silk: taken as a-1
+      09:01:00     POWER OFF at a
+                     2 of 3 (b, c): add, cancel, cut can proceed; close, amend, look must wait (in doubt: a)
+      09:01:05  a  amend a-1 wool: waits, as the shop has no power
+      09:02:05  b  look a-1: waits, as only a knows if its amend was completed
+      09:03:00  c  add tweed: taken as c-1
+      09:04:05  c  close: waits, as only a knows if its amend was completed
+      09:14:00  a  amend a-1 wool: still waits, as the shop has no power
+      09:14:00  b  look a-1: still waits, as only a knows if its amend was completed
+      09:14:00  c  close: still waits, as only a knows if its amend was completed
+
+      operation  asked  at once  waited for power  for others  undone  longest wait
+      add            2        2                 0           0       0             -
+      cancel         0        0                 0           0       0             -
+      close          1        0                 0           0       1             -
+      cut            0        0                 0           0       0             -
+      amend          1        0                 0           0       1             -
+      look           1        0                 0           0       1             -
+
+      """
+  })
+}
+
+test "the summary counts the waits of amends and looks" with scenarios {
+  with_tool(() => {
+    input = """
+      shops a b c
+      08:00 add a linen
+      08:30 off c
+      09:00 amend a a-1 silk
+      09:30 look c a-1
+      09:40 look b
+      11:00:20 on c
+      """
+
+    expect run_command("--summary run -", input: input).stdout == """
+      operation  asked  at once  waited for power  for others  undone  longest wait
+      add            1        1                 0           0       0             -
+      cancel         0        0                 0           0       0             -
+      close          0        0                 0           0       0             -
+      cut            0        0                 0           0       0             -
+      amend          1        0                 0           1       0         2h 0m
+      look           2        0                 1           1       0        1h 30m
+
+      """
+  })
+}
+
+test "an amend with no cloth, or a look with more than a ticket, is refused" with scenarios {
+  with_tool(() => {
+    step = each("amend b a-1", "look b a-1 linen")
+    expect run_command("run -", input: "shops a b\n09:00 add a linen\n09:01 {step}\n") == refused(
+      "line 3: expected add SHOP CLOTH, cancel SHOP TICKET, close SHOP, cut SHOP, "
+        + "amend SHOP TICKET CLOTH, look SHOP TICKET, look SHOP, off SHOPS, on SHOPS, "
+        + "split SHOPS or join"
+    )
+  })
+}

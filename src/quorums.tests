@@ -23,3 +23,42 @@ test "the largest number of shops doesn't overflow" {
 
 expect complete_ranking([:cut, :cancel]) == [Operation.cut, :cancel, :add, :close, :amend, :look]
 expect complete_ranking([:cut, :cut]) is none
+
+// The four older operations' sizes, picked as if there were no others.
+fn sizes_of_four(shops: Int, ranking: [Operation], copies: Int) -> List<Quorum> {
+  var needs = List.filled(4, shops)
+  for operation in ranking {
+    needs[Int(operation)] = max(
+      copies,
+      ranking
+          .map(other => {
+            if not must_see(operation, other) and not must_see(other, operation) { return 0 }
+            if other == operation { shops / 2 + 1 } else { shops + 1 - needs[Int(other)] }
+          })
+          .max()
+        else 0,
+    )
+  }
+
+  writes = Operation.all[..4].map(writer => {
+    readers = ranking.filter(reader => must_see(reader, writer))
+    max(copies, readers.map(reader => shops + 1 - needs[Int(reader)]).max() else 0)
+  })
+
+  Operation.all[..4].map(reader => {
+    writers = ranking.filter(writer => must_see(reader, writer))
+    reads = writers.map(writer => shops + 1 - writes[Int(writer)]).max() else 0
+    Quorum { reads, writes: writes[Int(reader)] }
+  })
+}
+
+test "a ranking that names neither amend nor look sizes the others as if there were just four" {
+  var four: List<Operation> = [:add, :cancel, :close, :cut], named = List<Operation>()
+  while not four.is_empty() { named.push(four.remove(each(0..four.size))) }
+  for shops in 1..=12 {
+    for copies in 1..=shops {
+      plan = pick(shops, complete_ranking(named) else panic("a repeat"), copies)
+      expect plan.quorums[..4] == sizes_of_four(shops, named, copies)
+    }
+  }
+}
