@@ -51,8 +51,10 @@ pub type Desk {
   round: Round = :resting,
   poll: Poll = Poll {},
   pace: Pace = :prompt,
-  setbacks: Size = 0,  // How often the first request has been overtaken.
-  streak: Size = 0,    // How many of those came since it last ran out of patience.
+  setbacks: Size = 0,         // How often rivals have overtaken the first request.
+  streak: Size = 0,           // How many of those came since it last ran out of patience.
+  look_setbacks: Size = 0,    // How often looks have overtaken it since a rival did.
+  holds_looks: Bool = false,  // Whether it was a look that overtook the last attempt.
   ticks_to_give_way: Size = 0,
   pub readonly heard: ProofOnly<List<Said>> = proof_only([]),
   pub readonly asked: ProofOnly<List<Submission>> = proof_only([]),  // Every request so far.
@@ -169,6 +171,13 @@ pub fn Desk.new(plan: Plan, shop: ShopId, operation: Operation) -> Desk {
 
 pub fn Desk.asked_count(self) -> Size { @completed.size + @queue.size }
 
+// Other requests only give way once they've had a setback. Nothing overtakes a look, so it gives
+// way before its first attempt, even if it's asked for after the plea was heard.
+fn Desk.is_holding_back(self) -> Bool { not @stamp.operation.records() and @ticks_to_give_way > 0 }
+
+// Whether a tick could change anything that matters.
+pub fn Desk.is_busy(self) -> Bool { not @queue.is_empty() or @is_holding_back() }
+
 fn Desk.is_starved(self) -> Bool { @streak >= starving_streak }
 
 fn Desk.quorum(self) -> Quorum { @plan.quorum(@stamp.operation) }
@@ -208,7 +217,7 @@ fn Desk.begin(edit self, take round: Round) -> List<Envelope> {
 fn Desk.call_roll(edit self) -> List<Envelope> {
   claim @follows(old self, result) and @heard == old @heard
 
-  if @round is not :resting or @queue.is_empty() { return [] }
+  if @round is not :resting or @queue.is_empty() or @is_holding_back() { return [] }
   @begin(:calling(0))
 }
 
@@ -254,6 +263,8 @@ fn Desk.complete(edit self, entry: Entry) -> List<Envelope> {
   @pace = :prompt
   @setbacks = 0
   @streak = 0
+  @look_setbacks = 0
+  @holds_looks = false
   @call_roll()
 }
 
@@ -311,10 +322,17 @@ pub fn Desk.hear(edit self, from: ShopId, message: Message) -> List<Envelope> {
     :present(stamp, time) => @hear_present(from, stamp, time)
     :history(stamp, history) => @hear_history(from, stamp, history)
     :recorded(entry) => @hear_recorded(from, entry)
-    :overtaken(stamp, time) => {
+    :overtaken(stamp, time, by) => {
       if stamp != @stamp { return [] }
-      @setbacks += 1
-      @streak += 1
+      @holds_looks = not by.records()
+      if by.records() {
+        @setbacks += 1
+        @streak += 1
+        @look_setbacks = 0
+      } else {
+        @look_setbacks += 1
+      }
+
       @abandon(time)
     }
     :inquiry(entry) => {
@@ -322,15 +340,22 @@ pub fn Desk.hear(edit self, from: ShopId, message: Message) -> List<Envelope> {
       [Envelope { from: @stamp.shop, to: from, message: :verdict(entry, verdict) }]
     }
     :roll_call(_) | :gather(_) | :record(_) | :verdict(_, _) => []  // For a keeper.
-    :starved(_) => []                                               // For `give_way`.
+    :starved(_) | :hold_looks(_, _) => []                           // For `give_way`.
   }
 }
 
-// If it could overtake the starved operation, it tries nothing again for a moment. Desks that are
-// both starved are left to their dice, or each would wait for the other.
-pub fn Desk.give_way(edit self, starved: Operation) {
-  if must_see(@stamp.operation, starved) and not @is_starved() {
-    @ticks_to_give_way = giving_way_ticks
+// If the plea is meant for this desk, it tries nothing again for a moment. Desks that are both
+// starved are left to their dice, or each would wait for the other. Looks only heed their own plea,
+// which lasts for one attempt, or they'd be starved for as long as any other request was.
+pub fn Desk.give_way(edit self, plea: Message) {
+  if @stamp.operation.records() {
+    if plea is :starved(stamp)
+        and must_see(@stamp.operation, stamp.operation)
+        and not @is_starved() {
+      @ticks_to_give_way = giving_way_ticks
+    }
+  } else if plea is :hold_looks(_, ticks) {
+    @ticks_to_give_way = max(@ticks_to_give_way, ticks)
   }
 }
 
@@ -351,18 +376,13 @@ pub fn Desk.submit(
 }
 
 // `dice` is a random number. The more often a request is overtaken, the longer it tends to rest, so
-// that rivals don't overtake each other forever.
-pub fn Desk.tick(edit self, dice: Size) -> List<Envelope> {
+// that rivals don't overtake each other forever. But it doesn't rest while looks wait for it.
+fn Desk.carry_on(edit self, dice: Size) -> List<Envelope> {
   claim @follows(old self, result) and @heard == old @heard
   claim @asked == old @asked and @completed == old @completed
 
-  if @ticks_to_give_way > 0 {
-    @ticks_to_give_way -= 1
-    if @round is :resting { return [] }
-  }
-
   if @round is :resting {
-    if dice % (@setbacks + 1) == 0 { return @call_roll() }
+    if @holds_looks or dice % (@setbacks + 1) == 0 { return @call_roll() }
     return if @is_starved() {
       messages.to_all(@stamp.shop, @plan.shops, :starved(@stamp))
     } else {
@@ -379,8 +399,28 @@ pub fn Desk.tick(edit self, dice: Size) -> List<Envelope> {
   limit = if @pace == :afresh { 2 * patience } else { patience }
   if @poll.quiet_ticks < limit { return @ask() }
   @pace = :held_up
-  @streak = 0  // Nobody should give way to a request that can't get through anyway.
+
+  // Nobody should give way to a request that can't get through anyway.
+  @streak = 0
+  @holds_looks = false
   @abandon(0)
+}
+
+pub fn Desk.tick(edit self, dice: Size) -> List<Envelope> {
+  claim @follows(old self, result) and @heard == old @heard
+  claim @asked == old @asked and @completed == old @completed
+
+  if @ticks_to_give_way > 0 {
+    @ticks_to_give_way -= 1
+    if @round is :resting { return [] }
+  }
+
+  sent = @carry_on(dice)
+  if not @holds_looks { return sent }
+
+  // Looks start again if the pleas are lost for a while, so each setback asks for a longer pause.
+  plea: Message = :hold_looks(@stamp, giving_way_ticks * @look_setbacks)
+  sent + messages.to_all(@stamp.shop, @plan.shops, plea)
 }
 
 // A shop with no power announces nothing, so the others have to inquire about its last attempt.
@@ -393,5 +433,7 @@ pub fn Desk.lose_power(edit self) {
   @pace = :prompt
   @setbacks = 0
   @streak = 0
+  @look_setbacks = 0
+  @holds_looks = false
   @ticks_to_give_way = 0
 }

@@ -110,7 +110,7 @@ type Mishap = overtaken | silence | power_cut
 test "an abandoned attempt is never completed, and its request is tried again" {
   var desk = recording_desk()
   match each(Mishap.all) {
-    :overtaken => _ = desk.hear(2, :overtaken(added(0).stamp, 5))
+    :overtaken => _ = desk.hear(2, :overtaken(added(0).stamp, 5, :close))
     :silence => for _ in 0..patience { _ = desk.tick(0) }
     :power_cut => desk.lose_power()
   }
@@ -147,7 +147,7 @@ test "a desk rests longer each time that it's overtaken, and starts afresh with 
   var desk = desk_with(:add("linen"))
   _ = desk.submit(:add("wool"), proof_only([]))
   for eagerness in [30, 20, 15, 12] {
-    _ = desk.hear(1, :overtaken(desk.stamp, 0))
+    _ = desk.hear(1, :overtaken(desk.stamp, 0, :close))
     expect desk.eagerness() == eagerness
     _ = desk.tick(0)
   }
@@ -155,15 +155,17 @@ test "a desk rests longer each time that it's overtaken, and starts afresh with 
   for shop in 0..2 { _ = desk.hear(shop, :present(desk.stamp, 0)) }
   entry = Entry { ..added(0), stamp: desk.stamp }
   for shop in 0..2 { _ = desk.hear(shop, :recorded(entry)) }
-  _ = desk.hear(1, :overtaken(desk.stamp, 0))
+  _ = desk.hear(1, :overtaken(desk.stamp, 0, :close))
   expect desk.completed == [entry] and desk.eagerness() == 30
 }
+
+fn starved_plea(operation: Operation) -> Message { :starved(Stamp { time: 1, shop: 1, operation }) }
 
 fn starved_desk() -> Desk {
   var desk = desk_with(:close)
   for _ in 0..starving_streak {
     expect desk.tick(1).is_empty()
-    _ = desk.hear(1, :overtaken(desk.stamp, 0))
+    _ = desk.hear(1, :overtaken(desk.stamp, 0, :close))
   }
 
   desk
@@ -171,7 +173,7 @@ fn starved_desk() -> Desk {
 
 test "a starved desk says so while it rests, and gives way to nobody" {
   var desk = starved_desk()
-  desk.give_way(:close)
+  desk.give_way(starved_plea(:close))
   expect desk.tick(1) == messages.to_all(0, 3, :starved(desk.stamp))
   expect desk.tick(0) == messages.to_all(0, 3, :roll_call(desk.stamp))
 }
@@ -186,10 +188,56 @@ test "a desk gives way only to what it could overtake, and only for a moment" {
   var desk = desk_with(:cut)
   desk.lose_power()
   starved = each(Operation.add, :close)
-  desk.give_way(starved)
+  desk.give_way(starved_plea(starved))
   if starved == :close {
     for _ in 0..giving_way_ticks { expect desk.tick(0).is_empty() }
   }
 
+  expect desk.tick(0) == messages.to_all(0, 3, :roll_call(desk.stamp))
+}
+
+// For how many ticks the desk's next tick asks looks to hold back. Its dice would have it rest.
+fn Desk.next_plea(edit self) -> Int? {
+  @tick(1)
+    .filter_map(each => if each.message is :hold_looks(_, ticks) { ticks } else { none })
+    .first()
+}
+
+test "a request that a look overtakes tries again at once, and holds looks for longer each time" {
+  var desk = desk_with(:close)
+  _ = desk.hear(1, :overtaken(desk.stamp, 0, :cut))
+  for count in 1..=starving_streak {
+    _ = desk.hear(1, :overtaken(desk.stamp, 0, :look))
+    expect desk.next_plea() == count * giving_way_ticks and desk.round is :calling(_)
+  }
+
+  expect not desk.is_starved()
+}
+
+test "a request holds looks for just one attempt, however that ends" {
+  var desk = desk_with(:add("linen"))
+  _ = desk.submit(:add("wool"), proof_only([]))
+  _ = desk.hear(1, :overtaken(desk.stamp, 0, :look))
+  expect desk.next_plea() is not none
+  match Mishap.all.get(each(0..=Mishap.all.size)) {
+    some(:overtaken) => _ = desk.hear(1, :overtaken(desk.stamp, 0, :close))
+    some(:silence) => for _ in 0..patience { _ = desk.tick(0) }
+    some(:power_cut) => desk.lose_power()
+    none => {  // It's completed.
+      for shop in 0..2 { _ = desk.hear(shop, :present(desk.stamp, 0)) }
+      entry = Entry { ..added(0), stamp: desk.stamp }
+      for shop in 0..2 { _ = desk.hear(shop, :recorded(entry)) }
+    }
+  }
+
+  expect desk.next_plea() is none
+}
+
+test "a look that's asked for during a plea waits it out, and heeds no other" {
+  var desk = Desk.new(desk_with(:close).plan, 0, :look)
+  desk.give_way(:hold_looks(added(1).stamp, 3))
+  expect desk.is_busy() and desk.submit(:look(none), proof_only([])).is_empty()
+  for _ in 0..3 { expect desk.tick(0).is_empty() }
+  desk.give_way(starved_plea(:close))
   expect desk.tick(0) == messages.to_all(0, 3, :roll_call(desk.stamp))
 }

@@ -2,7 +2,7 @@
 // answer leaves, so a power cut takes nothing from it.
 import ./book { Entry, Stamp }
 import ./messages { Message, Verdict }
-import ./operations { operation_count }
+import ./operations { Operation, operation_count }
 
 pub type Keeper {
   pub readonly latest_time: Int = 0,
@@ -57,9 +57,14 @@ pub fn Keeper.has_recorded(self, entry: Entry) -> Bool {
   @doubts.has(entry) or @verdicts.has(entry)
 }
 
-// Whether an operation that had to see this stamp has already gathered here without it.
-fn Keeper.is_overtaken(self, stamp: Stamp) -> Bool {
-  @fences.any(fence => fence is some(reader) and reader.depends_on(stamp))
+// An operation that had to see this stamp, and has already gathered here without it. Look's fence
+// comes last, so it's only named if no rival is to blame.
+fn Keeper.overtaker(self, stamp: Stamp) -> Operation? {
+  for fence in @fences {
+    if fence is some(reader) and reader.depends_on(stamp) { return reader.operation }
+  }
+
+  none
 }
 
 fn Keeper.history_for(self, reader: Stamp) -> List<Entry> {
@@ -87,7 +92,7 @@ fn Keeper.gather(edit self, reader: Stamp) -> Message? {
 
 fn Keeper.record(edit self, entry: Entry) -> Message {
   if not @has_recorded(entry) {
-    if @is_overtaken(entry.stamp) { return :overtaken(entry.stamp, @latest_time) }
+    if @overtaker(entry.stamp) is some(by) { return :overtaken(entry.stamp, @latest_time, by) }
     @latest_time = max(@latest_time, entry.stamp.time)
     @doubts.add(entry)
   }
@@ -127,8 +132,8 @@ pub fn Keeper.answer(edit self, message: Message) -> Message? {
       if @doubts.swap_remove(entry) { @verdicts[entry] = verdict }
       none
     }
-    :present(_, _) | :history(_, _) | :recorded(_) | :overtaken(_, _) => none  // For a desk.
-    :starved(_) => none                                                        // For all the desks.
+    :present(_, _) | :history(_, _) | :recorded(_) | :overtaken(_, _, _) => none  // For a desk.
+    :starved(_) | :hold_looks(_, _) => none  // For other desks.
   }
 }
 

@@ -30,7 +30,7 @@ test "an entry can't slip in behind a reader that had to see it" {
   _ = keeper.answer(:gather(stamp(:close, 5)))
   _ = keeper.answer(:gather(stamp(:close, 2)))  // A late reader doesn't lower the fence.
   _ = keeper.answer(:gather(stamp(:cut, 8)))    // A cut doesn't have to see orders.
-  expect keeper.answer(:record(added(4))) == :overtaken(stamp(:add, 4), 8)
+  expect keeper.answer(:record(added(4))) == :overtaken(stamp(:add, 4), 8, :close)
   expect keeper.answer(:record(added(6))) == :recorded(added(6))
 }
 
@@ -59,4 +59,12 @@ test "a keeper foresees the doubts that any three messages would leave it with" 
   foreseen = keeper.doubts_after(incoming)
   for message in incoming { _ = keeper.answer(message) }
   expect foreseen == keeper.doubts
+}
+
+test "a look is only named as the overtaker if no rival is to blame" {
+  var keeper = Keeper.new()
+  _ = keeper.answer(:gather(stamp(:look, 9)))
+  _ = keeper.answer(:gather(stamp(:close, 5)))
+  expect keeper.answer(:record(added(4))) == :overtaken(stamp(:add, 4), 9, :close)
+  expect keeper.answer(:record(added(6))) == :overtaken(stamp(:add, 6), 9, :look)
 }

@@ -1,5 +1,6 @@
 // What shops say to each other. Any message may be lost, delayed or delivered twice.
 import ./book { Entry, ShopId, Stamp }
+import ./operations { Operation }
 
 // How an attempt ended. The shop that made the attempt decides, once.
 pub type Verdict = completed | abandoned
@@ -12,19 +13,21 @@ pub type Message =
   | history(Stamp, List<Entry>)
   | record(Entry)
   | recorded(Entry)
-  | overtaken(Stamp, latest_time: Int)
+  | overtaken(Stamp, latest_time: Int, by: Operation)
   | inquiry(Entry)
   | verdict(Entry, Verdict)
-  // This asks those who could overtake the attempt to give way, and has no answer.
+  // These have no answer. The first asks the attempt's rivals to give way, and the second asks
+  // looks.
   | starved(Stamp)
+  | hold_looks(Stamp, ticks: Size)
 
 pub data Envelope { from: ShopId, to: ShopId, message: Message }
 
 // The stamp of the attempt that the message is about.
 pub fn Message.stamp(self) -> Stamp {
   match self {
-    :roll_call(stamp) | :gather(stamp) | :starved(stamp) => stamp
-    :present(stamp, _) | :overtaken(stamp, _) => stamp
+    :roll_call(stamp) | :gather(stamp) | :starved(stamp) | :hold_looks(stamp, _) => stamp
+    :present(stamp, _) | :overtaken(stamp, _, _) => stamp
     :history(stamp, _) => stamp
     :record(entry) | :recorded(entry) | :inquiry(entry) | :verdict(entry, _) => entry.stamp
   }

@@ -101,7 +101,7 @@ pub fn Shop.new(plan: Plan, id: ShopId) -> Shop {
 
 // Whether a tick could make the shop do anything.
 pub fn Shop.is_busy(self) -> Bool {
-  not @keeper.doubts.is_empty() or @desks.any(desk => not desk.queue.is_empty())
+  not @keeper.doubts.is_empty() or @desks.any(desk => desk.is_busy())
 }
 
 pub fn Shop.submit(
@@ -119,8 +119,8 @@ pub fn Shop.receive(edit self, envelope: Envelope) -> List<Envelope> {
   claim @follows(old self, Said { from: envelope.from, message: envelope.message }, result)
   claim @keeps_time(old self, envelope.message, result)
 
-  if envelope.message is :starved(stamp) {
-    for edit desk in @desks { desk.give_way(stamp.operation) }
+  if envelope.message is :starved(_) | :hold_looks(_, _) {
+    for edit desk in @desks { desk.give_way(envelope.message) }
     return []
   }
 

@@ -662,6 +662,104 @@ test "requests that must wait never starve those that can proceed" {
   expect simulation.ledger.jobs.all(job => job.completion is not none)
 }
 
+const writes: List<Request> = one_of_each.filter(request => request is not :look(_))
+
+// Each of these shops is asked for one of the requests about five times a second, from 09:00 on.
+fn flood(edit rng: random.Rng, shops: Int, requests: [Request], length: Duration) -> List<Step> {
+  var steps = List<Step>(), at = 9h
+  while at < 9h + length {
+    steps.push(Step { at, action: :ask(rng.below(shops), requests[rng.below(requests.size)]) })
+    at += Duration.from_ms(rng.below(400 / shops))
+  }
+
+  steps
+}
+
+// Plays the flood, and returns the longest that any of the other steps' requests took.
+fn longest_wait(flood: [Step], others: [Step], plan: Plan, loss: Percent, seed: Int) -> Duration {
+  run = play_steps((flood + others).sorted_by(step => step.at), plan, loss, seed)
+  var longest = 0s
+  for index, job in run.jobs {
+    wait = run.completion(index).at - job.asked_at
+    if others.has(Step { at: job.asked_at, action: :ask(job.shop, job.request) }) {
+      longest = max(longest, wait)
+    }
+  }
+
+  longest
+}
+
+test "a flood of looks starves no other request" {
+  set_time_limit(120s)
+  seed = each(1..=6)
+  var rng = random.new(seed)
+  plan = plan_for(rng.between(3, 8), each(Operation.add, :close, :look))
+  looks = flood(edit rng, plan.shops, [Request.look(none)], 1m)
+  others = List.filled_by(writes.size, at => {
+    Step { at: 9h + 8s * (at + 1), action: :ask(at % plan.shops, writes[at]) }
+  })
+
+  expect longest_wait(looks, others, plan, 0, seed) < noticeable_wait
+}
+
+test "nor does it when half of the messages are lost, and the looks take most of an hour" {
+  set_time_limit(120s)
+  seed = each(1..=3)
+  var rng = random.new(seed)
+  looks = flood(edit rng, 12, [Request.look(none)], 40s)
+  close = Step { at: 9h + 10s, action: :ask(0, :close) }
+  expect longest_wait(looks, [close], plan_for(12, :add), 50, seed) < 2m
+}
+
+test "a flood of other requests, and of other shops' looks, starves no look" {
+  set_time_limit(120s)
+  seed = each(1..=4)
+  var rng = random.new(seed)
+  plan = plan_for(rng.between(3, 5), each(Operation.add, :close, :look))
+  requests = flood(edit rng, plan.shops, writes, 30s)
+    + flood(edit rng, plan.shops - 1, [Request.look(none)], 30s)
+  looks = List.filled_by(3, at => Step {
+    at: 9h + 5s * (at + 1),
+    action: :ask(plan.shops - 1, :look(none)),
+  })
+
+  expect longest_wait(requests, looks, plan, 0, seed) < 15s
+}
+
+test "crowds of closes, amends and looks that must wait starve nothing that can proceed" {
+  set_time_limit(120s)
+  seed = each(1..=4)
+  var rng = random.new(seed)
+  shops = rng.between(10, 20)
+  var simulation = with_stuck_closes(shops, 150ms, seed)
+  for shop in 1..shops {
+    for request in one_of_each.filter(each => each is :amend(_) | :look(none)) {
+      simulation.run_until(simulation.ledger.now + Duration.from_ms(rng.below(200)))
+      simulation.act(:ask(shop, request))
+    }
+  }
+
+  for request in writes { simulation.act(:ask(rng.between(1, shops - 1), request)) }
+  simulation.run_until(simulation.ledger.now + final_wait)
+  for job in simulation.ledger.jobs[1..] {
+    expect (job.completion is none) == (job.request is :close | :amend(_) | :look(_))
+  }
+}
+
+test "nobody waits for a look whose shop goes dark halfway, and it leaves no trace in the book" {
+  set_time_limit(120s)
+  var simulation = Simulation.new(plan_for(3, :close), 0, 1)
+  simulation.act(:ask(0, :look(none)))
+  simulation.run_until(10ms * each(0..30))
+  simulation.act(:change(:power_off([0])))
+  expect simulation.forecasts()[0].can_proceed == Operation.all
+  simulation.run_until(1s)
+  expect simulation.ledger.cluster.shops.all(shop => shop.keeper.doubts.is_empty())
+  simulation.act(:ask(1, each(one_of_each)))
+  simulation.run_until(2s)
+  expect simulation.ledger.jobs[1].completion is not none
+}
+
 // How long the shop was dark from `start` to `end`, going by the steps alone.
 fn time_in_the_dark(steps: [Step], shop: ShopId, start: Duration, end: Duration) -> Duration {
   var total = 0s
