@@ -1,6 +1,7 @@
 // Makes up a working day of requests and power cuts.
 import random
-import ./book { Request, ShopId, Ticket }
+import ./book { Order, Request, ShopId, Ticket }
+import ./operations { Operation }
 import ./quorums { ShopCount }
 import ./scenario { Scenario, Step }
 import ./simulation { Percent }
@@ -28,13 +29,23 @@ fn power_cuts(edit rng: random.Rng, shop: ShopId, dark: Percent) -> List<Step> {
   }
 }
 
-// Most requests are orders. A cancel is for one of the last few.
+fn any_cloth(edit rng: random.Rng) -> Text {
+  "{rng.between(2, 60)} m of {cloths[rng.below(cloths.size)]}"
+}
+
+// Orders are the commonest requests. A ticket is always one of the last few.
 fn any_request(edit rng: random.Rng, tickets: [Ticket]) -> Request {
   roll = rng.below(100)
   if roll < 10 { return :close }
   if roll < 20 { return :cut }
-  if roll < 35 and rng.choice(tickets.last_items(3)) is some(ticket) { return :cancel(ticket) }
-  :add("{rng.between(2, 60)} m of {cloths[rng.below(cloths.size)]}")
+  if roll < 25 { return :look(none) }
+  if roll < 55 and rng.choice(tickets.last_items(3)) is some(ticket) {
+    if roll < 30 { return :look(ticket) }
+    if roll < 45 { return :cancel(ticket) }
+    return :amend(Order { ticket, cloth: any_cloth(edit rng) })
+  }
+
+  :add(any_cloth(edit rng))
 }
 
 fn requests(edit rng: random.Rng, shops: ShopCount, count: Size) -> List<Step> {
@@ -76,6 +87,38 @@ test "a day has the requests asked for, and ends with the power on" (dark: Perce
   expect day.steps.all(step => opening <= step.at <= closing)
   expect day.steps.count(step => step.action is :change(:power_off(_)))
     == day.steps.count(step => step.action is :change(:power_on(_)))
+}
+
+test "a tenth of a day's requests are amends, and a tenth are looks, in place of orders" {
+  asked = make(3, 10_000, 0, each(1..=3)).steps.filter_map(step => {
+    if step.action is :ask(_, request) { request } else { none }
+  })
+
+  for (operation, percent) in [
+    (Operation.add, 45),
+    (:cancel, 15),
+    (:close, 10),
+    (:cut, 10),
+    (:amend, 10),
+    (:look, 10),
+  ] {
+    expect (asked.count(request => request.operation() == operation) - 100 * percent).abs() < 150
+  }
+
+  expect (asked.count(request => request == :look(none)) - 500).abs() < 100
+}
+
+test "a request names only one of the last three tickets" (seed: Int) {
+  var tickets = List<Ticket>()
+  for step in make(3, 100, 0, seed).steps {
+    :ask(shop, request) = step.action else continue
+    match request {
+      :add(_) => tickets.push(Ticket { shop, number: tickets.count(each => each.shop == shop) + 1 })
+      :cancel(ticket) | :look(some(ticket)) => expect tickets.last_items(3).has(ticket)
+      :amend(order) => expect tickets.last_items(3).has(order.ticket)
+      :close | :cut | :look(none) => {}
+    }
+  }
 }
 
 test "shops are dark for about the share asked for" {
