@@ -34,7 +34,12 @@ pub type Outcome =
 // An operation's place in the book. The time is a logical one, so no clock has to be right.
 pub data Stamp { time: Int, shop: ShopId, operation: Operation }
 
-pub data Entry { stamp: Stamp, outcome: Outcome }
+// Every history has a copy of each entry, so the copies share their outcome.
+pub data Entry { stamp: Stamp, outcome: Frozen<Outcome> }
+
+pub fn Entry.new(stamp: Stamp, take outcome: Outcome) -> Entry {
+  Entry { stamp, outcome: Frozen.of(outcome) }
+}
 
 pub fn Request.operation(self) -> Operation {
   match self {
@@ -110,7 +115,7 @@ pub spec fn is_on_list(past: [Entry], ticket: Ticket, number: Int) -> Bool {
 }
 
 pub spec fn was_canceled(past: [Entry], ticket: Ticket) -> Bool {
-  any entry in past { entry.outcome == :canceled(ticket) }
+  any entry in past { entry.outcome.value == :canceled(ticket) }
 }
 
 pub spec fn was_closed(past: [Entry], number: Int) -> Bool {
@@ -194,7 +199,7 @@ pub spec fn is_right(outcome: Outcome, past: [Entry]) -> Bool {
     :no_such_order(ticket) => not was_added(past, ticket)
     :too_late(ticket, number) => is_on_list(past, ticket, number)
     :closed(list) => are_the_open_orders(list.orders, past) and is_next_number(past, list.number)
-    :cut(list) => (any entry in past { entry.outcome == :closed(list) })
+    :cut(list) => (any entry in past { entry.outcome.value == :closed(list) })
       and not was_cut(past, list.number)
       and every entry in past {
         if entry.outcome is :closed(other) and other.number < list.number {
@@ -253,7 +258,7 @@ fn is_known(ticket: Ticket, past: [Entry]) -> Bool {
 fn is_canceled(ticket: Ticket, past: [Entry]) -> Bool {
   claim result == was_canceled(past, ticket)
 
-  past.any(entry => entry.outcome == :canceled(ticket))
+  past.any(entry => entry.outcome.value == :canceled(ticket))
 }
 
 fn cancel(ticket: Ticket, past: [Entry]) -> Outcome {
@@ -423,7 +428,7 @@ pub proof fn does_no_harm(entries: [Entry], a: Entry, b: Entry, ticket: Ticket) 
   require is_one_book(entries), entries.has(a), entries.has(b)
 
   // A canceled order is on no list, whether that was closed before or after.
-  claim not (a.outcome == :canceled(ticket) and lists(b, ticket))
+  claim not (a.outcome.value == :canceled(ticket) and lists(b, ticket))
 
   // No order is on two lists, no two lists have one number, and no list is cut twice.
   claim if lists(a, ticket) and lists(b, ticket) { a == b }

@@ -8,9 +8,8 @@ fn list(number: Int, orders: [Int]) -> CuttingList {
 }
 
 fn answer(request: Request, past: [Outcome]) -> Outcome {
-  entries = past.map(outcome => Entry {
-    stamp: Stamp { time: 1, shop: 0, operation: outcome.operation() },
-    outcome,
+  entries = past.map(outcome => {
+    Entry(Stamp { time: 1, shop: 0, operation: outcome.operation() }, outcome)
   })
 
   decide(request, ticket(9), entries)
@@ -71,9 +70,8 @@ fn jumbled_amends(seed: Int) -> List<Entry> {
     (4, 0, :not_amended(order_of("tweed"), :canceled)),
   ]
 
-  var past = (outcomes + outcomes).map(((time, shop, outcome)) => Entry {
-    stamp: Stamp { time, shop, operation: outcome.operation() },
-    outcome,
+  var past = (outcomes + outcomes).map(((time, shop, outcome)) => {
+    Entry(Stamp { time, shop, operation: outcome.operation() }, outcome)
   })
 
   var rng = random.new(seed)

@@ -228,7 +228,7 @@ fn Desk.entry_after(self, past: [Entry]) -> Entry {
 
   request = @queue.first() else panic("an attempt has no request")
   ticket = Ticket { shop: @stamp.shop, number: @completed.size + 1 }
-  Entry { stamp: @stamp, outcome: book.decide(request, ticket, past) }
+  Entry(@stamp, book.decide(request, ticket, past))
 }
 
 // The next attempt's stamp is later than this one's, and than `latest_time`.

@@ -15,7 +15,7 @@ fn desk_with(request: Request) -> Desk {
 fn order(shop: ShopId) -> Order { Order { ticket: Ticket { shop, number: 1 }, cloth: "linen" } }
 
 fn added(shop: ShopId) -> Entry {
-  Entry { stamp: Stamp { time: 1, shop, operation: :add }, outcome: :added(order(shop)) }
+  Entry(Stamp { time: 1, shop, operation: :add }, :added(order(shop)))
 }
 
 // A desk that has asked the shops to record `added(0)`.
@@ -33,7 +33,7 @@ test "a close calls the roll, joins two histories and records the list" {
   expect desk.hear(1, :present(first, 7)).is_empty()
   expect desk.hear(2, :present(first, 3)) == messages.to_all(0, 3, :gather(stamp))
 
-  entry = Entry { stamp, outcome: :closed(CuttingList { number: 1, orders: [order(1), order(2)] }) }
+  entry = Entry(stamp, :closed(CuttingList { number: 1, orders: [order(1), order(2)] }))
   expect desk.hear(0, :history(first, [])).is_empty()  // This answers some other question.
   expect desk.hear(2, :history(stamp, [added(2)])).is_empty()
   expect desk.hear(1, :history(stamp, [added(1)])) == messages.to_all(0, 3, :record(entry))
@@ -49,7 +49,7 @@ test "a look is completed by its histories, and sends nothing more" {
   stamp = desk.stamp
   expect desk.hear(2, :history(stamp, [added(2)])).is_empty() and desk.completed.is_empty()
   expect desk.hear(1, :history(stamp, [added(1)])).is_empty()
-  expect desk.completed == [Entry { stamp, outcome: :overview([order(1), order(2)], []) }]
+  expect desk.completed == [Entry(stamp, :overview([order(1), order(2)], []))]
 }
 
 test "one shop's answer counts once, and only the others are asked again" {
@@ -86,7 +86,7 @@ test "each request in the queue gets a fresh start of its own" {
   _ = desk.submit(:cut, proof_only([]))
   _ = desk.gather_after(2)
   _ = desk.gather_after(0)
-  entry = Entry { stamp: desk.stamp, outcome: :nothing_to_cut }
+  entry = Entry(desk.stamp, :nothing_to_cut)
   for shop in [1, 2] { _ = desk.hear(shop, :recorded(entry)) }
   expect desk.completed == [entry]
   expect desk.gather_after(2) == messages.to_all(0, 3, :roll_call(desk.stamp))

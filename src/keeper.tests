@@ -5,7 +5,7 @@ fn stamp(operation: Operation, time: Int) -> Stamp { Stamp { time, shop: 0, oper
 
 fn added(time: Int) -> Entry {
   order = Order { ticket: Ticket { shop: 0, number: time }, cloth: "linen" }
-  Entry { stamp: stamp(:add, time), outcome: :added(order) }
+  Entry(stamp(:add, time), :added(order))
 }
 
 fn keeper_with(entries: [(Entry, Verdict)]) -> Keeper {

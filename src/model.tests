@@ -85,7 +85,7 @@ pub fn expect_one_book(served: [Served]) {
 
   for each in in_order {
     ticket = Ticket { shop: each.entry.stamp.shop, number: each.number }
-    expect each.entry.outcome == model.serve(each.request, ticket)
+    expect each.entry.outcome.value == model.serve(each.request, ticket)
   }
 }
 

@@ -131,7 +131,7 @@ test "an amend comes wholly before or after its rival, and the answers agree on 
 
 test "a request whose quorum never comes back still waits at the end" {
   run = play_text(:close, "09:00 split a\n09:00 cut a\n09:00 cut b")
-  expect run.completion(1).entry.outcome == :nothing_to_cut
+  expect run.completion(1).entry.outcome is :nothing_to_cut
   expect run.log.last() is some((_, :still_waits(0, :too_few(1))))
 }
 
