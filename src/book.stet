@@ -281,7 +281,22 @@ fn latest_orders(tickets: Set<Ticket>, past: [Entry]) -> List<Order> {
   claim has_no_repeats(result)
 
   var latest = Map<Ticket, Version>()
-  for entry in past {
+  for at, entry in past {
+    invariant every ticket, version in latest {
+      version.order.ticket == ticket
+        and tickets.has(ticket)
+        and (any seen in past[..at] {
+          seen.stamp == version.stamp and seen.outcome.version() == version.order
+        })
+        and not was_changed_after(past[..at], ticket, version.stamp)
+    }
+
+    invariant every seen in past[..at] {
+      if seen.outcome.version() is some(order) and tickets.has(order.ticket) {
+        latest.has(order.ticket)
+      }
+    }
+
     if entry.outcome is :added(order) | :amended(order, _) and tickets.has(order.ticket) {
       if not (latest.get(order.ticket) is some(best) and not best.stamp.is_before(entry.stamp)) {
         latest[order.ticket] = Version { stamp: entry.stamp, order }
@@ -398,7 +413,11 @@ fn lists_to_cut(past: [Entry]) -> List<Int> {
 
   done = cut_numbers(past)
   var numbers = Set<Int>()
-  for entry in past {
+  for at, entry in past {
+    invariant every number: Int {
+      numbers.has(number) == (was_closed(past[..at], number) and not done.has(number))
+    }
+
     if entry.outcome is :closed(list) and not done.has(list.number) { numbers.add(list.number) }
   }
 

@@ -248,6 +248,8 @@ pub fn Cluster.deliver(edit self, number: Int) -> ignorable (Turn, Entry)? {
   @post(sent)
 
   entry = try @shops[shop].desks[Int(operation)].completed.get(position)
+  prove entry.stamp.shop == shop and entry.stamp.operation == operation
+  prove not (old @shops)[shop].desks[Int(operation)].completed.has(entry)
   prove is_completed(@shops, entry) and not is_completed(old @shops, entry)
   prove stays_true(old @shops, @shops)
   prove every reader: Entry {

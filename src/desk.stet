@@ -296,8 +296,9 @@ fn Desk.hear_history(
   if @round is :gathering(past) and @poll.answered.size >= @quorum().reads {
     if @pace == :held_up { return @start_afresh() }
     entry = @entry_after(past)
-    if not @stamp.operation.records() { return @complete(entry) }
-    return @begin(:recording(entry))
+    if @stamp.operation.records() { return @begin(:recording(entry)) }
+    prove is_recorded(@heard, entry, Set<ShopId>())
+    return @complete(entry)
   }
 
   []

@@ -1,4 +1,5 @@
 // Picks each operation's read and write quorum sizes from the owner's ranking.
+import arrays
 import ./operations { Operation, must_see, operation_count }
 
 pub type ShopCount = Int where it >= 1
@@ -53,47 +54,144 @@ pub fn complete_ranking(named: [Operation]) -> Ranking? {
 // The smallest number of shops that's sure to include one of any `others`.
 fn to_overlap(others: Int, shops: ShopCount) -> Int { shops - others + 1 }
 
+fn must_meet(a: Operation, b: Operation) -> Bool { must_see(a, b) or must_see(b, a) }
+
+// How many shops the operation needs, to be sure of sharing one with the other.
+fn to_meet(
+  operation: Operation,
+  other: Operation,
+  needs: [Int; operation_count],
+  shops: ShopCount,
+) -> Int {
+  if other == operation { shops / 2 + 1 } else { to_overlap(needs[Int(other)], shops) }
+}
+
 fn fewest_writes(operation: Operation, copies: Int) -> Int {
   if operation.records() { copies } else { 0 }
+}
+
+// The operation couldn't do with one shop fewer. It would keep too few copies, have no shop at all,
+// or miss itself or an operation above it.
+spec fn is_tight(
+  operation: Operation,
+  above: [Operation],
+  needs: [Int; operation_count],
+  shops: Int,
+  copies: Int,
+) -> Bool {
+  fewer = needs[Int(operation)] - 1
+  fewer < (if operation == :look { 1 } else { copies })
+    or (must_see(operation, operation) and fewer + fewer <= shops)
+    or any other in above {
+      (must_see(operation, other) or must_see(other, operation))
+        and fewer + needs[Int(other)] <= shops
+    }
+}
+
+// The fewest shops that the operation can do with, if the others need these.
+fn fewest_shops(
+  operation: Operation,
+  needs: [Int; operation_count],
+  shops: ShopCount,
+  copies: Int,
+) -> Int {
+  claim result >= fewest_writes(operation, copies) and every other: Operation {
+    if must_meet(operation, other) { result >= to_meet(operation, other, needs, shops) }
+  }
+
+  claim result == fewest_writes(operation, copies) or any other: Operation {
+    must_meet(operation, other) and result == to_meet(operation, other, needs, shops)
+  }
+
+  var fewest = fewest_writes(operation, copies)
+  for other in Operation.all {
+    if must_meet(operation, other) {
+      fewest = max(fewest, to_meet(operation, other, needs, shops))
+    }
+  }
+
+  fewest
+}
+
+proof fn has_no_repeats(ranking: Ranking, place: Int) {
+  require 0 <= place < operation_count
+
+  claim not ranking[..place].has(ranking[place])
 }
 
 // Gives each operation in turn the fewest shops that those above it allow. One that hasn't had its
 // turn counts as needing every shop, which asks nothing of the rest.
 fn shops_needed(shops: ShopCount, ranking: Ranking, copies: ShopCount) -> [Int; operation_count] {
-  var needs: [Int; operation_count] = [shops; operation_count]
-  for operation in ranking {
-    var fewest = fewest_writes(operation, copies)
-    for other in Operation.all {
-      if must_see(operation, other) or must_see(other, operation) {
-        bound = if other == operation {
-          shops / 2 + 1
-        } else {
-          to_overlap(needs[Int(other)], shops)
-        }
+  require copies <= shops
 
-        fewest = max(fewest, bound)
-      }
+  claim can_all_meet(result, shops, copies)
+  claim every place, operation in ranking {
+    is_tight(operation, ranking[..place], result, shops, copies)
+  }
+
+  var needs: [Int; operation_count] = [shops; operation_count]
+  for at, operation in ranking {
+    invariant can_all_meet(needs, shops, copies)
+    invariant every other: Operation { ranking[..at].has(other) or needs[Int(other)] == shops }
+    invariant every place in 0..at {
+      is_tight(ranking[place], ranking[..place], needs, shops, copies)
     }
 
-    needs[Int(operation)] = fewest
+    proof has_no_repeats(ranking, at)
+    needs[Int(operation)] = fewest_shops(operation, needs, shops, copies)
   }
 
   needs
 }
 
-// The operation at this place in the ranking couldn't do with one shop fewer. It would keep too few
-// copies, have no shop at all, or miss itself or an operation above it.
-spec fn is_tight(plan: Plan, ranking: Ranking, copies: Int, place: Int) -> Bool {
-  require 0 <= place < operation_count
-
-  operation = ranking[place]
-  fewer = plan.quorum(operation).needs() - 1
-  fewer < (if operation == :look { 1 } else { copies })
-    or (must_see(operation, operation) and fewer + fewer <= plan.shops)
-    or any above in ranking[..place] {
-      (must_see(operation, above) or must_see(above, operation))
-        and fewer + plan.quorum(above).needs() <= plan.shops
+// There are safe sizes that need no more shops than these.
+spec fn can_all_meet(needs: [Int; operation_count], shops: Int, copies: Int) -> Bool {
+  every reader: Operation {
+    fewest_writes(reader, copies) <= needs[Int(reader)] <= shops and every writer: Operation {
+      if must_see(reader, writer) { needs[Int(reader)] + needs[Int(writer)] > shops }
     }
+  }
+}
+
+// The fewest shops that every reader is sure to meet, given how many it may need.
+fn write_size(
+  writer: Operation,
+  needs: [Int; operation_count],
+  shops: ShopCount,
+  copies: Int,
+) -> Int {
+  claim result >= fewest_writes(writer, copies) and every reader: Operation {
+    if must_see(reader, writer) { result + needs[Int(reader)] > shops }
+  }
+
+  claim result == fewest_writes(writer, copies) or any reader: Operation {
+    must_see(reader, writer) and result + needs[Int(reader)] == shops + 1
+  }
+
+  var writes = fewest_writes(writer, copies)
+  for reader in Operation.all {
+    if must_see(reader, writer) { writes = max(writes, to_overlap(needs[Int(reader)], shops)) }
+  }
+
+  writes
+}
+
+// The fewest shops that are sure to meet every writer that the reader must see.
+fn read_size(reader: Operation, writes: [Int; operation_count], shops: ShopCount) -> Int {
+  claim result >= 0 and every writer: Operation {
+    if must_see(reader, writer) { result + writes[Int(writer)] > shops }
+  }
+
+  claim result == 0 or any writer: Operation {
+    must_see(reader, writer) and result + writes[Int(writer)] == shops + 1
+  }
+
+  var reads = 0
+  for writer in Operation.all {
+    if must_see(reader, writer) { reads = max(reads, to_overlap(writes[Int(writer)], shops)) }
+  }
+
+  reads
 }
 
 // Every result but a look's is written to at least `copies` shops.
@@ -105,27 +203,24 @@ pub fn pick(shops: ShopCount, ranking: Ranking, copies: ShopCount) -> Plan {
     operation == :look or result.quorum(operation).writes >= copies
   }
 
-  claim every place in 0..operation_count { is_tight(result, ranking, copies, place) }
+  claim every place, operation in ranking {
+    is_tight(
+      operation,
+      ranking[..place],
+      arrays.map(result.quorums, quorum => quorum.needs()),
+      shops,
+      copies,
+    )
+  }
 
   needs = shops_needed(shops, ranking, copies)
-  var quorums = [Quorum { reads: 0, writes: 0 }; operation_count]
-  for writer in Operation.all {
-    edit writes = quorums[Int(writer)].writes
-    writes = fewest_writes(writer, copies)
-    for reader in Operation.all {
-      if must_see(reader, writer) { writes = max(writes, to_overlap(needs[Int(reader)], shops)) }
-    }
-  }
+  writes = arrays.map(Operation.all, writer => write_size(writer, needs, shops, copies))
+  quorums = arrays.map(Operation.all, operation => Quorum {
+    reads: read_size(operation, writes, shops),
+    writes: writes[Int(operation)],
+  })
 
-  for reader in Operation.all {
-    for writer in Operation.all {
-      if must_see(reader, writer) {
-        reads = to_overlap(quorums[Int(writer)].writes, shops)
-        quorums[Int(reader)].reads = max(quorums[Int(reader)].reads, reads)
-      }
-    }
-  }
-
+  prove every operation: Operation { quorums[Int(operation)].needs() <= needs[Int(operation)] }
   Plan { shops, quorums }
 }
 

@@ -119,6 +119,15 @@ pub fn Shop.receive(edit self, envelope: Envelope) -> List<Envelope> {
   claim @follows(old self, Said { from: envelope.from, message: envelope.message }, result)
   claim @keeps_time(old self, envelope.message, result)
 
+  // It completes at most one request, at the desk that the message is for.
+  claim every at in 0..operation_count {
+    was = (old @desks)[at]
+    @desks[at].asked == was.asked
+      and was.completed.is_prefix_of(@desks[at].completed)
+      and @desks[at].completed.size
+        <= was.completed.size + if at == Int(envelope.message.stamp().operation) { 1 } else { 0 }
+  }
+
   if envelope.message is :starved(_) | :hold_looks(_, _) {
     for edit desk in @desks { desk.give_way(envelope.message) }
     return []

@@ -2,7 +2,7 @@
 // the clock, and not of stamps or of the table of which operation must see which.
 part of ledger
 
-spec fn Job.outcome(self) -> Outcome? { @entry()?.outcome }
+spec fn Job.outcome(self) -> Outcome? { @entry()?.outcome.value }
 
 // By the clock, this job was completed no later than the other.
 spec fn Job.was_done_by(self, other: Job) -> Bool {
@@ -14,7 +14,20 @@ spec fn Job.settled(self, ticket: Ticket, list: CuttingList) -> Bool {
   @outcome() == :canceled(ticket)
     or (@outcome() is some(:closed(earlier))
       and earlier.number < list.number
-      and any order in earlier.orders { order.ticket == ticket })
+      and book.includes(earlier.orders, ticket))
+}
+
+// The job asked for this cloth, and was told that the order has it.
+spec fn Job.gave(self, order: Order) -> Bool {
+  match @outcome() {
+    some(:added(taken)) => taken == order and @request == :add(order.cloth)
+    some(:amended(amended, _)) => amended == order and @request == :amend(order)
+    else => false
+  }
+}
+
+spec fn Job.took(self, ticket: Ticket) -> Bool {
+  @outcome() is some(:added(order)) and order.ticket == ticket
 }
 
 // An order that was taken before a close was asked for is on its list, unless it had been canceled
@@ -24,22 +37,22 @@ pub proof fn list_misses_no_order(run: Run, add: Job, close: Job, order: Order, 
   require run.jobs.has(close), close.outcome() == :closed(list)
   require add.precedes(close)
 
-  claim list.orders.has(order)
+  claim book.includes(list.orders, order.ticket)
     or any job in run.jobs { job.settled(order.ticket, list) and job.was_done_by(close) }
 
   is_right_in_run(run, close)
   spec past = past_of(run, close)
-  if list.orders.has(order) { return }
+  if book.includes(list.orders, order.ticket) { return }
+  prove book.was_added(past, order.ticket) and not book.is_open(past, order.ticket)
   prove book.was_canceled(past, order.ticket) or book.was_listed(past, order.ticket)
 }
 
-// A list has only orders that had been taken by then.
+// A list has only orders that had been taken by then, with cloth that they had been given by then.
 pub proof fn list_invents_no_order(run: Run, close: Job, order: Order, list: CuttingList) {
   require run.jobs.has(close), close.outcome() == :closed(list), list.orders.has(order)
 
-  claim any job in run.jobs {
-    job.request == :add(order.cloth) and job.outcome() == :added(order) and job.was_done_by(close)
-  }
+  claim any job in run.jobs { job.took(order.ticket) and job.was_done_by(close) }
+  claim any job in run.jobs { job.gave(order) and job.was_done_by(close) }
 
   is_right_in_run(run, close)
 }
