@@ -24,6 +24,13 @@ pub type Cluster {
   claim is_sound(@shops, @plan)
   claim every _, envelope in @in_flight { is_true(@shops, envelope.from, envelope.message) }
 
+  // No shop ever records a look, so none is in doubt about one.
+  claim every shop in @shops {
+    every entry: Entry {
+      if shop.keeper.holds(entry) { entry.stamp.operation != :look }
+    }
+  }
+
   // A roll call's answers are newer than its request, and no keeper's time has gone back since.
   claim every _, envelope in @in_flight { is_timely(@shops, envelope.from, envelope.message) }
   claim times_have_passed(@shops)
@@ -231,6 +238,11 @@ pub fn Cluster.deliver(edit self, number: Int) -> ignorable (Turn, Entry)? {
     } else {
       @entry_at(turn) == (old self).entry_at(turn)
     }
+  }
+
+  // It reaches no other shop.
+  claim every id, shop in @shops {
+    id == (old @in_flight).get(number)?.to or identical(shop, (old @shops)[id])
   }
 
   // Nothing is completed behind the back of a completed operation that had to see it.

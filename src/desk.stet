@@ -81,7 +81,7 @@ pub type Desk {
   claim every request in @queue { request.operation() == @stamp.operation }
   claim if @round is :gathering(past) { is_gathered(@heard, @stamp, @poll.answered, past) }
   claim if @round is :recording(entry) {
-    @can_record(entry) and is_recorded(@heard, entry, @poll.answered)
+    @stamp.operation != :look and @can_record(entry) and is_recorded(@heard, entry, @poll.answered)
   }
 
   // A stamp is later than a quorum's times were when its request was made.
@@ -159,6 +159,7 @@ pub spec fn Desk.follows(self, before: Desk, sent: [Envelope]) -> Bool {
       envelope.from == @stamp.shop and match envelope.message {
         :verdict(entry, verdict) => @has_ruled(entry, verdict)
         :roll_call(stamp) => @has_used(stamp)
+        :record(entry) => entry.stamp.operation != :look
         :present(_, _) | :history(_, _) | :recorded(_) => false
         else => true
       }
@@ -204,7 +205,7 @@ fn Desk.ask(self) -> List<Envelope> {
 
 fn Desk.begin(edit self, take round: Round) -> List<Envelope> {
   proved require not @queue.is_empty()
-  proved require if round is :recording(entry) { @can_record(entry) }
+  proved require if round is :recording(entry) { @stamp.operation != :look and @can_record(entry) }
   proved require if round is :gathering(past) { past.is_empty() }
   proved require round is :calling(_) or @has_late_stamp()
   claim @follows(old self, result) and @heard == old @heard

@@ -41,6 +41,7 @@ pub spec fn Keeper.stands_by(self, reader: Stamp, history: [Entry]) -> Bool {
 pub spec fn Keeper.vouches_for(self, message: Message) -> Bool {
   match message {
     :history(reader, history) => @stands_by(reader, history)
+    :record(entry) => entry.stamp.operation != :look
     :recorded(entry) => @holds(entry)
     :verdict(entry, verdict) => @knows(entry, verdict)
     else => true
@@ -108,7 +109,11 @@ pub fn Keeper.answer(edit self, message: Message) -> Message? {
     if (old self).vouches_for(said) { @vouches_for(said) }
   }
 
-  // It makes up no verdict.
+  // It makes up no entry and no verdict.
+  claim every entry: Entry {
+    if @holds(entry) { (old self).holds(entry) or message == :record(entry) }
+  }
+
   claim every entry: Entry {
     every verdict: Verdict {
       if @knows(entry, verdict) {

@@ -209,6 +209,9 @@ pub fn Ledger.open_door(edit self, shop: ShopId) {
 }
 
 pub fn Ledger.deliver(edit self, message: Int) {
+  claim (old @cluster).in_flight.get(message) is some(envelope)
+    and @differs_only_at(old self, envelope.to)
+
   (turn, entry) = @cluster.deliver(message) else return
   job = @jobs_by_turn[turn]
   @jobs[job].completion = Completion { at: @now, entry }

@@ -43,6 +43,11 @@ pub spec fn Shop.follows(self, before: Shop, received: Said?, sent: [Envelope]) 
       if @has_heard(said) { before.has_heard(said) or received == said }
     })
     and (every entry: Entry {
+      if @keeper.holds(entry) {
+        before.keeper.holds(entry) or (received is some(said) and said.message == :record(entry))
+      }
+    })
+    and (every entry: Entry {
       every verdict: Verdict {
         if @keeper.knows(entry, verdict) {
           before.keeper.knows(entry, verdict)

@@ -30,6 +30,16 @@ spec fn Job.took(self, ticket: Ticket) -> Bool {
   @outcome() is some(:added(order)) and order.ticket == ticket
 }
 
+// The job's answer has the order's line under it.
+spec fn Job.shows(self, order: Order) -> Bool {
+  match @outcome() {
+    some(:closed(list)) => list.orders.has(order)
+    some(:found(found, _)) => found == order
+    some(:overview(open, _)) => open.has(order)
+    else => false
+  }
+}
+
 // An order that was taken before a close was asked for is on its list, unless it had been canceled
 // or put on an earlier list by the time of the close's answer.
 pub proof fn list_misses_no_order(run: Run, add: Job, close: Job, order: Order, list: CuttingList) {
@@ -47,24 +57,115 @@ pub proof fn list_misses_no_order(run: Run, add: Job, close: Job, order: Order, 
   prove book.was_canceled(past, order.ticket) or book.was_listed(past, order.ticket)
 }
 
-// A list has only orders that had been taken by then, with cloth that they had been given by then.
-pub proof fn list_invents_no_order(run: Run, close: Job, order: Order, list: CuttingList) {
-  require run.jobs.has(close), close.outcome() == :closed(list), list.orders.has(order)
+// A list or a look has only orders that had been taken by then, with cloth that they had been given
+// by then.
+pub proof fn no_order_is_invented(run: Run, reader: Job, order: Order) {
+  require run.jobs.has(reader), reader.shows(order)
 
-  claim any job in run.jobs { job.took(order.ticket) and job.was_done_by(close) }
-  claim any job in run.jobs { job.gave(order) and job.was_done_by(close) }
+  claim any job in run.jobs { job.took(order.ticket) and job.was_done_by(reader) }
+  claim any job in run.jobs { job.gave(order) and job.was_done_by(reader) }
 
-  is_right_in_run(run, close)
+  is_right_in_run(run, reader)
+}
+
+// Another amend gave the order this cloth, between the first one's answer and the reader's.
+spec fn was_amended_again(run: Run, amend: Job, order: Order, reader: Job) -> Bool {
+  any later in run.jobs {
+    later != amend
+      and later.request == :amend(order)
+      and later.gave(order)
+      and amend.was_done_by(later)
+      and later.was_done_by(reader)
+  }
+}
+
+// If I'm told that my order is amended, then any list that has it has that cloth, unless a later
+// amend replaced it. So does any look that's asked for afterwards.
+pub proof fn amend_is_honored(run: Run, amend: Job, reader: Job, order: Order, shown: Order) {
+  require run.jobs.has(amend), amend.request == :amend(order), amend.gave(order)
+  require run.jobs.has(reader), reader.shows(shown), shown.ticket == order.ticket
+  require reader.request == :close or amend.precedes(reader)
+
+  claim shown == order or was_amended_again(run, amend, shown, reader)
+
+  is_right_in_run(run, amend)
+  is_right_in_run(run, reader)
+  some(mine) = amend.entry() else return
+  some(theirs) = reader.entry() else return
+  spec past = past_of(run, reader)
+
+  // A list that came first would have made the amend too late.
+  prove not book.was_listed(past_of(run, amend), order.ticket)
+  prove entries_of(run.jobs).has(theirs) and entries_of(run.jobs).has(mine)
+  prove mine.stamp.is_before(theirs.stamp)
+  prove past.has(mine) and book.is_latest(past, shown)
+  prove every latest in past {
+    if latest.outcome.version() == shown and not latest.stamp.is_before(mine.stamp) {
+      shown == order or was_amended_again(run, amend, shown, reader)
+    }
+  } by {
+    prove book.was_added(past_of(run, amend), order.ticket)
+    prove latest == mine
+      or (mine.stamp.is_before(latest.stamp) and latest.outcome is :amended(_, _))
+  }
+}
+
+// A look's answer is right for the book up to one place. That part has all that was completed
+// before the look was asked for, and nothing that wasn't completed by its answer.
+pub proof fn look_shows_one_moment(run: Run, look: Job, outcome: Outcome) {
+  require run.jobs.has(look), look.request is :look(_), look.outcome() == outcome
+
+  claim book.is_right(outcome, past_of(run, look))
+  claim every job in run.jobs {
+    if job.request is not :look(_) and job.entry() is some(entry) {
+      if past_of(run, look).has(entry) { job.was_done_by(look) } else { not job.precedes(look) }
+    }
+  }
+
+  is_right_in_run(run, look)
+}
+
+// The job canceled the order, or put it on a list.
+spec fn Job.ended(self, ticket: Ticket) -> Bool {
+  @outcome() == :canceled(ticket)
+    or (@outcome() is some(:closed(list)) and book.includes(list.orders, ticket))
+}
+
+// A look never calls an order open if it was canceled or listed before the look was asked for.
+pub proof fn look_is_not_stale(run: Run, job: Job, look: Job, order: Order) {
+  require run.jobs.has(job), job.ended(order.ticket)
+  require run.jobs.has(look), job.precedes(look)
+
+  claim look.outcome() != :found(order, :open)
+  claim if look.outcome() is some(:overview(open, _)) { not open.has(order) }
+
+  is_right_in_run(run, look)
+}
+
+// Every other answer would be just as right if nobody had looked.
+pub proof fn looking_changes_nothing(run: Run, job: Job, outcome: Outcome) {
+  require run.jobs.has(job), job.outcome() == outcome
+
+  claim book.is_right(
+    outcome,
+    past_of(run, job).filter(entry => entry.outcome.operation() != :look),
+  )
+
+  is_right_in_run(run, job)
 }
 
 // A customer who has been given a ticket is never told that there's no such order.
-pub proof fn ticket_is_honored(run: Run, add: Job, cancel: Job, order: Order) {
-  require run.jobs.has(add), run.jobs.has(cancel)
-  require add.outcome() == :added(order), add.precedes(cancel)
+pub proof fn ticket_is_honored(run: Run, add: Job, job: Job, order: Order) {
+  require run.jobs.has(add), run.jobs.has(job)
+  require add.outcome() == :added(order), add.precedes(job)
 
-  claim cancel.outcome() != :no_such_order(order.ticket)
+  claim job.outcome() != :no_such_order(order.ticket)
+  claim job.outcome() != :not_found(order.ticket)
+  claim if job.outcome() is some(:not_amended(asked, :no_such_order)) {
+    asked.ticket != order.ticket
+  }
 
-  is_right_in_run(run, cancel)
+  is_right_in_run(run, job)
 }
 
 // Cutters are only told that no list is ready if all that were closed before they asked are cut.
