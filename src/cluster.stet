@@ -116,6 +116,16 @@ pub fn Cluster.completed(self) -> List<Entry> {
   claim book.is_one_book(result)
 
   entries = @shops.flat_map(shop => shop.desks.flat_map(desk => desk.completed))
+
+  // A desk that has completed an entry is that entry's maker, and has ruled on it.
+  prove every shop in @shops {
+    every desk in shop.desks {
+      every entry in desk.completed {
+        entry.stamp.shop == shop.id and desk.has_ruled(entry, :completed)
+      }
+    }
+  }
+
   prove every entry: Entry { entries.has(entry) == is_completed(@shops, entry) }
   prove every entry in entries { is_right(entry.outcome, book.before(entry.stamp, entries)) } by {
     completed_entry_is_right(@shops, @plan, entry, book.before(entry.stamp, entries))
@@ -260,10 +270,10 @@ pub fn Cluster.deliver(edit self, number: Int) -> ignorable (Turn, Entry)? {
   @post(sent)
 
   entry = try @shops[shop].desks[Int(operation)].completed.get(position)
-  prove entry.stamp.shop == shop and entry.stamp.operation == operation
   prove not (old @shops)[shop].desks[Int(operation)].completed.has(entry)
+
+  // The entry is newly completed, so no reader that was completed before can have needed it.
   prove is_completed(@shops, entry) and not is_completed(old @shops, entry)
-  prove stays_true(old @shops, @shops)
   prove every reader: Entry {
     if is_completed(old @shops, reader) { not reader.stamp.depends_on(entry.stamp) }
   } by {

@@ -113,12 +113,6 @@ fn fewest_shops(
   fewest
 }
 
-proof fn has_no_repeats(ranking: Ranking, place: Int) {
-  require 0 <= place < operation_count
-
-  claim not ranking[..place].has(ranking[place])
-}
-
 // Gives each operation in turn the fewest shops that those above it allow. One that hasn't had its
 // turn counts as needing every shop, which asks nothing of the rest.
 fn shops_needed(shops: ShopCount, ranking: Ranking, copies: ShopCount) -> [Int; operation_count] {
@@ -137,7 +131,6 @@ fn shops_needed(shops: ShopCount, ranking: Ranking, copies: ShopCount) -> [Int; 
       is_tight(ranking[place], ranking[..place], needs, shops, copies)
     }
 
-    proof has_no_repeats(ranking, at)
     needs[Int(operation)] = fewest_shops(operation, needs, shops, copies)
   }
 

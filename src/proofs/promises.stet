@@ -1,5 +1,5 @@
-// What customers and cutters can rely on in any run. These speak only of what each was told, and of
-// the clock, and not of stamps or of the table of which operation must see which.
+// What customers and cutters can rely on in any run. These speak of what each was told, of the
+// clock and of the book's order, and not of the table of which operation must see which.
 part of ledger
 
 spec fn Job.outcome(self) -> Outcome? { @entry()?.outcome.value }
@@ -53,7 +53,6 @@ pub proof fn list_misses_no_order(run: Run, add: Job, close: Job, order: Order, 
   is_right_in_run(run, close)
   spec past = past_of(run, close)
   if book.includes(list.orders, order.ticket) { return }
-  prove book.was_added(past, order.ticket) and not book.is_open(past, order.ticket)
   prove book.was_canceled(past, order.ticket) or book.was_listed(past, order.ticket)
 }
 
@@ -121,8 +120,6 @@ pub proof fn look_shows_one_moment(run: Run, look: Job, outcome: Outcome) {
       if past_of(run, look).has(entry) { job.was_done_by(look) } else { not job.precedes(look) }
     }
   }
-
-  is_right_in_run(run, look)
 }
 
 // The job canceled the order, or put it on a list.
