@@ -3,9 +3,10 @@
 ## Open questions about the spec
 - **Is a look's "one moment" (rule 14) a place in the book's order, or a time on the clock?** It's
   taken to be a place in the book, as a close's is. The two differ only for requests that are
-  completed during the look, and of which neither must see the other. If two shops each take an order
-  in that fraction of a second, the look may show the second and not the first. To rule that out,
-  orders would have to wait for looks, or looks for a pause in the orders, or clocks be trusted.
+  completed during the look, and of which neither must see the other. If two shops each take an
+  order in that fraction of a second, the look may show the second and not the first. To rule that
+  out, orders would have to wait for looks, or looks for a pause in the orders, or clocks be
+  trusted.
 
 ## Rules that must always hold
 1. Whenever one operation must see another, its read size plus the other's write size exceeds the
@@ -38,10 +39,11 @@
 ## Other rules
 - Cutting is an operation of its own. It hands the oldest closed list to the cutters, once.
 - An amend replaces an open order's cloth, from any shop and as often as wanted, and tells the cloth
-  that it replaced, even if that's the same. The order keeps its ticket and its place on the list. An
-  amend of an order that's listed, cut, canceled or unknown changes nothing.
+  that it replaced, even if that's the same. The order keeps its ticket and its place on the list.
+  An amend of an order that's listed, cut, canceled or unknown changes nothing.
 - A look at a ticket tells where the order is, and its latest cloth, even if it's canceled. A look
-  with no ticket lists the open orders as a close would, and counts the closed lists that aren't cut.
+  with no ticket lists the open orders as a close would, and counts the closed lists that aren't
+  cut.
 - A look's write size is always 0, and `--copies` doesn't apply to it. A ranking that names neither
   amend nor look gives the other four the sizes that they'd have without those two.
 - An entry is in doubt at a shop that has recorded it and hasn't heard whether it was completed, as
@@ -63,10 +65,11 @@
 - Any request but an add that was held up starts afresh once its quorum has answered, which takes
   about half a second more. An outage of a few seconds during that last attempt only slows it, and
   isn't a wait for rule 10. So an order that's taken in that outage goes on that list or the next.
-- If rivals overtake a request forty times in a row, which takes a few minutes, those that could
-  overtake it put off their next attempts until it has got through.
+- If rivals overtake a request forty times in a row, which takes a few minutes, the rivals that
+  could overtake it put off their next attempts until it has got through.
 - Looks give way at once to a request that one of them has overtaken, but only for its next attempt.
-  That usually holds them up for a second or two, and doesn't count among the forty.
+  That usually holds them up for a second or two, and longer if they overtake it again, as when
+  messages are lost. It doesn't count among the forty, and looks don't give way to anything else.
 - Operations that `--rank` leaves out come last, in the order add, cancel, close, cut, amend, look.
   They're printed in that order too, and the plan, the outages' lines and the summary cover all six.
 - A shop serves each operation's requests in the order that they came. One operation never queues
@@ -87,5 +90,5 @@
 - After a scenario's last step, the run goes on ten minutes at a time until nothing more is
   completed. What's left is shown as still waiting, and counted as undone.
 - A random day runs from 08:00 to 18:00, and every shop has power again at its end. About a tenth of
-  its requests are amends, and a tenth are looks. Amends, and about half of the looks, are for one of
-  the last three tickets.
+  its requests are amends, and a tenth are looks. Amends, and about half of the looks, are for one
+  of the last three tickets.

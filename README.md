@@ -8,8 +8,10 @@ command picks the sizes from the owner's ranking, and plays outages on a simulat
 |-|-|-|
 | `add` | takes an order, and gives it a ticket such as `north-1` | nothing |
 | `cancel` | cancels an order, unless it's already on a list | add, close |
-| `close` | closes a cutting list of all the open orders | add, cancel, close |
+| `close` | closes a cutting list of all the open orders | add, cancel, close, amend |
 | `cut` | hands the oldest uncut list to the cutters | close, cut |
+| `amend` | replaces an open order's cloth | add, cancel, close, amend |
+| `look` | tells where an order is, or lists the open orders, and records nothing | all five others |
 
 ## Running it
 
@@ -19,16 +21,19 @@ command picks the sizes from the owner's ranking, and plays outages on a simulat
     tmp/main simulate --dark 30                 # plays a random day
     tmp/main simulate --requests 500 --rank close --summary
 
-`--rank` lists operations, most important first, and `--copies N` records every result at N shops or
-more. `--loss` is the percentage of messages lost, and `--seed` decides all that's random. The exit
-code is 2 for bad options or a bad scenario, 3 if output was lost, and otherwise 0.
+`--rank` lists operations, most important first, and `--copies N` records every result but a look's
+at N shops or more. `--loss` is the percentage of messages lost, and `--seed` decides all that's
+random. The exit code is 2 for bad options or a bad scenario, 3 if output was lost, and otherwise 0.
 
 A scenario names its shops, and then has a line for each step, in the order of their times. Use `-`
 to read one from standard input.
 
     shops north mill quay
     09:00 add north 12 m of linen
+    09:00:20 amend quay north-1 15 m of linen
+    09:00:40 look mill north-1
     09:01 cancel mill north-1
+    09:01:30 look quay
     # Power fails and returns.
     09:02 off mill quay
     09:03 close north
@@ -40,10 +45,15 @@ to read one from standard input.
 
 A comment needs a line of its own.
 
+An amend answers `amended from 12 m of linen`, `too late, it's on list 2`, `too late, it's canceled`
+or `no such order is in the book`. A look at a ticket answers `open`, `canceled`, `on list 2` or
+`cut with list 2`, with the order's latest cloth under it, or else that there's no such order. A
+look with no ticket answers like `2 open orders, 1 list to cut`, with the open orders under it.
+
 Under each outage, a line for each group of shops says what it can do. If an operation has enough
 shops, but too few of them know how another shop's request ended, the line names that shop:
 
-    2 of 3 (b, c): add, cut can proceed; cancel, close must wait (in doubt: a)
+    2 of 3 (b, c): add, cut can proceed; cancel, close, amend, look must wait (in doubt: a)
 
 The summary counts a wait under "waited for power", which no ranking can help, if the request's own
 shop was dark for at least half of it. Otherwise it's under "for others".
@@ -58,9 +68,12 @@ desk serves a request in three rounds:
    earlier entry that it should have seen, so its maker has to try again with a later timestamp.
 3. It records the outcome at a write quorum. The operation is then completed, and the desk says so.
 
+A look is completed after the second round.
+
 If a desk had to ask again in the first two rounds, its timestamp may be older than what was
 completed meanwhile, so it goes through them once more before it records anything. A desk that's
-overtaken again and again rests for longer, and in the end asks its rivals to give way.
+overtaken again and again rests for longer, and in the end asks its rivals to give way. One
+that a look overtakes tries again at once, and asks all looks to hold back for that attempt.
 
 A keeper that holds an entry and hasn't heard whether it was completed gives no history to those
 who must see it. src/cluster.stet joins the shops, src/ledger.stet keeps what each customer asked
@@ -68,7 +81,7 @@ and was told, src/simulation.stet plays the network, and src/forecast.stet works
 lines.
 
 Histories are sent whole, so a run's time grows with the square of its requests, and steeply with
-its shops. With five shops, a day of 5,000 takes a few seconds, and one of 20,000 about two minutes.
+its shops. With five shops, a day of 5,000 takes two seconds, and one of 20,000 about half a minute.
 So does a day of 5,000 with twenty shops. Shops in doubt ask each other four times a second, so an
 outage that leaves hundreds of orders in doubt for hours adds tens of seconds. Each outage's line
 looks at every message on its way, so ten thousand outages among 5,000 orders, all in one
@@ -80,16 +93,18 @@ millisecond, take over a minute. Spread over a few seconds, they take a few seco
 
 - Whenever one operation must see another, its read size plus the other's write size exceeds the
   number of shops. No such sizes, with as many copies, let an operation do with fewer shops unless
-  one ranked above it needs more.
+  one ranked above it needs more. A look's write size is 0, and every other is at least `--copies`.
 
 **The book.** These hold for any number of shops, however power is cut or messages are lost, delayed
 or repeated. All but the first are proved of the `Run` that the command prints (src/ledger.stet).
 
 - Nothing is completed until a read quorum has given its histories and a write quorum has recorded
-  it. A desk completes its requests in the order that it got them.
+  it. A desk completes its requests in the order that it got them. No shop ever records a look, so
+  none is in doubt about one.
 - Every outcome is right for all that was completed with an earlier timestamp. A closed list has
-  exactly the orders before it that weren't canceled or on an earlier list, once each. Lists are
-  numbered 1, 2, 3 and so on, and are cut oldest first.
+  exactly the orders before it that weren't canceled or on an earlier list, once each and with
+  their latest cloth. Lists are numbered 1, 2, 3 and so on, and are cut oldest first. Only an open
+  order is amended, and the answer gives the cloth that it had.
 - So a canceled order is on no list, no order is on two lists or lost, and no list is cut twice.
 - A run has the scenario's requests and no others. Each completed one is logged as completed once,
   and the rest are logged as still waiting. An outcome is about its own request's cloth or ticket,
@@ -98,8 +113,16 @@ or repeated. All but the first are proved of the `Run` that the command prints (
 **By the clock** (src/proofs/promises.stet)
 
 - An order that was taken before a close was asked for is on that list, unless it was canceled or
-  put on an earlier list by the time of the close's answer. A list has only orders taken by then.
-- Someone who was given a ticket before they ask to cancel is never told that there's no such order.
+  put on an earlier list by the time of the close's answer. A list or a look has only orders that
+  were taken by its answer, with cloth that they had been given by then.
+- If I'm told that my order is amended, then any list that has it has that cloth, unless a later
+  amend replaced it. So does any look that's asked for afterwards.
+- A look's answer is right for the book up to one timestamp. That part has all that was completed
+  before the look was asked for, and nothing that wasn't completed by its answer. So a look never
+  calls an order open that was canceled or listed before it was asked for.
+- Every answer is just as right with the looks left out of the book.
+- Someone who was given a ticket before they ask to cancel, amend or look is never told that there's
+  no such order.
 - Cutters are told that no list is ready only if all that were closed before they asked are cut.
 
 **The outages** (src/simulation.stet, src/network.stet, src/forecast.stet)
@@ -115,6 +138,9 @@ or repeated. All but the first are proved of the `Run` that the command prints (
   what a shop has on its disk. The disk is simulated, and the program writes no files.
 - They allow an order that's taken after a close was asked for, and before its answer, to go on a
   later list, however long the close waited.
+- A look's moment is a place in the book, and not a time on the clock. Of two orders that are taken
+  at different shops during a look, it may show only the second (see NOTES.md's open question).
+- A look can delay a request that it overtakes, and so change which of two racing requests is first.
 - None says that a request is ever completed, or that a run ends without a panic.
 - "Before", by the clock, means in an earlier millisecond. That the simulated clock never goes back
   is checked at run time.
@@ -129,12 +155,16 @@ or repeated. All but the first are proved of the `Run` that the command prints (
   entries stay in doubt.
 - The summary counts each request once, and a wait under the cause that took most of it. Random
   storms check its counts against the scenario's lines.
-- A close, a cancel or a cut that had to wait takes in what was completed while it waited (NOTES.md
-  has the exception).
+- Any request but an add that had to wait takes in what was completed while it waited (NOTES.md has
+  the exception).
 - A played request isn't completed unless its shop could reach enough shops while it waited. The
   proofs above cover each message, and random storms check whole runs against the scenario's lines.
 - Rivals don't overtake each other forever. A test times their messages so that they would, but for
   the random rest.
+- A flood of looks starves no other request, even if half of the messages are lost, and a flood of
+  other requests starves no look. Nobody waits for a look whose shop goes dark.
+- A ranking that names neither amend nor look sizes the other four as if there were no more.
+- The orders under a list or a look are in the order of their tickets.
 - An order that's taken in the same millisecond as a later line's close is on its list.
 - That outages happen at the scenario's times, messages' delays and losses, reading scenarios and
   options, and all that's printed.

@@ -35,7 +35,9 @@ for rank in add cancel close look; do
     $3 == "amend" && $12 == "on" && listed[$4] != $14 {
       complain("the order is not on the list that made it too late")
     }
-    $3 == "amend" && $12 == "canceled" && !($4 in canceled) { complain("the order is not canceled") }
+    $3 == "amend" && $12 == "canceled" && !($4 in canceled) {
+      complain("the order is not canceled")
+    }
     $3 == "look:" && $4 !~ /^waits/ { answers++; owed = $4 }
     $3 == "look" && $5 !~ /^waits/ {
       answers++
