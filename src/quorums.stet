@@ -1,5 +1,4 @@
 // Picks each operation's read and write quorum sizes from the owner's ranking.
-import arrays
 import ./operations { Operation, must_see, operation_count }
 
 pub type ShopCount = Int where it >= 1
@@ -19,11 +18,12 @@ pub fn Quorum.needs(self) -> Int {
 }
 
 // A quorum for each operation.
-pub type Plan { pub readonly shops: ShopCount, quorums: [Quorum; operation_count] }
+pub type Plan { pub readonly shops: ShopCount, quorums: List<Quorum> }
   claim is_safe(@quorums, @shops)
 
-pub spec fn is_safe(quorums: [Quorum; operation_count], shops: Int) -> Bool {
-  (every quorum in quorums { 0 <= quorum.reads <= shops and 0 <= quorum.writes <= shops })
+pub spec fn is_safe(quorums: [Quorum], shops: Int) -> Bool {
+  quorums.size == operation_count
+    and (every quorum in quorums { 0 <= quorum.reads <= shops and 0 <= quorum.writes <= shops })
     and (every operation: Operation {
       (quorums[Int(operation)].writes == 0) == (operation == :look)
     })
@@ -75,10 +75,12 @@ fn fewest_writes(operation: Operation, copies: Int) -> Int {
 spec fn is_tight(
   operation: Operation,
   above: [Operation],
-  needs: [Int; operation_count],
+  needs: [Int],
   shops: Int,
   copies: Int,
 ) -> Bool {
+  require needs.size == operation_count
+
   fewer = needs[Int(operation)] - 1
   fewer < (if operation == :look { 1 } else { copies })
     or (must_see(operation, operation) and fewer + fewer <= shops)
@@ -170,7 +172,9 @@ fn write_size(
 }
 
 // The fewest shops that are sure to meet every writer that the reader must see.
-fn read_size(reader: Operation, writes: [Int; operation_count], shops: ShopCount) -> Int {
+fn read_size(reader: Operation, writes: [Int], shops: ShopCount) -> Int {
+  require writes.size == operation_count
+
   claim result >= 0 and every writer: Operation {
     if must_see(reader, writer) { result + writes[Int(writer)] > shops }
   }
@@ -200,15 +204,15 @@ pub fn pick(shops: ShopCount, ranking: Ranking, copies: ShopCount) -> Plan {
     is_tight(
       operation,
       ranking[..place],
-      arrays.map(result.quorums, quorum => quorum.needs()),
+      result.quorums.map(quorum => quorum.needs()),
       shops,
       copies,
     )
   }
 
   needs = shops_needed(shops, ranking, copies)
-  writes = arrays.map(Operation.all, writer => write_size(writer, needs, shops, copies))
-  quorums = arrays.map(Operation.all, operation => Quorum {
+  writes = Operation.all.map(writer => write_size(writer, needs, shops, copies))
+  quorums = Operation.all.map(operation => Quorum {
     reads: read_size(operation, writes, shops),
     writes: writes[Int(operation)],
   })
