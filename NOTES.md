@@ -1,12 +1,14 @@
 # Notes
 
 ## Open questions about the spec
-- **Is a look's "one moment" (rule 14) a place in the book's order, or a time on the clock?** It's
-  taken to be a place in the book, as a close's is. The two differ only for requests that are
-  completed during the look, and of which neither must see the other. If two shops each take an
-  order in that fraction of a second, the look may show the second and not the first. To rule that
-  out, orders would have to wait for looks, or looks for a pause in the orders, or clocks be
-  trusted.
+- **Should a cut wait for a close that an outage holds up, when the outage's line says that cut can
+  proceed?** The ticket "Close and cut in turn" has every cut wait for its shop's earlier closes, but
+  rule 11 says that this cut is served, and a cut often needs fewer shops than a close. The ticket
+  doesn't name rule 11, so the rule is kept, and in just this case the cut goes first, as it used to.
+  With `shops a b c`, `09:01 off c`, `09:02 close a` and `09:03 cut a`, the cutters get an older list
+  at 09:03, or are told that none is ready. A shop can't tell an outage from lost messages, so it's
+  the simulation, which works out the line, that tells it to let the cut go. If the cut should wait
+  instead, rule 11 needs an exception, and the wait needs a reason that today's wording can't give.
 
 ## Rules that must always hold
 1. Whenever one operation must see another, its read size plus the other's write size exceeds the
@@ -29,12 +31,17 @@
 13. If I'm told that my order is amended, then any list that has it has that cloth, unless a later
     amend replaced it.
 14. A look shows the book as it stood at one moment, with all that was completed before I asked, and
-    nothing that wasn't completed by its answer.
+    nothing that wasn't completed by its answer. The moment is a place in the book's order, and not
+    a time on the clock.
 15. Looking never changes the book. A look records nothing, so it's never in doubt, and nobody waits
     for one whose shop has gone dark.
 16. An amend that races with a close, a cancel or another amend comes wholly before or after it, and
     the answers agree on which.
 17. However many looks there are, they starve no other request, and none starves them.
+18. If I ask a shop to cancel or amend an order, then a close that's asked for later at that shop
+    never makes me too late.
+19. A close never leaves for a later list an order that was asked for earlier at its shop.
+20. No request waits its turn behind a later one, or behind one at another shop.
 
 ## Other rules
 - Cutting is an operation of its own. It hands the oldest closed list to the cutters, once.
@@ -72,8 +79,15 @@
   messages are lost. It doesn't count among the forty, and looks don't give way to anything else.
 - Operations that `--rank` leaves out come last, in the order add, cancel, close, cut, amend, look.
   They're printed in that order too, and the plan, the outages' lines and the summary cover all six.
-- A shop serves each operation's requests in the order that they came. One operation never queues
-  behind another.
+- A shop serves each operation's requests in the order that they came. A close also waits until its
+  shop's earlier adds, cancels and amends have been answered, and a cut until its shop's earlier
+  closes have. Each then goes ahead at once. Earlier means on an earlier line, even in the same
+  millisecond. Adds, cancels, amends and looks queue only behind their own kind.
+- A cut doesn't wait for a close while the latest outage's line says that cut can proceed and close
+  must wait, and too few shops or a doubt does hold the close up. If that ends before the cut is
+  answered, it goes back to waiting its turn.
+- A wait for its turn is shown and counted like a wait behind a request of the same kind. So the
+  reason is what would hold up the request itself, or else that the network is busy.
 - A shop numbers its orders from 1. Canceling an order twice says "canceled" both times.
 - A close with no open orders makes an empty list. A cut with no list ready says so, and doesn't wait
   for one. A list is in the order of the shops, and then of their tickets.
