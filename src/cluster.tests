@@ -68,7 +68,7 @@ fn Trial.settle(edit self, reachable: [ShopId]) {
 
 fn Trial.expect_all_served_rightly(self) {
   var served = List<Served>(), counts = Map<(ShopId, Operation), Int>()
-  for asked in @asked {
+  for index, asked in @asked {
     operation = asked.request.operation()
     counts.increment((asked.shop, operation))
     number = counts[(asked.shop, operation)]
@@ -79,6 +79,13 @@ fn Trial.expect_all_served_rightly(self) {
     for other in asked.earlier {
       if must_see(operation, other.stamp.operation) or must_see(other.stamp.operation, operation) {
         expect other.stamp.is_before(entry.stamp)
+      }
+    }
+
+    // So it does with the order in which one shop was asked, where a request waits its turn.
+    for other in served[..index] {
+      if other.entry.stamp.shop == asked.shop and model.comes_after(asked.request, other.request) {
+        expect other.entry.stamp.is_before(entry.stamp)
       }
     }
   }

@@ -1,7 +1,7 @@
-// Serves one shop's requests for one operation, in the order that they came. An attempt at a
-// request has three rounds: call the roll, gather histories from a read quorum, and record the
-// outcome at a write quorum. One that's overtaken or hears nothing is abandoned, and the request is
-// tried again. A look has no third round, as it records nothing.
+// Serves one shop's requests for one operation, in the order that they came, each when the shop
+// starts it. An attempt at a request has three rounds: call the roll, gather histories from a read
+// quorum, and record the outcome at a write quorum. One that's overtaken or hears nothing is
+// abandoned, and the request is tried again. A look has no third round, as it records nothing.
 import ./book { Entry, Request, ShopId, Stamp, Ticket }
 import ./evidence { Submission, Said, is_decided, is_gathered, is_recorded, is_written }
 import ./messages { Envelope, Message, Verdict }
@@ -42,11 +42,15 @@ fn Poll.add(edit self, shop: ShopId) -> Bool {
   is_new
 }
 
+// A shop numbers its requests, of all kinds, in the order that they came.
+pub data Queued { number: Size, request: Request }
+
 pub type Desk {
   pub readonly plan: Plan,
-  // A power cut leaves these three.
+  // A power cut leaves these four.
   pub readonly stamp: Stamp,  // The current attempt's. All earlier attempts have ended.
-  pub readonly queue: Deque<Request> = Deque(),
+  pub readonly queue: Deque<Queued> = Deque(),
+  pub readonly is_started: Bool = false,  // Whether the first request may be attempted.
   pub readonly completed: List<Entry> = [],
   round: Round = :resting,
   poll: Poll = Poll {},
@@ -62,8 +66,8 @@ pub type Desk {
   // No request is dropped or served twice. The first ones have an answer each, and the rest wait.
   claim @asked.size == @completed.size + @queue.size
   claim every i, entry in @completed { entry.outcome.answers(@asked[i].request) }
-  claim every i, request in @queue { request == @asked[@completed.size + i].request }
-  claim @round is :resting or not @queue.is_empty()
+  claim every i, queued in @queue { queued.request == @asked[@completed.size + i].request }
+  claim if @is_started { not @queue.is_empty() } else { @round is :resting }
 
   // Nothing is completed without both of its quorums.
   claim every entry in @completed {
@@ -78,7 +82,7 @@ pub type Desk {
   }
   // No two orders have the same ticket.
   claim every i, entry in @completed { has_ticket(entry, i + 1) }
-  claim every request in @queue { request.operation() == @stamp.operation }
+  claim every queued in @queue { queued.request.operation() == @stamp.operation }
   claim if @round is :gathering(past) { is_gathered(@heard, @stamp, @poll.answered, past) }
   claim if @round is :recording(entry) {
     @stamp.operation != :look and @can_record(entry) and is_recorded(@heard, entry, @poll.answered)
@@ -126,7 +130,7 @@ spec fn has_ticket(entry: Entry, number: Int) -> Bool {
 
 spec fn Desk.can_record(self, entry: Entry) -> Bool {
   entry.stamp == @stamp
-    and (@queue.first() is some(request) and entry.outcome.answers(request))
+    and (@queue.first() is some(first) and entry.outcome.answers(first.request))
     and has_ticket(entry, @completed.size + 1)
     and entry.outcome.operation() == @stamp.operation
     and is_decided(@heard, entry, @plan.quorum(@stamp.operation).reads)
@@ -204,7 +208,7 @@ fn Desk.ask(self) -> List<Envelope> {
 }
 
 fn Desk.begin(edit self, take round: Round) -> List<Envelope> {
-  proved require not @queue.is_empty()
+  proved require @is_started
   proved require if round is :recording(entry) { @stamp.operation != :look and @can_record(entry) }
   proved require if round is :gathering(past) { past.is_empty() }
   proved require round is :calling(_) or @has_late_stamp()
@@ -218,18 +222,18 @@ fn Desk.begin(edit self, take round: Round) -> List<Envelope> {
 fn Desk.call_roll(edit self) -> List<Envelope> {
   claim @follows(old self, result) and @heard == old @heard
 
-  if @round is not :resting or @queue.is_empty() or @is_holding_back() { return [] }
+  if @round is not :resting or not @is_started or @is_holding_back() { return [] }
   @begin(:calling(0))
 }
 
 fn Desk.entry_after(self, past: [Entry]) -> Entry {
   claim result.stamp == @stamp and result.outcome.operation() == @stamp.operation
-  claim @queue.first() is some(request) and result.outcome.answers(request)
+  claim @queue.first() is some(first) and result.outcome.answers(first.request)
   claim book.is_right(result.outcome, past) and has_ticket(result, @completed.size + 1)
 
-  request = @queue.first() else panic("an attempt has no request")
+  first = @queue.first() else panic("an attempt has no request")
   ticket = Ticket { shop: @stamp.shop, number: @completed.size + 1 }
-  Entry(@stamp, book.decide(request, ticket, past))
+  Entry(@stamp, book.decide(first.request, ticket, past))
 }
 
 // The next attempt's stamp is later than this one's, and than `latest_time`.
@@ -251,22 +255,22 @@ fn Desk.start_afresh(edit self) -> List<Envelope> {
 }
 
 // This is the moment at which an operation is completed.
-fn Desk.complete(edit self, entry: Entry) -> List<Envelope> {
+fn Desk.complete(edit self, entry: Entry) {
   proved require @can_record(entry) and @has_late_stamp()
   proved require is_written(@heard, entry, @quorum().writes)
-  claim @follows(old self, result) and @heard == old @heard
+  claim @follows(old self, []) and @heard == old @heard
   claim @completed == old @completed + [entry] and @asked == old @asked
 
   @round = :resting
   @stamp.time += 1
   @completed.push(entry)
   @queue.pop_front()
+  @is_started = false
   @pace = :prompt
   @setbacks = 0
   @streak = 0
   @look_setbacks = 0
   @holds_looks = false
-  @call_roll()
 }
 
 fn Desk.hear_present(edit self, from: ShopId, stamp: Stamp, time: Int) -> List<Envelope> {
@@ -299,7 +303,7 @@ fn Desk.hear_history(
     entry = @entry_after(past)
     if @stamp.operation.records() { return @begin(:recording(entry)) }
     prove is_recorded(@heard, entry, Set<ShopId>())
-    return @complete(entry)
+    @complete(entry)
   }
 
   []
@@ -311,7 +315,8 @@ fn Desk.hear_recorded(edit self, from: ShopId, entry: Entry) -> List<Envelope> {
 
   if not (@round is :recording(current) and current == entry) { return [] }
   if not @poll.add(from) or @poll.answered.size < @quorum().writes { return [] }
-  messages.to_all(@stamp.shop, @plan.shops, :verdict(entry, :completed)) + @complete(entry)
+  @complete(entry)
+  messages.to_all(@stamp.shop, @plan.shops, :verdict(entry, :completed))
 }
 
 pub fn Desk.hear(edit self, from: ShopId, message: Message) -> List<Envelope> {
@@ -362,19 +367,26 @@ pub fn Desk.give_way(edit self, plea: Message) {
 }
 
 // `times` has each keeper's latest time, which the desk itself doesn't know.
-pub fn Desk.submit(
-  edit self,
-  take request: Request,
-  times: ProofOnly<List<Int>>,
-) -> List<Envelope> {
+pub fn Desk.submit(edit self, number: Size, take request: Request, times: ProofOnly<List<Int>>) {
   require request.operation() == @stamp.operation
 
-  claim @follows(old self, result) and @heard == old @heard
+  claim @follows(old self, []) and @heard == old @heard
   claim @asked == old @asked + [Submission { request, times }] and @completed == old @completed
 
   @asked = proof_only(@asked + [Submission { request, times }])
-  @queue.push_back(request)
-  if @queue.size == 1 { @call_roll() } else { [] }
+  @queue.push_back(Queued { number, request })
+}
+
+// Begins on the first request, which will have a stamp that's later than `latest_time`.
+pub fn Desk.start(edit self, latest_time: Int) -> List<Envelope> {
+  require not @is_started and not @queue.is_empty()
+
+  claim @follows(old self, result) and @heard == old @heard
+  claim @asked == old @asked and @completed == old @completed
+
+  @is_started = true
+  @stamp.time = max(@stamp.time, latest_time + 1)
+  @call_roll()
 }
 
 // `dice` is a random number. The more often a request is overtaken, the longer it tends to rest, so

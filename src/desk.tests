@@ -8,7 +8,8 @@ fn desk_with(request: Request) -> Desk {
     0,
     request.operation(),
   )
-  expect desk.submit(request, proof_only([])) == messages.to_all(0, 3, :roll_call(desk.stamp))
+  desk.submit(0, request, proof_only([]))
+  expect desk.start(0) == messages.to_all(0, 3, :roll_call(desk.stamp))
   desk
 }
 
@@ -52,6 +53,15 @@ test "a look is completed by its histories, and sends nothing more" {
   expect desk.completed == [Entry(stamp, :overview([order(1), order(2)], []))]
 }
 
+test "a desk attempts no request until it's started" {
+  var desk = recording_desk()
+  desk.submit(1, :add("wool"), proof_only([]))
+  expect desk.hear(0, :recorded(added(0))).is_empty()
+  expect desk.hear(1, :recorded(added(0))) == messages.to_all(0, 3, :verdict(added(0), :completed))
+  for _ in 0..2 * patience { expect desk.tick(0).is_empty() }
+  expect desk.start(7) == messages.to_all(0, 3, :roll_call(Stamp { ..added(0).stamp, time: 8 }))
+}
+
 test "one shop's answer counts once, and only the others are asked again" {
   var desk = recording_desk()
   for _ in 0..2 { expect desk.hear(1, :recorded(added(0))).is_empty() }
@@ -83,12 +93,13 @@ test "a request that's answered before it asks again needs no fresh start" {
 
 test "each request in the queue gets a fresh start of its own" {
   var desk = desk_with(:cut)
-  _ = desk.submit(:cut, proof_only([]))
+  desk.submit(1, :cut, proof_only([]))
   _ = desk.gather_after(2)
   _ = desk.gather_after(0)
   entry = Entry(desk.stamp, :nothing_to_cut)
   for shop in [1, 2] { _ = desk.hear(shop, :recorded(entry)) }
   expect desk.completed == [entry]
+  _ = desk.start(0)
   expect desk.gather_after(2) == messages.to_all(0, 3, :roll_call(desk.stamp))
 }
 
@@ -145,7 +156,7 @@ fn Desk.eagerness(self) -> Int {
 
 test "a desk rests longer each time that it's overtaken, and starts afresh with the next request" {
   var desk = desk_with(:add("linen"))
-  _ = desk.submit(:add("wool"), proof_only([]))
+  desk.submit(1, :add("wool"), proof_only([]))
   for eagerness in [30, 20, 15, 12] {
     _ = desk.hear(1, :overtaken(desk.stamp, 0, :close))
     expect desk.eagerness() == eagerness
@@ -155,6 +166,7 @@ test "a desk rests longer each time that it's overtaken, and starts afresh with 
   for shop in 0..2 { _ = desk.hear(shop, :present(desk.stamp, 0)) }
   entry = Entry { ..added(0), stamp: desk.stamp }
   for shop in 0..2 { _ = desk.hear(shop, :recorded(entry)) }
+  _ = desk.start(0)
   _ = desk.hear(1, :overtaken(desk.stamp, 0, :close))
   expect desk.completed == [entry] and desk.eagerness() == 30
 }
@@ -216,7 +228,7 @@ test "a request that a look overtakes tries again at once, and holds looks for l
 
 test "a request holds looks for just one attempt, however that ends" {
   var desk = desk_with(:add("linen"))
-  _ = desk.submit(:add("wool"), proof_only([]))
+  desk.submit(1, :add("wool"), proof_only([]))
   _ = desk.hear(1, :overtaken(desk.stamp, 0, :look))
   expect desk.next_plea() is not none
   match Mishap.all.get(each(0..=Mishap.all.size)) {
@@ -227,6 +239,7 @@ test "a request holds looks for just one attempt, however that ends" {
       for shop in 0..2 { _ = desk.hear(shop, :present(desk.stamp, 0)) }
       entry = Entry { ..added(0), stamp: desk.stamp }
       for shop in 0..2 { _ = desk.hear(shop, :recorded(entry)) }
+      _ = desk.start(0)
     }
   }
 
@@ -236,7 +249,9 @@ test "a request holds looks for just one attempt, however that ends" {
 test "a look that's asked for during a plea waits it out, and heeds no other" {
   var desk = Desk.new(desk_with(:close).plan, 0, :look)
   desk.give_way(:hold_looks(added(1).stamp, 3))
-  expect desk.is_busy() and desk.submit(:look(none), proof_only([])).is_empty()
+  expect desk.is_busy()
+  desk.submit(0, :look(none), proof_only([]))
+  expect desk.start(0).is_empty()
   for _ in 0..3 { expect desk.tick(0).is_empty() }
   desk.give_way(starved_plea(:close))
   expect desk.tick(0) == messages.to_all(0, 3, :roll_call(desk.stamp))

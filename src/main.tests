@@ -713,3 +713,186 @@ test "an amend with no cloth, or a look with more than a ticket, is refused" wit
     )
   })
 }
+
+test "a close waits for the amends that were asked for before it" with scenarios {
+  with_tool(() => {
+    input = """
+      shops a
+      08:00 add a 10 m of linen
+      09:01 off a
+      09:05 amend a a-1 12 m of linen
+      09:10 amend a a-1 15 m of linen
+      09:30 close a
+      11:00 on a
+      """
+
+    expect run_command("run -", input: input).stdout == """
+      operation  reads  writes   needs  must see
+      add            0       1  1 of 1  nothing
+      cancel         1       1  1 of 1  add, close
+      close          1       1  1 of 1  add, cancel, close, amend
+      cut            1       1  1 of 1  close, cut
+      amend          1       1  1 of 1  add, cancel, close, amend
+      look           1       0  1 of 1  add, cancel, close, cut, amend
+
+      08:00:00  a  add 10 m of linen: taken as a-1
+      09:01:00     POWER OFF at a
+                     0 of 1: everything must wait
+      09:05:00  a  amend a-1 12 m of linen: waits, as the shop has no power
+      09:10:00  a  amend a-1 15 m of linen: waits, as the shop has no power
+      09:30:00  a  close: waits, as the shop has no power
+      11:00:00     POWER ON at a
+                     1 of 1 (a): everything can proceed
+      11:00:00  a  amend a-1 12 m of linen: amended from 10 m of linen (waited 1h 55m)
+      11:00:00  a  amend a-1 15 m of linen: amended from 12 m of linen (waited 1h 50m)
+      11:00:00  a  close: list 1 has 1 order (waited 1h 30m)
+                     a-1: 15 m of linen
+
+      operation  asked  at once  waited for power  for others  undone  longest wait
+      add            1        1                 0           0       0             -
+      cancel         0        0                 0           0       0             -
+      close          1        0                 1           0       0        1h 30m
+      cut            0        0                 0           0       0             -
+      amend          2        0                 2           0       0        1h 55m
+      look           0        0                 0           0       0             -
+
+      """
+  })
+}
+
+test "a close waits for orders from earlier lines of the same millisecond" with scenarios {
+  with_tool(() => {
+    input = """
+      shops a
+      09:01 off a
+      09:30 add a linen
+      09:30 add a silk
+      09:30 add a wool
+      09:30 close a
+      11:00 on a
+      """
+
+    expect run_command("run -", input: input).stdout == """
+      operation  reads  writes   needs  must see
+      add            0       1  1 of 1  nothing
+      cancel         1       1  1 of 1  add, close
+      close          1       1  1 of 1  add, cancel, close, amend
+      cut            1       1  1 of 1  close, cut
+      amend          1       1  1 of 1  add, cancel, close, amend
+      look           1       0  1 of 1  add, cancel, close, cut, amend
+
+      09:01:00     POWER OFF at a
+                     0 of 1: everything must wait
+      09:30:00  a  add linen: waits, as the shop has no power
+      09:30:00  a  add silk: waits, as the shop has no power
+      09:30:00  a  add wool: waits, as the shop has no power
+      09:30:00  a  close: waits, as the shop has no power
+      11:00:00     POWER ON at a
+                     1 of 1 (a): everything can proceed
+      11:00:00  a  add linen: taken as a-1 (waited 1h 30m)
+      11:00:00  a  add silk: taken as a-2 (waited 1h 30m)
+      11:00:00  a  add wool: taken as a-3 (waited 1h 30m)
+      11:00:00  a  close: list 1 has 3 orders (waited 1h 30m)
+                     a-1: linen
+                     a-2: silk
+                     a-3: wool
+
+      operation  asked  at once  waited for power  for others  undone  longest wait
+      add            3        0                 3           0       0        1h 30m
+      cancel         0        0                 0           0       0             -
+      close          1        0                 1           0       0        1h 30m
+      cut            0        0                 0           0       0             -
+      amend          0        0                 0           0       0             -
+      look           0        0                 0           0       0             -
+
+      """
+  })
+}
+
+test "no request waits its turn behind one at another shop" with scenarios {
+  with_tool(() => {
+    input = """
+      shops a b c
+      09:00 add a linen
+      09:01 off a
+      09:02 cancel a a-1
+      09:03 close a
+      09:04 close b
+      09:05 cut c
+      """
+
+    expect run_command("--rank close run -", input: input).stdout == """
+      operation  reads  writes   needs  must see
+      add            0       2  2 of 3  nothing
+      cancel         2       2  2 of 3  add, close
+      close          2       2  2 of 3  add, cancel, close, amend
+      cut            2       2  2 of 3  close, cut
+      amend          2       2  2 of 3  add, cancel, close, amend
+      look           2       0  2 of 3  add, cancel, close, cut, amend
+
+      09:00:00  a  add linen: taken as a-1
+      09:01:00     POWER OFF at a
+                     2 of 3 (b, c): everything can proceed
+      09:02:00  a  cancel a-1: waits, as the shop has no power
+      09:03:00  a  close: waits, as the shop has no power
+      09:04:00  b  close: list 1 has 1 order
+                     a-1: linen
+      09:05:00  c  cut: list 1 goes to the cutters
+      09:25:00  a  cancel a-1: still waits, as the shop has no power
+      09:25:00  a  close: still waits, as the shop has no power
+
+      operation  asked  at once  waited for power  for others  undone  longest wait
+      add            1        1                 0           0       0             -
+      cancel         1        0                 0           0       1             -
+      close          2        1                 0           0       1             -
+      cut            1        1                 0           0       0             -
+      amend          0        0                 0           0       0             -
+      look           0        0                 0           0       0             -
+
+      """
+  })
+}
+
+test "an order isn't held up by a close that waits its turn" with scenarios {
+  with_tool(() => {
+    input = """
+      shops a b c
+      09:00 add a linen
+      09:01 off c
+      09:02 cancel a a-1
+      09:03 close a
+      09:04 add a silk
+      09:05 amend a a-2 wool
+      """
+
+    expect run_command("run -", input: input).stdout == """
+      operation  reads  writes   needs  must see
+      add            0       1  1 of 3  nothing
+      cancel         3       1  3 of 3  add, close
+      close          3       2  3 of 3  add, cancel, close, amend
+      cut            2       2  2 of 3  close, cut
+      amend          3       1  3 of 3  add, cancel, close, amend
+      look           3       0  3 of 3  add, cancel, close, cut, amend
+
+      09:00:00  a  add linen: taken as a-1
+      09:01:00     POWER OFF at c
+                     2 of 3 (a, b): add, cut can proceed; cancel, close, amend, look must wait
+      09:02:00  a  cancel a-1: waits, as it needs 3 shops and can reach 2
+      09:03:00  a  close: waits, as it needs 3 shops and can reach 2
+      09:04:00  a  add silk: taken as a-2
+      09:05:00  a  amend a-2 wool: waits, as it needs 3 shops and can reach 2
+      09:15:00  a  cancel a-1: still waits, as it needs 3 shops and can reach 2
+      09:15:00  a  close: still waits, as it needs 3 shops and can reach 2
+      09:15:00  a  amend a-2 wool: still waits, as it needs 3 shops and can reach 2
+
+      operation  asked  at once  waited for power  for others  undone  longest wait
+      add            2        2                 0           0       0             -
+      cancel         1        0                 0           0       1             -
+      close          1        0                 0           0       1             -
+      cut            0        0                 0           0       0             -
+      amend          1        0                 0           0       1             -
+      look           0        0                 0           0       0             -
+
+      """
+  })
+}

@@ -89,6 +89,12 @@ pub fn expect_one_book(served: [Served]) {
   }
 }
 
+// Whether a shop serves a request only after this earlier one of its own.
+pub fn comes_after(request: Request, earlier: Request) -> Bool {
+  request.operation() == earlier.operation()
+    or (request == :close and earlier is :add(_) | :cancel(_) | :amend(_))
+}
+
 const first_ticket = Ticket { shop: 0, number: 1 }
 
 pub const one_of_each: List<Request> = [

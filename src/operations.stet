@@ -1,4 +1,4 @@
-// The order book's operations, and which of them must see which.
+// The order book's operations, which of them must see which, and which wait their turn.
 
 // They're declared in the default ranking, most important first.
 pub type Operation = add | cancel | close | cut | amend | look
@@ -17,4 +17,10 @@ pub table must_see(reader: Operation, writer: Operation) -> Bool {
   :look   | :look                               => false
   :look   | _                                   => true  // Where does everything stand?
   _       | _                                   => false
+}
+
+// Whether a request waits until one of another kind, asked for earlier at its shop, is answered.
+pub table waits_for(later: Operation, earlier: Operation) -> Bool {
+  :close | :add or :cancel or :amend => true
+  _      | _                         => false
 }

@@ -1,11 +1,12 @@
 // One node. It takes an event, and returns the messages to send. Each operation has a desk of its
-// own, so a close that has to wait never holds up an order.
+// own, so a close that has to wait never holds up an order. The shop starts each request as soon as
+// its turn has come.
 import ./book { Entry, Request, ShopId }
 import ./desk { Desk }
 import ./evidence { Said }
 import ./keeper { Keeper }
 import ./messages { Envelope, Message, Verdict }
-import ./operations { Operation, operation_count }
+import ./operations { Operation, operation_count, waits_for }
 import ./quorums { Plan }
 
 pub type Shop {
@@ -13,6 +14,7 @@ pub type Shop {
   pub readonly plan: Plan,
   pub readonly keeper: Keeper,
   pub readonly desks: List<Desk>,  // These are in the order of Operation's cases.
+  request_count: Size = 0,
 }
   claim @desks.size == operation_count
   claim every at, desk in @desks {
@@ -109,6 +111,40 @@ pub fn Shop.is_busy(self) -> Bool {
   not @keeper.doubts.is_empty() or @desks.any(desk => desk.is_busy())
 }
 
+// Whether the operation's first request has an earlier one of another kind to wait for.
+fn Shop.is_behind(self, operation: Operation) -> Bool {
+  first = @desks[Int(operation)].queue.first() else return false
+  @desks.any(desk => {
+    waits_for(operation, desk.stamp.operation)
+      and desk.queue.first() is some(other)
+      and other.number < first.number
+  })
+}
+
+// The request comes later in the book than those that it has waited for.
+fn Shop.start(edit self, operation: Operation) -> List<Envelope> {
+  var latest_time = 0
+  for desk in @desks {
+    if waits_for(operation, desk.stamp.operation) and desk.completed.last() is some(entry) {
+      latest_time = max(latest_time, entry.stamp.time)
+    }
+  }
+
+  @desks[Int(operation)].start(latest_time)
+}
+
+// Starts each request whose turn has come.
+fn Shop.take_turns(edit self) -> List<Envelope> {
+  var sent = List<Envelope>()
+  for operation in Operation.all {
+    desk = @desks[Int(operation)]
+    if desk.is_started or desk.queue.is_empty() or @is_behind(operation) { continue }
+    sent.append(@start(operation))
+  }
+
+  sent
+}
+
 pub fn Shop.submit(
   edit self,
   take request: Request,
@@ -116,7 +152,9 @@ pub fn Shop.submit(
 ) -> List<Envelope> {
   claim @follows(old self, none, result) and @keeps_time(old self, none, result)
 
-  @desks[Int(request.operation())].submit(request, times)
+  @desks[Int(request.operation())].submit(@request_count, request, times)
+  @request_count += 1
+  @take_turns()
 }
 
 pub fn Shop.receive(edit self, envelope: Envelope) -> List<Envelope> {
@@ -143,7 +181,7 @@ pub fn Shop.receive(edit self, envelope: Envelope) -> List<Envelope> {
     sent.push(Envelope { from: @id, to: envelope.from, message: reply })
   }
 
-  sent
+  sent + @take_turns()
 }
 
 // Asks again whatever hasn't been answered. Any shop that knows a verdict may pass it on.

@@ -306,6 +306,44 @@ test "a busy, stormy minute keeps one book, and serves nothing without its quoru
   model.expect_one_book(served)
 }
 
+// Each pair of jobs at one shop where the second had to come after the first, and didn't.
+fn Run.out_of_turn(self) -> List<(Size, Size)> {
+  answers = @log.filter_map(((_, note)) => if note is :completed(job) { job } else { none })
+  var pairs = List<(Size, Size)>()
+  for place, later in answers {
+    for earlier, job in @jobs[..later] {
+      if job.shop == @jobs[later].shop
+          and model.comes_after(@jobs[later].request, job.request)
+          and not answers[..place].has(earlier) {
+        pairs.push((earlier, later))
+      }
+    }
+  }
+
+  pairs
+}
+
+test "in a storm, each shop answers its requests in turn" (
+  shops: FewShops,
+  first: Operation,
+  is_lossy: Bool,
+  seed: Int,
+) {
+  set_time_limit(120s)
+  var steps = stormy_steps(shops, seed)
+  steps.append(all_clear(shops, steps[steps.size - 1].at + 10s))
+  run = play_steps(steps, plan_for(shops, first), if is_lossy { 30 } else { 0 }, seed)
+  expect run.jobs.all(job => job.completion is not none)
+  expect run.out_of_turn().is_empty()
+}
+
+test "a wait for its turn is shown after five seconds, like one behind its own kind" {
+  run = play_text(:close, "09:00 add a linen\n".repeat(60) + "09:00 close a")
+  expect run.log.has((9h + 5s, :waits(59, :slow_network)))
+  expect run.log.has((9h + 5s, :waits(60, :slow_network)))
+  expect run.listed(60).size == 60
+}
+
 test "when a storm never lifts, a request is left waiting only for the reason that's given" (
   shops: FewShops,
   first: Operation,
