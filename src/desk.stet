@@ -5,7 +5,7 @@
 import ./book { Entry, Request, ShopId, Stamp, Ticket }
 import ./evidence { Submission, Said, is_decided, is_gathered, is_recorded, is_written }
 import ./messages { Envelope, Message, Verdict }
-import ./operations { Operation, must_see }
+import ./operations { Operation, must_see, waits_for }
 import ./quorums { Plan, Quorum }
 
 // A round is abandoned after this many ticks without a new answer.
@@ -47,11 +47,12 @@ pub data Queued { number: Size, request: Request }
 
 pub type Desk {
   pub readonly plan: Plan,
-  // A power cut leaves these four.
+  // A power cut leaves these five.
   pub readonly stamp: Stamp,  // The current attempt's. All earlier attempts have ended.
   pub readonly queue: Deque<Queued> = Deque(),
   pub readonly is_started: Bool = false,  // Whether the first request may be attempted.
   pub readonly completed: List<Entry> = [],
+  pub readonly awaited: List<Entry> = [],  // What was completed while it waited its turn.
   round: Round = :resting,
   poll: Poll = Poll {},
   pace: Pace = :prompt,
@@ -176,6 +177,9 @@ pub fn Desk.new(plan: Plan, shop: ShopId, operation: Operation) -> Desk {
 
 pub fn Desk.asked_count(self) -> Size { @completed.size + @queue.size }
 
+// Whether it has a request that the shop has yet to start.
+pub fn Desk.is_waiting(self) -> Bool { not @queue.is_empty() and not @is_started }
+
 // Other requests only give way once they've had a setback. Nothing overtakes a look, so it gives
 // way before its first attempt, even if it's asked for after the plea was heard.
 fn Desk.is_holding_back(self) -> Bool { not @stamp.operation.records() and @ticks_to_give_way > 0 }
@@ -199,7 +203,7 @@ fn Desk.ask(self) -> List<Envelope> {
   question: Message = match @round {
     :resting => return []
     :calling(_) => :roll_call(@stamp)
-    :gathering(_) => :gather(@stamp)
+    :gathering(_) => :gather(@stamp, @awaited)
     :recording(entry) => :record(entry)
   }
 
@@ -266,6 +270,7 @@ fn Desk.complete(edit self, entry: Entry) {
   @completed.push(entry)
   @queue.pop_front()
   @is_started = false
+  @awaited.clear()
   @pace = :prompt
   @setbacks = 0
   @streak = 0
@@ -346,8 +351,8 @@ pub fn Desk.hear(edit self, from: ShopId, message: Message) -> List<Envelope> {
       verdict = @verdict_on(entry) else return []
       [Envelope { from: @stamp.shop, to: from, message: :verdict(entry, verdict) }]
     }
-    :roll_call(_) | :gather(_) | :record(_) | :verdict(_, _) => []  // For a keeper.
-    :starved(_) | :hold_looks(_, _) => []                           // For `give_way`.
+    :roll_call(_) | :gather(_, _) | :record(_) | :verdict(_, _) => []  // For a keeper.
+    :starved(_) | :hold_looks(_, _) => []                              // For `give_way`.
   }
 }
 
@@ -377,9 +382,15 @@ pub fn Desk.submit(edit self, number: Size, take request: Request, times: ProofO
   @queue.push_back(Queued { number, request })
 }
 
+// Another of the shop's desks has completed the entry. A request that waits for it passes that on
+// when it gathers, or it would often be held up again by a shop that's still in doubt.
+pub fn Desk.note_completion(edit self, entry: Entry) {
+  if @is_waiting() and waits_for(@stamp.operation, entry.stamp.operation) { @awaited.push(entry) }
+}
+
 // Begins on the first request, which will have a stamp that's later than `latest_time`.
 pub fn Desk.start(edit self, latest_time: Int) -> List<Envelope> {
-  require not @is_started and not @queue.is_empty()
+  require @is_waiting()
 
   claim @follows(old self, result) and @heard == old @heard
   claim @asked == old @asked and @completed == old @completed

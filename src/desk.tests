@@ -32,7 +32,7 @@ test "a close calls the roll, joins two histories and records the list" {
   first = Stamp { time: 1, shop: 0, operation: :close }
   stamp = Stamp { ..first, time: 8 }
   expect desk.hear(1, :present(first, 7)).is_empty()
-  expect desk.hear(2, :present(first, 3)) == messages.to_all(0, 3, :gather(stamp))
+  expect desk.hear(2, :present(first, 3)) == messages.to_all(0, 3, :gather(stamp, []))
 
   entry = Entry(stamp, :closed(CuttingList { number: 1, orders: [order(1), order(2)] }))
   expect desk.hear(0, :history(first, [])).is_empty()  // This answers some other question.

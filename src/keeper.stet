@@ -41,6 +41,7 @@ pub spec fn Keeper.stands_by(self, reader: Stamp, history: [Entry]) -> Bool {
 pub spec fn Keeper.vouches_for(self, message: Message) -> Bool {
   match message {
     :history(reader, history) => @stands_by(reader, history)
+    :gather(_, completed) => completed.is_empty()
     :record(entry) => entry.stamp.operation != :look
     :recorded(entry) => @holds(entry)
     :verdict(entry, verdict) => @knows(entry, verdict)
@@ -101,6 +102,10 @@ fn Keeper.record(edit self, entry: Entry) -> Message {
   :recorded(entry)
 }
 
+fn Keeper.settle(edit self, entry: Entry, verdict: Verdict) {
+  if @doubts.swap_remove(entry) { @verdicts[entry] = verdict }
+}
+
 // Returns the reply, if there is one.
 pub fn Keeper.answer(edit self, message: Message) -> Message? {
   // A keeper says only what it can vouch for, and never goes back on it.
@@ -117,7 +122,7 @@ pub fn Keeper.answer(edit self, message: Message) -> Message? {
   claim every entry: Entry {
     every verdict: Verdict {
       if @knows(entry, verdict) {
-        (old self).knows(entry, verdict) or message == :verdict(entry, verdict)
+        (old self).knows(entry, verdict) or message.tells(entry, verdict)
       }
     }
   }
@@ -130,11 +135,14 @@ pub fn Keeper.answer(edit self, message: Message) -> Message? {
 
   match message {
     :roll_call(stamp) => :present(stamp, @latest_time)
-    :gather(stamp) => @gather(stamp)
+    :gather(stamp, completed) => {
+      for entry in completed { @settle(entry, :completed) }
+      @gather(stamp)
+    }
     :record(entry) => @record(entry)
     :inquiry(entry) => :verdict(entry, try @verdicts.get(entry))
     :verdict(entry, verdict) => {
-      if @doubts.swap_remove(entry) { @verdicts[entry] = verdict }
+      @settle(entry, verdict)
       none
     }
     :present(_, _) | :history(_, _) | :recorded(_) | :overtaken(_, _, _) => none  // For a desk.

@@ -9,7 +9,9 @@ pub type Verdict = completed | abandoned
 pub type Message =
   | roll_call(Stamp)
   | present(Stamp, latest_time: Int)
-  | gather(Stamp)
+  // The entries are the sender's own. It waited for them, and their verdicts may still be on the
+  // way, or have come too early.
+  | gather(Stamp, completed: List<Entry>)
   | history(Stamp, List<Entry>)
   | record(Entry)
   | recorded(Entry)
@@ -26,11 +28,16 @@ pub data Envelope { from: ShopId, to: ShopId, message: Message }
 // The stamp of the attempt that the message is about.
 pub fn Message.stamp(self) -> Stamp {
   match self {
-    :roll_call(stamp) | :gather(stamp) | :starved(stamp) | :hold_looks(stamp, _) => stamp
+    :roll_call(stamp) | :gather(stamp, _) | :starved(stamp) | :hold_looks(stamp, _) => stamp
     :present(stamp, _) | :overtaken(stamp, _, _) => stamp
     :history(stamp, _) => stamp
     :record(entry) | :recorded(entry) | :inquiry(entry) | :verdict(entry, _) => entry.stamp
   }
+}
+
+pub spec fn Message.tells(self, entry: Entry, verdict: Verdict) -> Bool {
+  self == :verdict(entry, verdict)
+    or (self is :gather(_, completed) and completed.has(entry) and verdict == :completed)
 }
 
 // The sender is among those who get it.

@@ -53,7 +53,7 @@ pub spec fn Shop.follows(self, before: Shop, received: Said?, sent: [Envelope]) 
       every verdict: Verdict {
         if @keeper.knows(entry, verdict) {
           before.keeper.knows(entry, verdict)
-            or (received is some(said) and said.message == :verdict(entry, verdict))
+            or (received is some(said) and said.message.tells(entry, verdict))
         }
       }
     })
@@ -137,9 +137,9 @@ fn Shop.start(edit self, operation: Operation) -> List<Envelope> {
 fn Shop.take_turns(edit self) -> List<Envelope> {
   var sent = List<Envelope>()
   for operation in Operation.all {
-    desk = @desks[Int(operation)]
-    if desk.is_started or desk.queue.is_empty() or @is_behind(operation) { continue }
-    sent.append(@start(operation))
+    if @desks[Int(operation)].is_waiting() and not @is_behind(operation) {
+      sent.append(@start(operation))
+    }
   }
 
   sent
@@ -176,7 +176,14 @@ pub fn Shop.receive(edit self, envelope: Envelope) -> List<Envelope> {
     return []
   }
 
-  var sent = @desks[Int(envelope.message.stamp().operation)].hear(envelope.from, envelope.message)
+  at = Int(envelope.message.stamp().operation)
+  position = @desks[at].completed.size
+  var sent = @desks[at].hear(envelope.from, envelope.message)
+  if @desks[at].completed.size > position {
+    entry = copy @desks[at].completed[position]
+    for edit desk in @desks { desk.note_completion(entry) }
+  }
+
   if @keeper.answer(envelope.message) is some(reply) {
     sent.push(Envelope { from: @id, to: envelope.from, message: reply })
   }

@@ -337,6 +337,23 @@ test "in a storm, each shop answers its requests in turn" (
   expect run.out_of_turn().is_empty()
 }
 
+// Two rounds take at most 320 ms, and a lone shop can record any of these.
+test "a request whose turn has come isn't held up by a doubt about what it waited for" (seed: Int) {
+  earlier = each("add a silk\n09:30 add a wool", "cancel a b-1", "amend a b-1 silk")
+  day = scenario.parse("""
+    shops a b
+    09:00 add b denim
+    09:01 off a
+    09:30 {earlier}
+    09:30 close a
+    10:00 on a
+    """)
+
+  run = play(day, plan_for(2, :add), 0, seed)
+  last = run.jobs.size - 1
+  expect run.completion(last).at - run.completion(last - 1).at <= 320ms
+}
+
 test "a wait for its turn is shown after five seconds, like one behind its own kind" {
   run = play_text(:close, "09:00 add a linen\n".repeat(60) + "09:00 close a")
   expect run.log.has((9h + 5s, :waits(59, :slow_network)))
