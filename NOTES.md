@@ -84,8 +84,9 @@
   closes have. Each then goes ahead at once. Earlier means on an earlier line, even in the same
   millisecond. Adds, cancels, amends and looks queue only behind their own kind.
 - A cut doesn't wait for a close while the latest outage's line says that cut can proceed and close
-  must wait, and too few shops or a doubt does hold the close up. If that ends before the cut is
-  answered, it goes back to waiting its turn.
+  must wait, and the shop finds that the close is indeed held up, which takes about half a second.
+  If either ends before the cut is answered, it goes back to waiting its turn within a quarter of a
+  second.
 - A wait for its turn is shown and counted like a wait behind a request of the same kind. So the
   reason is what would hold up the request itself, or else that the network is busy.
 - A shop numbers its orders from 1. Canceling an order twice says "canceled" both times.

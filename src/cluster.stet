@@ -231,6 +231,12 @@ pub fn Cluster.tick(edit self, shop: ShopId, dice: Size) {
   @post(sent)
 }
 
+pub fn Cluster.let_cut_first(edit self, shop: ShopId, may_cut_first: Bool) {
+  claim @has_served_the_same(old self)
+
+  @shops[shop].let_cut_first(may_cut_first)
+}
+
 pub fn Cluster.lose_power(edit self, shop: ShopId) {
   claim @has_served_the_same(old self)
 

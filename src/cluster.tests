@@ -8,7 +8,7 @@ import ./quorums
 data Asked { shop: ShopId, request: Request, earlier: List<Entry> }
 
 // A cluster, and a record of what its customers asked.
-type Trial { cluster: Cluster, rng: random.Rng, asked: List<Asked> = [] }
+type Trial { cluster: Cluster, rng: random.Rng, asked: List<Asked> = [], cuts_wait: Bool = true }
 
 fn Trial.new(shops: Int, ranking: [Operation], copies: Int, seed: Int) -> Trial {
   plan = quorums.pick(shops, quorums.complete_ranking(ranking) else panic("a repeat"), copies)
@@ -84,6 +84,7 @@ fn Trial.expect_all_served_rightly(self) {
 
     // So it does with the order in which one shop was asked, where a request waits its turn.
     for other in served[..index] {
+      if asked.request == :cut and other.request == :close and not @cuts_wait { continue }
       if other.entry.stamp.shop == asked.shop and model.comes_after(asked.request, other.request) {
         expect other.entry.stamp.is_before(entry.stamp)
       }
@@ -105,6 +106,22 @@ test "shops that act at once on a hostile network keep one book, and drop no req
   set_time_limit(120s)
   var trial = Trial.new(shops, [first], min(copies, shops), seed)
   for _ in 0..1000 { trial.take_any_step() }
+  trial.settle(List.filled_by(shops, shop => shop))
+  trial.expect_all_served_rightly()
+}
+
+test "so they do if their cuts are let go first, and called back, at any moment" (
+  shops: FewShops,
+  first: Operation,
+  seed: Int,
+) {
+  set_time_limit(120s)
+  var trial = Trial { ..Trial.new(shops, [first], 1, seed), cuts_wait: false }
+  for _ in 0..100 {
+    trial.cluster.let_cut_first(trial.any_shop(), trial.rng.below(4) > 0)
+    for _ in 0..10 { trial.take_any_step() }
+  }
+
   trial.settle(List.filled_by(shops, shop => shop))
   trial.expect_all_served_rightly()
 }

@@ -180,6 +180,17 @@ pub fn Desk.asked_count(self) -> Size { @completed.size + @queue.size }
 // Whether it has a request that the shop has yet to start.
 pub fn Desk.is_waiting(self) -> Bool { not @queue.is_empty() and not @is_started }
 
+// Whether it has had to ask again, and can't finish before a read quorum answers.
+pub fn Desk.is_held_up(self) -> Bool { @pace == :held_up and @round is not :recording(_) }
+
+// Whether its first request has to wait for the other's.
+pub fn Desk.is_behind(self, other: Desk) -> Bool {
+  waits_for(@stamp.operation, other.stamp.operation)
+    and @queue.first() is some(mine)
+    and other.queue.first() is some(theirs)
+    and theirs.number < mine.number
+}
+
 // Other requests only give way once they've had a setback. Nothing overtakes a look, so it gives
 // way before its first attempt, even if it's asked for after the plea was heard.
 fn Desk.is_holding_back(self) -> Bool { not @stamp.operation.records() and @ticks_to_give_way > 0 }
@@ -448,17 +459,36 @@ pub fn Desk.tick(edit self, dice: Size) -> List<Envelope> {
   sent + messages.to_all(@stamp.shop, @plan.shops, plea)
 }
 
+// Ends the attempt, and forgets how the request has fared.
+fn Desk.reset(edit self) -> List<Envelope> {
+  claim @follows(old self, result) and @heard == old @heard
+  claim @asked == old @asked and @completed == old @completed
+  claim @is_resting()
+
+  @pace = :prompt
+  @setbacks = 0
+  @streak = 0
+  @look_setbacks = 0
+  @holds_looks = false
+  @abandon(0)
+}
+
+// The first request goes back to waiting its turn, and nobody gives way to it meanwhile.
+pub fn Desk.stop(edit self) -> List<Envelope> {
+  claim @follows(old self, result) and @heard == old @heard
+  claim @asked == old @asked and @completed == old @completed
+
+  sent = @reset()
+  @is_started = false
+  sent
+}
+
 // A shop with no power announces nothing, so the others have to inquire about its last attempt.
 pub fn Desk.lose_power(edit self) {
   claim @follows(old self, []) and @heard == old @heard
   claim @asked == old @asked and @completed == old @completed
   claim @is_resting()
 
-  _ = @abandon(0)
-  @pace = :prompt
-  @setbacks = 0
-  @streak = 0
-  @look_setbacks = 0
-  @holds_looks = false
+  _ = @reset()
   @ticks_to_give_way = 0
 }

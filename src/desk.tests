@@ -246,6 +246,15 @@ test "a request holds looks for just one attempt, however that ends" {
   expect desk.next_plea() is none
 }
 
+test "a request that's stopped abandons its attempt, and holds back no look" {
+  var desk = desk_with(:cut)
+  _ = desk.hear(1, :overtaken(desk.stamp, 0, :look))
+  expect desk.next_plea() is not none
+  :record(entry) = desk.gather_after(0)[0].message else panic("it isn't recording")
+  expect desk.stop() == messages.to_all(0, 3, :verdict(entry, :abandoned))
+  expect desk.tick(0).is_empty() and desk.is_waiting()
+}
+
 test "a look that's asked for during a plea waits it out, and heeds no other" {
   var desk = Desk.new(desk_with(:close).plan, 0, :look)
   desk.give_way(:hold_looks(added(1).stamp, 3))

@@ -12,6 +12,11 @@ pub data Forecast {
   in_doubt: List<ShopId>,
 }
 
+// If so, a cut that waited for a close would break the forecast's promise.
+pub fn Forecast.lets_cut_first(self) -> Bool {
+  @can_proceed.has(:cut) and not @can_proceed.has(:close)
+}
+
 // For each shop of the group, the doubts that it will be left with, as nobody there can settle
 // them.
 fn lasting_doubts(

@@ -236,6 +236,14 @@ pub fn Ledger.note(edit self, take note: Note) {
   @log.push((@now, note))
 }
 
+// Logs an outage's lines, and tells each shop what its own means for its cuts.
+pub fn Ledger.announce(edit self, outage: Outage, forecasts: [Forecast]) {
+  @note(:changed(outage, forecasts))
+  for forecast in forecasts {
+    for shop in forecast.group { @cluster.let_cut_first(shop, forecast.lets_cut_first()) }
+  }
+}
+
 pub fn Ledger.into_run(take self) -> Run {
   claim result.jobs == @jobs and result.log == @log
 

@@ -896,3 +896,155 @@ test "an order isn't held up by a close that waits its turn" with scenarios {
       """
   })
 }
+
+test "a cancel, a close and a cut that waited for power are served in turn" with scenarios {
+  with_tool(() => {
+    input = """
+      shops a
+      08:00 add a linen
+      08:01 add a silk
+      09:01 off a
+      09:05 cancel a a-1
+      09:30 close a
+      09:31 cut a
+      11:00 on a
+      """
+
+    expect run_command("run -", input: input).stdout == """
+      operation  reads  writes   needs  must see
+      add            0       1  1 of 1  nothing
+      cancel         1       1  1 of 1  add, close
+      close          1       1  1 of 1  add, cancel, close, amend
+      cut            1       1  1 of 1  close, cut
+      amend          1       1  1 of 1  add, cancel, close, amend
+      look           1       0  1 of 1  add, cancel, close, cut, amend
+
+      08:00:00  a  add linen: taken as a-1
+      08:01:00  a  add silk: taken as a-2
+      09:01:00     POWER OFF at a
+                     0 of 1: everything must wait
+      09:05:00  a  cancel a-1: waits, as the shop has no power
+      09:30:00  a  close: waits, as the shop has no power
+      09:31:00  a  cut: waits, as the shop has no power
+      11:00:00     POWER ON at a
+                     1 of 1 (a): everything can proceed
+      11:00:00  a  cancel a-1: canceled (waited 1h 55m)
+      11:00:00  a  close: list 1 has 1 order (waited 1h 30m)
+                     a-2: silk
+      11:00:00  a  cut: list 1 goes to the cutters (waited 1h 29m)
+
+      operation  asked  at once  waited for power  for others  undone  longest wait
+      add            2        2                 0           0       0             -
+      cancel         1        0                 1           0       0        1h 55m
+      close          1        0                 1           0       0        1h 30m
+      cut            1        0                 1           0       0        1h 29m
+      amend          0        0                 0           0       0             -
+      look           0        0                 0           0       0             -
+
+      """
+  })
+}
+
+test "cuts wait for all the closes that were asked for before them" with scenarios {
+  with_tool(() => {
+    input = """
+      shops a
+      08:00 add a linen
+      09:01 off a
+      09:10 close a
+      09:20 close a
+      09:30 cut a
+      09:40 cut a
+      11:00 on a
+      """
+
+    expect run_command("run -", input: input).stdout == """
+      operation  reads  writes   needs  must see
+      add            0       1  1 of 1  nothing
+      cancel         1       1  1 of 1  add, close
+      close          1       1  1 of 1  add, cancel, close, amend
+      cut            1       1  1 of 1  close, cut
+      amend          1       1  1 of 1  add, cancel, close, amend
+      look           1       0  1 of 1  add, cancel, close, cut, amend
+
+      08:00:00  a  add linen: taken as a-1
+      09:01:00     POWER OFF at a
+                     0 of 1: everything must wait
+      09:10:00  a  close: waits, as the shop has no power
+      09:20:00  a  close: waits, as the shop has no power
+      09:30:00  a  cut: waits, as the shop has no power
+      09:40:00  a  cut: waits, as the shop has no power
+      11:00:00     POWER ON at a
+                     1 of 1 (a): everything can proceed
+      11:00:00  a  close: list 1 has 1 order (waited 1h 50m)
+                     a-1: linen
+      11:00:00  a  close: list 2 has 0 orders (waited 1h 40m)
+      11:00:00  a  cut: list 1 goes to the cutters (waited 1h 30m)
+      11:00:00  a  cut: list 2 goes to the cutters (waited 1h 20m)
+
+      operation  asked  at once  waited for power  for others  undone  longest wait
+      add            1        1                 0           0       0             -
+      cancel         0        0                 0           0       0             -
+      close          2        0                 2           0       0        1h 50m
+      cut            2        0                 2           0       0        1h 30m
+      amend          0        0                 0           0       0             -
+      look           0        0                 0           0       0             -
+
+      """
+  })
+}
+
+test "a cut waits for a close without an outage too" with scenarios {
+  with_tool(() => {
+    input = """
+      shops a b
+      09:00 add b denim
+      09:30 close a
+      09:30 cut a
+      """
+
+    expect run_command("run -", input: input).stdout == """
+      operation  reads  writes   needs  must see
+      add            0       1  1 of 2  nothing
+      cancel         2       1  2 of 2  add, close
+      close          2       1  2 of 2  add, cancel, close, amend
+      cut            2       1  2 of 2  close, cut
+      amend          2       1  2 of 2  add, cancel, close, amend
+      look           2       0  2 of 2  add, cancel, close, cut, amend
+
+      09:00:00  b  add denim: taken as b-1
+      09:30:00  a  close: list 1 has 1 order
+                     b-1: denim
+      09:30:00  a  cut: list 1 goes to the cutters
+
+      operation  asked  at once  waited for power  for others  undone  longest wait
+      add            1        1                 0           0       0             -
+      cancel         0        0                 0           0       0             -
+      close          1        1                 0           0       0             -
+      cut            1        1                 0           0       0             -
+      amend          0        0                 0           0       0             -
+      look           0        0                 0           0       0             -
+
+      """
+  })
+}
+
+test "a cut goes first if the outage's line says that only it can proceed" with scenarios {
+  with_tool(() => {
+    input = """
+      shops a b c
+      09:00 close b
+      09:01 off c
+      09:02 close a
+      09:03 cut a
+      """
+
+    expect run_command("run -", input: input).stdout.contains("""
+      09:01:00     POWER OFF at c
+                     2 of 3 (a, b): add, cut can proceed; cancel, close, amend, look must wait
+      09:02:00  a  close: waits, as it needs 3 shops and can reach 2
+      09:03:00  a  cut: list 1 goes to the cutters
+      09:23:00  a  close: still waits, as it needs 3 shops and can reach 2
+      """)
+  })
+}

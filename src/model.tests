@@ -93,6 +93,7 @@ pub fn expect_one_book(served: [Served]) {
 pub fn comes_after(request: Request, earlier: Request) -> Bool {
   request.operation() == earlier.operation()
     or (request == :close and earlier is :add(_) | :cancel(_) | :amend(_))
+    or (request == :cut and earlier == :close)
 }
 
 const first_ticket = Ticket { shop: 0, number: 1 }

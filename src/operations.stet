@@ -22,5 +22,6 @@ pub table must_see(reader: Operation, writer: Operation) -> Bool {
 // Whether a request waits until one of another kind, asked for earlier at its shop, is answered.
 pub table waits_for(later: Operation, earlier: Operation) -> Bool {
   :close | :add or :cancel or :amend => true
+  :cut   | :close                    => true
   _      | _                         => false
 }

@@ -15,6 +15,7 @@ pub type Shop {
   pub readonly keeper: Keeper,
   pub readonly desks: List<Desk>,  // These are in the order of Operation's cases.
   request_count: Size = 0,
+  may_cut_first: Bool = false,
 }
   claim @desks.size == operation_count
   claim every at, desk in @desks {
@@ -111,14 +112,16 @@ pub fn Shop.is_busy(self) -> Bool {
   not @keeper.doubts.is_empty() or @desks.any(desk => desk.is_busy())
 }
 
-// Whether the operation's first request has an earlier one of another kind to wait for.
-fn Shop.is_behind(self, operation: Operation) -> Bool {
-  first = @desks[Int(operation)].queue.first() else return false
-  @desks.any(desk => {
-    waits_for(operation, desk.stamp.operation)
-      and desk.queue.first() is some(other)
-      and other.number < first.number
-  })
+// Whether the first close is held up, or a request that it waits for is.
+fn Shop.is_close_held_up(self) -> Bool {
+  close = @desks[Int(Operation.close)]
+  close.is_held_up() or @desks.any(other => close.is_behind(other) and other.is_held_up())
+}
+
+// Whether the operation's first request has its turn, or is a cut that needn't wait for it.
+fn Shop.may_attempt(self, operation: Operation) -> Bool {
+  not @desks.any(other => @desks[Int(operation)].is_behind(other))
+    or (operation == :cut and @may_cut_first and @is_close_held_up())
 }
 
 // The request comes later in the book than those that it has waited for.
@@ -133,17 +136,25 @@ fn Shop.start(edit self, operation: Operation) -> List<Envelope> {
   @desks[Int(operation)].start(latest_time)
 }
 
-// Starts each request whose turn has come.
+// Starts each request whose turn has come, and stops a cut that may no longer go first.
 fn Shop.take_turns(edit self) -> List<Envelope> {
   var sent = List<Envelope>()
   for operation in Operation.all {
-    if @desks[Int(operation)].is_waiting() and not @is_behind(operation) {
+    if @desks[Int(operation)].is_waiting() and @may_attempt(operation) {
       sent.append(@start(operation))
     }
   }
 
+  if not @may_attempt(:cut) and @desks[Int(Operation.cut)].is_started {
+    sent.append(@desks[Int(Operation.cut)].stop())
+  }
+
   sent
 }
+
+// Tells the shop whether an outage has left it able to cut but not to close, which it couldn't tell
+// from lost messages. If so, its cuts don't wait for a close that's held up.
+pub fn Shop.let_cut_first(edit self, may_cut_first: Bool) { @may_cut_first = may_cut_first }
 
 pub fn Shop.submit(
   edit self,
@@ -198,6 +209,7 @@ pub fn Shop.tick(edit self, dice: Size) -> List<Envelope> {
 
   var sent = List<Envelope>()
   for edit desk in @desks { sent.append(desk.tick(dice)) }
+  sent.append(@take_turns())
   for doubt in @keeper.doubts {
     sent.append(messages.to_all(@id, @plan.shops, :inquiry(doubt)))
   }

@@ -226,7 +226,7 @@ fn Simulation.change(edit self, outage: Outage) {
     :split(_) | :join => {}
   }
 
-  @ledger.note(:changed(outage, @forecasts()))
+  @ledger.announce(outage, @forecasts())
 }
 
 fn Simulation.act(edit self, action: Action) {

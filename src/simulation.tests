@@ -323,6 +323,22 @@ fn Run.out_of_turn(self) -> List<(Size, Size)> {
   pairs
 }
 
+// Whether a line that said that cut can proceed and close must wait was the shop's latest, at some
+// moment of the last tick before `end`. A shop may take that long to act on the next line.
+fn Run.could_only_cut(self, shop: ShopId, end: Duration) -> Bool {
+  var could = false
+  for (at, note) in @log {
+    :changed(_, forecasts) = note else continue
+    if at > end { break }
+    if at < end - tick_interval { could = false }
+    if forecasts.first_where(forecast => forecast.group.has(shop)) is some(line) {
+      could = could or (line.can_proceed.has(:cut) and not line.can_proceed.has(:close))
+    }
+  }
+
+  could
+}
+
 test "in a storm, each shop answers its requests in turn" (
   shops: FewShops,
   first: Operation,
@@ -334,7 +350,65 @@ test "in a storm, each shop answers its requests in turn" (
   steps.append(all_clear(shops, steps[steps.size - 1].at + 10s))
   run = play_steps(steps, plan_for(shops, first), if is_lossy { 30 } else { 0 }, seed)
   expect run.jobs.all(job => job.completion is not none)
-  expect run.out_of_turn().is_empty()
+  for (earlier, later) in run.out_of_turn() {
+    expect run.jobs[earlier].request == :close and run.jobs[later].request == :cut
+    expect run.could_only_cut(run.jobs[later].shop, run.completion(later).at)
+  }
+}
+
+// Three shops, of which a cut needs two and a close needs all. Returns the number of the list that
+// the last request, a cut, was given.
+fn last_cut(text: Str, loss: Percent, seed: Int) -> Int? {
+  run = play(scenario.parse("shops a b c\n{text}"), plan_for(3, :add), loss, seed)
+  if run.completion(run.jobs.size - 1).entry.outcome is :cut(list) { list.number } else { none }
+}
+
+test "the ticket's cancel is in time, and its list is cut, whatever the seed" {
+  set_time_limit(120s)
+  day = scenario.parse("""
+    shops a b c
+    09:00 add a 10 m of linen
+    09:01 off a
+    09:05 cancel a a-1
+    09:30 close a
+    09:31 cut a
+    10:00 on a
+    """)
+
+  run = play(day, plan_for(3, :add), 0, each(1..=200))
+  expect run.completion(1).entry.outcome is :canceled(_) and run.listed(2).is_empty()
+  expect run.completion(3).entry.outcome is :cut(list) and list.number == 1
+}
+
+test "a cut that can proceed doesn't wait for a close that can't, or for what that waits for" {
+  ahead = each("", "09:02 cancel a a-1", "09:02 amend a a-1 silk")
+  run = play_text(:add, "09:00 close b\n09:01 off c\n{ahead}\n09:02 close a\n09:02 cut a")
+  cut = run.jobs.size - 1
+  expect run.jobs[cut - 1].completion is none
+  expect run.completion(cut).entry.outcome is :cut(_) and run.completion(cut).at < 9h + 2m + 2s
+}
+
+test "a cut keeps its turn when the shops come back one line at a time" (seed: Int) {
+  lost = each("a b c", "b c")
+  day = "09:00 off {lost}\n09:01 close a\n09:02 cut a\n10:00 on a\n10:00 on b\n10:00 on c"
+  expect last_cut(day, 0, seed) == 1
+}
+
+test "a cut that has gone first goes back to its turn, if it's interrupted" (seed: Int) {
+  (lost, back) = each(("off a", "on a c"), ("off b", "on b c"), ("split a", "on c\n10:00 join"))
+  day = "09:00 off c\n09:01 close a\n09:02 cut a\n09:02:00.015 {lost}\n10:00 {back}"
+  expect last_cut(day, 0, seed) == 1
+}
+
+test "a cut waits for a close that gets through as the outage begins" {
+  set_time_limit(120s)
+  day = "09:00 close a\n09:00 cut a\n09:00:00.{(each(0..50) * 10).zero_pad(3)} off c"
+  run = play(scenario.parse("shops a b c\n{day}"), plan_for(3, :add), 0, each(1..=4))
+  expect (run.completion(1).entry.outcome is :cut(_)) == (run.jobs[0].completion is not none)
+}
+
+test "lost messages alone never let a cut go first" (seed: Int) {
+  expect last_cut("09:00 close a\n09:00 cut a", 60, seed) == 1
 }
 
 // Two rounds take at most 320 ms, and a lone shop can record any of these.
