@@ -156,6 +156,7 @@ pub spec fn Desk.follows(self, before: Desk, sent: [Envelope]) -> Bool {
     and @stamp.time >= before.stamp.time
     and before.completed.is_prefix_of(@completed)
     and before.asked.is_prefix_of(@asked)
+    and (every entry in @awaited { before.awaited.has(entry) })
     and (@stamp != before.stamp or @completed == before.completed)
     and (every entry: Entry {
       if before.has_ended(entry.stamp) { @completed.has(entry) == before.completed.has(entry) }
@@ -164,6 +165,7 @@ pub spec fn Desk.follows(self, before: Desk, sent: [Envelope]) -> Bool {
       envelope.from == @stamp.shop and match envelope.message {
         :verdict(entry, verdict) => @has_ruled(entry, verdict)
         :roll_call(stamp) => @has_used(stamp)
+        :gather(_, completed) => every entry in completed { before.awaited.has(entry) }
         :record(entry) => entry.stamp.operation != :look
         :present(_, _) | :history(_, _) | :recorded(_) => false
         else => true

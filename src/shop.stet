@@ -21,11 +21,19 @@ pub type Shop {
   claim every at, desk in @desks {
     desk.plan == @plan and desk.stamp.shop == @id and Int(desk.stamp.operation) == at
   }
+  claim every desk in @desks {
+    every entry in desk.awaited {
+      any maker in @desks { maker.has_ruled(entry, :completed) }
+    }
+  }
 
 // Whether the shop knows at first hand that the message is true.
 pub spec fn Shop.attests(self, message: Message) -> Bool {
   match message {
     :verdict(entry, verdict) => any desk in @desks { desk.has_ruled(entry, verdict) }
+    :gather(_, completed) => every entry in completed {
+      any desk in @desks { desk.has_ruled(entry, :completed) }
+    }
     else => @keeper.vouches_for(message)
   }
 }
@@ -98,6 +106,14 @@ pub spec fn Shop.has_served_the_same(self, before: Shop) -> Bool {
   }
 }
 
+// A step in which the shop is told nothing, and answers nothing.
+spec fn Shop.is_quiet_step(self, before: Shop, sent: [Envelope]) -> Bool {
+  @follows(before, none, sent)
+    and @keeps_time(before, none, sent)
+    and @has_served_the_same(before)
+    and identical(@keeper, before.keeper)
+}
+
 pub fn Shop.new(plan: Plan, id: ShopId) -> Shop {
   claim result.id == id and result.plan == plan
   claim every desk in result.desks { desk.heard.is_empty() and desk.asked.is_empty() }
@@ -126,6 +142,8 @@ fn Shop.may_attempt(self, operation: Operation) -> Bool {
 
 // The request comes later in the book than those that it has waited for.
 fn Shop.start(edit self, operation: Operation) -> List<Envelope> {
+  claim @is_quiet_step(old self, result)
+
   var latest_time = 0
   for desk in @desks {
     if waits_for(operation, desk.stamp.operation) and desk.completed.last() is some(entry) {
@@ -138,8 +156,12 @@ fn Shop.start(edit self, operation: Operation) -> List<Envelope> {
 
 // Starts each request whose turn has come, and stops a cut that may no longer go first.
 fn Shop.take_turns(edit self) -> List<Envelope> {
+  claim @is_quiet_step(old self, result)
+
   var sent = List<Envelope>()
   for operation in Operation.all {
+    invariant @is_quiet_step(old self, sent)
+
     if @desks[Int(operation)].is_waiting() and @may_attempt(operation) {
       sent.append(@start(operation))
     }
@@ -150,6 +172,13 @@ fn Shop.take_turns(edit self) -> List<Envelope> {
   }
 
   sent
+}
+
+fn Shop.note_completion(edit self, entry: Entry) {
+  proved require @attests(:verdict(entry, :completed))
+  claim @is_quiet_step(old self, [])
+
+  for edit desk in @desks { desk.note_completion(entry) }
 }
 
 // Tells the shop whether an outage has left it able to cut but not to close, which it couldn't tell
@@ -187,18 +216,15 @@ pub fn Shop.receive(edit self, envelope: Envelope) -> List<Envelope> {
     return []
   }
 
-  at = Int(envelope.message.stamp().operation)
-  position = @desks[at].completed.size
-  var sent = @desks[at].hear(envelope.from, envelope.message)
-  if @desks[at].completed.size > position {
-    entry = copy @desks[at].completed[position]
-    for edit desk in @desks { desk.note_completion(entry) }
-  }
-
+  operation = envelope.message.stamp().operation
+  position = @desks[Int(operation)].completed.size
+  var sent = @desks[Int(operation)].hear(envelope.from, envelope.message)
   if @keeper.answer(envelope.message) is some(reply) {
     sent.push(Envelope { from: @id, to: envelope.from, message: reply })
   }
 
+  prove @follows(old self, Said { from: envelope.from, message: envelope.message }, sent)
+  if @desks[Int(operation)].completed.get(position) is some(entry) { @note_completion(entry) }
   sent + @take_turns()
 }
 
@@ -209,12 +235,12 @@ pub fn Shop.tick(edit self, dice: Size) -> List<Envelope> {
 
   var sent = List<Envelope>()
   for edit desk in @desks { sent.append(desk.tick(dice)) }
-  sent.append(@take_turns())
   for doubt in @keeper.doubts {
     sent.append(messages.to_all(@id, @plan.shops, :inquiry(doubt)))
   }
 
-  sent
+  prove @is_quiet_step(old self, sent)
+  sent + @take_turns()
 }
 
 pub fn Shop.lose_power(edit self) {
