@@ -92,6 +92,11 @@ spec fn has_spread(asked: Submission, plan: Plan, entry: Entry) -> Bool {
   asked.had_reached(entry.stamp.time, plan.quorum(entry.stamp.operation).writes)
 }
 
+// The first turn's request reached the shop before the second's.
+pub spec fn Cluster.came_before(self, first: Turn, second: Turn) -> Bool {
+  @submission_at(first) is some(a) and @submission_at(second) is some(b) and a.number < b.number
+}
+
 // Nothing has been asked or completed since.
 pub spec fn Cluster.has_served_the_same(self, before: Cluster) -> Bool {
   @plan == before.plan and every turn: Turn {
@@ -171,6 +176,16 @@ pub proof fn sees_what_came_first(cluster: Cluster, turn: Turn, entry: Entry) {
   }
 }
 
+// A request that waits for an earlier one at its shop is answered after it, and has a later stamp.
+pub proof fn keeps_its_turn(cluster: Cluster, first: Turn, second: Turn) {
+  claim if first.shop == second.shop
+      and cluster.came_before(first, second)
+      and cluster.shops[second.shop].keeps_in_turn(second.operation, first.operation)
+      and cluster.entry_at(second) is some(later) {
+    cluster.entry_at(first) is some(earlier) and earlier.stamp.is_before(later.stamp)
+  }
+}
+
 pub proof fn keeps_one_book(cluster: Cluster, entries: [Entry]) {
   require every entry: Entry {
     entries.has(entry) == any turn: Turn { cluster.entry_at(turn) == entry }
@@ -210,13 +225,21 @@ pub fn Cluster.submit(edit self, shop: ShopId, take request: Request) -> ignorab
     if @entry_at(turn) is some(entry) { @was_asked_after(result, entry) }
   }
 
+  claim every turn: Turn {
+    if turn.shop == shop and (old self).submission_at(turn) is not none {
+      @came_before(turn, result)
+    }
+  }
+
   operation = request.operation()
   position = @shops[shop].desks[Int(operation)].asked_count()
   spec times = latest_times(@shops)
   prove every turn: Turn {
-    if @entry_at(turn) is some(entry) { has_spread(Submission { request, times }, @plan, entry) }
+    if @entry_at(turn) is some(entry) {
+      has_spread(Submission { number: 0, request, times }, @plan, entry)
+    }
   } by {
-    completed_entry_has_spread(self, turn, Submission { request, times })
+    completed_entry_has_spread(self, turn, Submission { number: 0, request, times })
   }
 
   sent = @shops[shop].submit(request, proof_only(times))

@@ -68,6 +68,10 @@ pub type Desk {
   claim @asked.size == @completed.size + @queue.size
   claim every i, entry in @completed { entry.outcome.answers(@asked[i].request) }
   claim every i, queued in @queue { queued.request == @asked[@completed.size + i].request }
+  claim every i, queued in @queue { queued.number == @asked[@completed.size + i].number }
+  claim every i, asked in @asked {
+    every j in 0..i { @asked[j].number < asked.number }
+  }
   claim if @is_started { not @queue.is_empty() } else { @round is :resting }
 
   // Nothing is completed without both of its quorums.
@@ -145,6 +149,23 @@ pub spec fn Desk.has_ended(self, stamp: Stamp) -> Bool {
 
 pub spec fn Desk.has_ruled(self, entry: Entry, verdict: Verdict) -> Bool {
   @has_ended(entry.stamp) and @completed.has(entry) == (verdict == :completed)
+}
+
+// Each request that came before this number has been answered, with a stamp before this time.
+pub spec fn Desk.has_answered_before(self, number: Int, time: Int) -> Bool {
+  every i, asked in @asked {
+    if asked.number < number { i < @completed.size and @completed[i].stamp.time < time }
+  }
+}
+
+// Whatever the desk has completed or begun comes after the other's earlier requests.
+pub spec fn Desk.comes_after(self, other: Desk) -> Bool {
+  (every i, entry in @completed {
+    other.has_answered_before(@asked[i].number, entry.stamp.time)
+  })
+    and if @is_started {
+      other.has_answered_before(@asked[@completed.size].number, @stamp.time)
+    }
 }
 
 // The desk hasn't gone back on a verdict, and has sent none but its own. Nor has it spoken for a
@@ -342,6 +363,13 @@ pub fn Desk.hear(edit self, from: ShopId, message: Message) -> List<Envelope> {
   claim @follows(old self, result) and @heard == old @heard + [Said { from, message }]
   claim @asked == old @asked and @completed.size <= (old @completed).size + 1
 
+  // Only a request that's been started is completed, and the next one isn't started.
+  claim if @completed.size == (old @completed).size {
+    @is_started == old @is_started
+  } else {
+    old @is_started and not @is_started and @completed[@completed.size - 1].stamp == old @stamp
+  }
+
   @heard = proof_only(@heard + [Said { from, message }])
   match message {
     :present(stamp, time) => @hear_present(from, stamp, time)
@@ -387,11 +415,13 @@ pub fn Desk.give_way(edit self, plea: Message) {
 // `times` has each keeper's latest time, which the desk itself doesn't know.
 pub fn Desk.submit(edit self, number: Size, take request: Request, times: ProofOnly<List<Int>>) {
   require request.operation() == @stamp.operation
+  proved require every asked in @asked { asked.number < number }
 
   claim @follows(old self, []) and @heard == old @heard
-  claim @asked == old @asked + [Submission { request, times }] and @completed == old @completed
+  claim @asked == old @asked + [Submission { number, request, times }]
+  claim @completed == old @completed
 
-  @asked = proof_only(@asked + [Submission { request, times }])
+  @asked = proof_only(@asked + [Submission { number, request, times }])
   @queue.push_back(Queued { number, request })
 }
 

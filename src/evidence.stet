@@ -5,8 +5,9 @@ import ./messages { Message }
 // A message, and who sent it.
 pub data Said { from: ShopId, message: Message }
 
-// A request, and each keeper's latest time at the moment that a desk was given it.
-pub spec data Submission { request: Request, times: List<Int> }
+// A request, its number at its shop, and each keeper's latest time at the moment that a desk was
+// given it.
+pub spec data Submission { number: Int, request: Request, times: List<Int> }
 
 // A time that's later than this many of the keepers had when the request was made.
 pub spec fn Submission.is_passed_by(self, time: Int, count: Int) -> Bool {

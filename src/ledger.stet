@@ -5,7 +5,7 @@ part proofs/promises
 import ./book { CuttingList, Entry, Order, Outcome, Request, ShopId, Stamp, Ticket }
 import ./cluster { Cluster, Turn }
 import ./forecast { Forecast }
-import ./operations { must_see }
+import ./operations { must_see, waits_for }
 import ./quorums { Plan }
 import ./scenario { Outage, Step }
 
@@ -55,6 +55,7 @@ pub type Run { pub readonly jobs: List<Job>, pub readonly log: List<(Duration, N
   }
   claim tells_each_completion(@log, @jobs)
   claim sees_only_the_past(@jobs) and follows_the_clock(@jobs)
+  claim keeps_turns(@jobs, @log)
 
 pub spec fn Job.entry(self) -> Entry? { @completion?.entry }
 
@@ -105,6 +106,32 @@ spec fn follows_the_clock(jobs: [Job]) -> Bool {
   }
 }
 
+// An outage's line told the shop that cut can proceed and close must wait.
+spec fn could_only_cut(log: [(Duration, Note)], shop: ShopId) -> Bool {
+  any (_, note) in log {
+    note is :changed(_, forecasts) and any forecast in forecasts {
+      forecast.group.has(shop)
+        and forecast.can_proceed.has(:cut)
+        and not forecast.can_proceed.has(:close)
+    }
+  }
+}
+
+// A job that waits for an earlier one at its shop is only completed if that is, and is later in the
+// book.
+spec fn keeps_turns(jobs: [Job], log: [(Duration, Note)]) -> Bool {
+  every j, later in jobs {
+    every i in 0..j {
+      if jobs[i].shop == later.shop
+          and waits_for(later.request.operation(), jobs[i].request.operation())
+          and not (later.request == :cut and could_only_cut(log, later.shop))
+          and later.entry() is some(b) {
+        jobs[i].entry() is some(a) and a.stamp.is_before(b.stamp)
+      }
+    }
+  }
+}
+
 // By the clock, this job was completed before the other was asked for.
 pub spec fn Job.precedes(self, other: Job) -> Bool {
   @completion is some(done) and done.at < other.asked_at
@@ -141,6 +168,18 @@ pub type Ledger {
     }
   }
   claim every door in @doors { is_rising(door.items()) }
+
+  // A shop is given its jobs in the order that they were asked for.
+  claim every j, later in @jobs {
+    every i in 0..j {
+      if @jobs[i].shop == later.shop and later.turn is some(second) {
+        @jobs[i].turn is some(first) and @cluster.came_before(first, second)
+      }
+    }
+  }
+  claim every id, shop in @cluster.shops {
+    if shop.was_let_cut_first { could_only_cut(@log, id) }
+  }
   claim tells_each_completion(@log, @jobs)
   claim sees_only_the_past(@jobs)
   claim every job in @jobs {
@@ -270,6 +309,19 @@ pub fn Ledger.into_run(take self) -> Run {
       }
     } by {
       cluster.sees_what_came_first(@cluster, turn, entry)
+    }
+
+    prove every first: Turn {
+      every second: Turn {
+        if first.shop == second.shop
+            and @cluster.came_before(first, second)
+            and @cluster.shops[second.shop].keeps_in_turn(second.operation, first.operation)
+            and @cluster.entry_at(second) is some(later) {
+          @cluster.entry_at(first) is some(earlier) and earlier.stamp.is_before(later.stamp)
+        }
+      }
+    } by {
+      cluster.keeps_its_turn(@cluster, first, second)
     }
   }
 

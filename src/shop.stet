@@ -16,6 +16,7 @@ pub type Shop {
   pub readonly desks: List<Desk>,  // These are in the order of Operation's cases.
   request_count: Size = 0,
   may_cut_first: Bool = false,
+  pub readonly was_let_cut_first: ProofOnly<Bool> = proof_only(false),  // At any time so far.
 }
   claim @desks.size == operation_count
   claim every at, desk in @desks {
@@ -26,6 +27,21 @@ pub type Shop {
       any maker in @desks { maker.has_ruled(entry, :completed) }
     }
   }
+
+  // Each request keeps its turn.
+  claim every desk in @desks {
+    every asked in desk.asked { asked.number < @request_count }
+  }
+  claim if @may_cut_first { @was_let_cut_first }
+  claim every desk in @desks {
+    every other in @desks {
+      if @keeps_in_turn(desk.stamp.operation, other.stamp.operation) { desk.comes_after(other) }
+    }
+  }
+
+pub spec fn Shop.keeps_in_turn(self, later: Operation, earlier: Operation) -> Bool {
+  waits_for(later, earlier) and not (later == :cut and @was_let_cut_first)
+}
 
 // Whether the shop knows at first hand that the message is true.
 pub spec fn Shop.attests(self, message: Message) -> Bool {
@@ -47,6 +63,7 @@ pub spec fn Shop.has_heard(self, said: Said) -> Bool {
 pub spec fn Shop.follows(self, before: Shop, received: Said?, sent: [Envelope]) -> Bool {
   @id == before.id
     and @plan == before.plan
+    and @was_let_cut_first == before.was_let_cut_first
     and (every message: Message {
       if before.attests(message) { @attests(message) }
     })
@@ -115,7 +132,7 @@ spec fn Shop.is_quiet_step(self, before: Shop, sent: [Envelope]) -> Bool {
 }
 
 pub fn Shop.new(plan: Plan, id: ShopId) -> Shop {
-  claim result.id == id and result.plan == plan
+  claim result.id == id and result.plan == plan and not result.was_let_cut_first
   claim every desk in result.desks { desk.heard.is_empty() and desk.asked.is_empty() }
   claim every entry: Entry { not result.keeper.holds(entry) }
 
@@ -142,10 +159,17 @@ fn Shop.may_attempt(self, operation: Operation) -> Bool {
 
 // The request comes later in the book than those that it has waited for.
 fn Shop.start(edit self, operation: Operation) -> List<Envelope> {
+  proved require @may_attempt(operation)
   claim @is_quiet_step(old self, result)
 
   var latest_time = 0
-  for desk in @desks {
+  for at, desk in @desks {
+    invariant every other in @desks[..at] {
+      if waits_for(operation, other.stamp.operation) {
+        every entry in other.completed { entry.stamp.time <= latest_time }
+      }
+    }
+
     if waits_for(operation, desk.stamp.operation) and desk.completed.last() is some(entry) {
       latest_time = max(latest_time, entry.stamp.time)
     }
@@ -183,7 +207,10 @@ fn Shop.note_completion(edit self, entry: Entry) {
 
 // Tells the shop whether an outage has left it able to cut but not to close, which it couldn't tell
 // from lost messages. If so, its cuts don't wait for a close that's held up.
-pub fn Shop.let_cut_first(edit self, may_cut_first: Bool) { @may_cut_first = may_cut_first }
+pub fn Shop.let_cut_first(edit self, may_cut_first: Bool) {
+  @may_cut_first = may_cut_first
+  @was_let_cut_first = proof_only(@was_let_cut_first or may_cut_first)
+}
 
 pub fn Shop.submit(
   edit self,

@@ -179,6 +179,87 @@ pub proof fn no_list_is_overlooked(run: Run, close: Job, cut: Job, list: Cutting
   prove book.was_cut(past_of(run, cut), list.number)
 }
 
+// The two were asked for at one shop, on an earlier and a later line.
+spec fn Run.has_in_order(self, first: Job, second: Job) -> Bool {
+  first.shop == second.shop and any j, job in @jobs {
+    job == second and any i in 0..j { @jobs[i] == first }
+  }
+}
+
+// A close isn't answered until every add, cancel and amend that was asked for earlier at its shop
+// has been. Nor is a cut until every such close has been, unless an outage's line let it go first.
+pub proof fn is_answered_in_turn(run: Run, first: Job, second: Job) {
+  require run.has_in_order(first, second), second.completion is not none
+
+  claim if first.request is :add(_) | :cancel(_) | :amend(_) and second.request == :close {
+    first.was_done_by(second)
+  }
+
+  claim if first.request == :close and second.request == :cut {
+    first.was_done_by(second) or could_only_cut(run.log, second.shop)
+  }
+}
+
+// If I ask a shop to cancel or amend an order, then a close that's asked for later at that shop
+// never makes me too late.
+pub proof fn later_close_is_never_too_soon(run: Run, job: Job, close: Job, list: CuttingList) {
+  require run.has_in_order(job, close), close.outcome() == :closed(list)
+
+  claim if job.outcome() is some(:too_late(_, number) | :not_amended(_, :on_list(number))) {
+    number != list.number
+  }
+
+  is_right_in_run(run, job)
+  is_right_in_run(run, close)
+}
+
+// A close never leaves for a later list an order that was asked for earlier at its shop. The order
+// has been taken, and is on this list unless it was canceled or is on an earlier one.
+pub proof fn close_leaves_no_earlier_order(run: Run, add: Job, close: Job, list: CuttingList) {
+  require run.has_in_order(add, close), add.request is :add(_), close.outcome() == :closed(list)
+
+  claim add.outcome() is some(:added(order))
+    and (book.includes(list.orders, order.ticket)
+      or any job in run.jobs { job.settled(order.ticket, list) and job.was_done_by(close) })
+
+  is_right_in_run(run, close)
+}
+
+// So no later list has it.
+pub proof fn no_later_list_has_it(run: Run, add: Job, close: Job, other: Job, ticket: Ticket) {
+  require run.has_in_order(add, close), add.took(ticket), run.jobs.has(other)
+
+  claim if close.outcome() is some(:closed(list))
+      and other.outcome() is some(:closed(later))
+      and later.number > list.number {
+    not book.includes(later.orders, ticket)
+  }
+
+  some(:closed(list)) = close.outcome() else return
+  some(:closed(later)) = other.outcome() else return
+  some(taken) = add.entry() else return
+  some(mine) = close.entry() else return
+  some(theirs) = other.entry() else return
+  if later.number <= list.number { return }
+  is_right_in_run(run, close)
+  is_right_in_run(run, other)
+
+  // The later list knew all that the close did, and the close's list too.
+  prove entries_of(run.jobs).has(mine) and entries_of(run.jobs).has(theirs)
+  prove not past_of(run, close).has(theirs)
+  prove mine.stamp.is_before(theirs.stamp)
+  prove past_of(run, other).has(mine)
+  prove every entry in past_of(run, close) { past_of(run, other).has(entry) }
+  prove past_of(run, close).has(taken)
+  spec past = past_of(run, other)
+  prove book.was_added(past_of(run, close), ticket)
+  prove if book.was_canceled(past_of(run, close), ticket) { book.was_canceled(past, ticket) }
+  prove if book.was_listed(past_of(run, close), ticket) { book.was_listed(past, ticket) }
+  prove if book.is_open(past_of(run, close), ticket) { book.includes(list.orders, ticket) }
+  prove if book.includes(list.orders, ticket) { book.was_listed(past, ticket) }
+  prove not book.is_open(past, ticket)
+}
+
 // The entries that come before the job's in the book.
 spec fn past_of(run: Run, job: Job) -> [Entry] {
   entry = job.entry() else return []
