@@ -31,6 +31,9 @@ pub type Cluster {
     }
   }
 
+  // No request waits its turn behind a later one or another shop's, or for a moment too long.
+  claim every shop in @shops { shop.is_prompt() }
+
   // A roll call's answers are newer than its request, and no keeper's time has gone back since.
   claim every _, envelope in @in_flight { is_timely(@shops, envelope.from, envelope.message) }
   claim times_have_passed(@shops)
@@ -296,6 +299,9 @@ pub fn Cluster.deliver(edit self, number: Int) -> ignorable (Turn, Entry)? {
   operation = envelope.message.stamp().operation
   position = @shops[shop].desks[Int(operation)].completed.size
   sent = @shops[shop].receive(envelope)
+  prove stays_true(old @shops, @shops)
+  prove believes_the_truth(@shops[shop], @shops)
+  prove every each in sent { is_true(@shops, each.from, each.message) }
   @post(sent)
 
   entry = try @shops[shop].desks[Int(operation)].completed.get(position)

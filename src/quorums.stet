@@ -200,6 +200,14 @@ pub fn pick(shops: ShopCount, ranking: Ranking, copies: ShopCount) -> Plan {
     operation == :look or result.quorum(operation).writes >= copies
   }
 
+  // A close that has its quorum never waits its turn behind a request that hasn't.
+  claim every operation: Operation {
+    if operation is :add | :cancel | :amend {
+      result.quorum(operation).reads <= result.quorum(:close).reads
+        and result.quorum(operation).writes <= result.quorum(:close).writes
+    }
+  }
+
   claim every place, operation in ranking {
     is_tight(
       operation,

@@ -110,6 +110,24 @@ pub spec fn Shop.keeps_time(self, before: Shop, received: Message?, sent: [Envel
     }
 }
 
+// The first request of each kind has been started, unless it's a close or a cut, and the shop has
+// yet to answer an earlier one that it must wait for.
+pub spec fn Shop.is_prompt(self) -> Bool {
+  every desk in @desks {
+    desk.is_started or desk.queue.is_empty() or @has_cause_to_wait(desk)
+  }
+}
+
+spec fn Shop.has_cause_to_wait(self, desk: Desk) -> Bool {
+  any other in @desks {
+    desk.queue.first() is some(mine)
+      and other.queue.first() is some(theirs)
+      and theirs.number < mine.number
+      and (mine.request, theirs.request) is (:close, :add(_) | :cancel(_) | :amend(_))
+        | (:cut, :close)
+  }
+}
+
 // No attempt is under way.
 pub spec fn Shop.is_resting(self) -> Bool {
   every desk in @desks { desk.is_resting() }
@@ -180,11 +198,12 @@ fn Shop.start(edit self, operation: Operation) -> List<Envelope> {
 
 // Starts each request whose turn has come, and stops a cut that may no longer go first.
 fn Shop.take_turns(edit self) -> List<Envelope> {
-  claim @is_quiet_step(old self, result)
+  claim @is_quiet_step(old self, result) and @is_prompt()
 
   var sent = List<Envelope>()
-  for operation in Operation.all {
+  for at, operation in Operation.all {
     invariant @is_quiet_step(old self, sent)
+    invariant every desk in @desks[..at] { not desk.is_waiting() or @has_cause_to_wait(desk) }
 
     if @desks[Int(operation)].is_waiting() and @may_attempt(operation) {
       sent.append(@start(operation))
@@ -228,6 +247,7 @@ pub fn Shop.receive(edit self, envelope: Envelope) -> List<Envelope> {
   proved require envelope.message.stamp().shop != @id or @is_timely(envelope.from, envelope.message)
   claim @follows(old self, Said { from: envelope.from, message: envelope.message }, result)
   claim @keeps_time(old self, envelope.message, result)
+  claim if (old self).is_prompt() { @is_prompt() }
 
   // It completes at most one request, at the desk that the message is for.
   claim every at in 0..operation_count {
