@@ -50,6 +50,11 @@ or `no such order is in the book`. A look at a ticket answers `open`, `canceled`
 `cut with list 2`, with the order's latest cloth under it, or else that there's no such order. A
 look with no ticket answers like `2 open orders, 1 list to cut`, with the open orders under it.
 
+A shop serves each operation's requests in the order of their lines. A close also waits until its
+shop's earlier adds, cancels and amends have been answered, and a cut until its shop's earlier
+closes have. The one exception is an outage whose line says that cut can proceed and close must
+wait: a cut then goes ahead of a close that's held up (see NOTES.md's open question).
+
 Under each outage, a line for each group of shops says what it can do. If an operation has enough
 shops, but too few of them know how another shop's request ended, the line names that shop:
 
@@ -60,8 +65,9 @@ shop was dark for at least half of it. Otherwise it's under "for others".
 
 ## How a shop works
 
-A shop (src/shop.stet) has a *keeper* for its copy of the book, and a *desk* for each operation. A
-desk serves a request in three rounds:
+A shop (src/shop.stet) has a *keeper* for its copy of the book, and a *desk* for each operation. It
+numbers its requests, and starts each at its desk as soon as its turn has come. A desk serves a
+request in three rounds:
 
 1. It calls the roll, and picks a timestamp that's later than any that those shops have seen.
 2. It gathers histories from a read quorum, and works out the outcome. Those shops then refuse any
@@ -76,9 +82,10 @@ overtaken again and again rests for longer, and in the end asks its rivals to gi
 that a look overtakes tries again at once, and asks all looks to hold back for that attempt.
 
 A keeper that holds an entry and hasn't heard whether it was completed gives no history to those
-who must see it. src/cluster.stet joins the shops, src/ledger.stet keeps what each customer asked
-and was told, src/simulation.stet plays the network, and src/forecast.stet works out the outages'
-lines.
+who must see it. So a request that has waited its turn passes on what was completed meanwhile, as it
+gathers. src/cluster.stet joins the shops, src/ledger.stet keeps what each customer asked and was
+told, src/simulation.stet plays the network, and src/forecast.stet works out the outages' lines. A
+shop is told one thing that no message brings: whether its line lets a cut go first.
 
 Histories are sent whole, so a run's time grows with the square of its requests, and steeply with
 its shops. With five shops, a day of 5,000 takes two seconds, and one of 20,000 about half a minute.
@@ -94,6 +101,7 @@ millisecond, take over a minute. Spread over a few seconds, they take a few seco
 - Whenever one operation must see another, its read size plus the other's write size exceeds the
   number of shops. No such sizes, with as many copies, let an operation do with fewer shops unless
   one ranked above it needs more. A look's write size is 0, and every other is at least `--copies`.
+- No add, cancel or amend has a larger read or write size than a close, which may wait for them.
 
 **The book.** These hold for any number of shops, however power is cut or messages are lost, delayed
 or repeated. All but the first are proved of the `Run` that the command prints (src/ledger.stet).
@@ -125,6 +133,19 @@ or repeated. All but the first are proved of the `Run` that the command prints (
   no such order.
 - Cutters are told that no list is ready only if all that were closed before they asked are cut.
 
+**In turn** (src/proofs/promises.stet, src/cluster.stet). Here, earlier means on an earlier line.
+
+- A close isn't answered before every add, cancel and amend that was asked for earlier at its shop.
+- So if I ask a shop to cancel or amend an order, a close that's asked for later there never makes
+  me too late. An order that was asked for earlier there is on the close's list, unless it was
+  canceled or is on an earlier list, and is on no later list.
+- A cut isn't answered before every close that was asked for earlier at its shop, unless some
+  outage's line in the run told that shop that cut can proceed and close must wait. That a cut goes
+  first only while that line stands is only tested.
+- After each of its steps, a shop has started its first request of each kind, unless that's a close
+  or a cut, and one of those earlier requests of its own is unanswered. That a started request
+  sends its first messages at once is only tested.
+
 **The outages** (src/simulation.stet, src/network.stet, src/forecast.stet)
 
 - A power cut ends whatever a shop was attempting. While it's dark it begins nothing, and no message
@@ -139,7 +160,7 @@ or repeated. All but the first are proved of the `Run` that the command prints (
 - They allow an order that's taken after a close was asked for, and before its answer, to go on a
   later list, however long the close waited.
 - A look's moment is a place in the book, and not a time on the clock. Of two orders that are taken
-  at different shops during a look, it may show only the second (see NOTES.md's open question).
+  at different shops during a look, it may show only the second.
 - A look can delay a request that it overtakes, and so change which of two racing requests is first.
 - None says that a request is ever completed, or that a run ends without a panic.
 - "Before", by the clock, means in an earlier millisecond. That the simulated clock never goes back
@@ -148,8 +169,9 @@ or repeated. All but the first are proved of the `Run` that the command prints (
 
 ## What's only tested
 
-- A request is served once its quorum can be reached, unless a doubt holds it up, and the reason
-  that's given for a wait is the true one. Random runs compare every outcome with a one-shop model.
+- A request is served once its turn has come and its quorum can be reached, unless a doubt holds it
+  up. The reason that's given for a wait is the true one, but a wait for nothing but its turn is put
+  down to a busy network. Random runs compare every outcome with a one-shop model.
 - What an outage's line says can proceed is served, if no further outage comes and no message is
   lost, even among a crowd of requests that must wait. The shops that it names are those whose
   entries stay in doubt.
@@ -165,6 +187,7 @@ or repeated. All but the first are proved of the `Run` that the command prints (
   other requests starves no look. Nobody waits for a look whose shop goes dark.
 - A ranking that names neither amend nor look sizes the other four as if there were no more.
 - The orders under a list or a look are in the order of their tickets.
-- An order that's taken in the same millisecond as a later line's close is on its list.
+- An order that's taken in the same millisecond as a later line's close at another shop is on its
+  list.
 - That outages happen at the scenario's times, messages' delays and losses, reading scenarios and
   options, and all that's printed.
