@@ -99,12 +99,12 @@ millisecond, take over a minute. Spread over a few seconds, they take a few seco
 **The sizes** (src/quorums.stet)
 
 - Whenever one operation must see another, its read size plus the other's write size exceeds the
-  number of shops. No such sizes, with as many copies, let an operation do with fewer shops unless
-  one ranked above it needs more. A look's write size is 0, and every other is at least `--copies`.
+  number of shops. A look's write size is 0, and every other is at least `--copies`.
+- Within those rules, no operation could do with fewer shops unless one ranked above it needed more.
 - No add, cancel or amend has a larger read or write size than a close, which may wait for them.
 
 **The book.** These hold for any number of shops, however power is cut or messages are lost, delayed
-or repeated. All but the first are proved of the `Run` that the command prints (src/ledger.stet).
+or repeated (src/desk.stet, src/cluster.stet, src/ledger.stet).
 
 - Nothing is completed until a read quorum has given its histories and a write quorum has recorded
   it. A desk completes its requests in the order that it got them. No shop ever records a look, so
@@ -125,33 +125,34 @@ or repeated. All but the first are proved of the `Run` that the command prints (
   were taken by its answer, with cloth that they had been given by then.
 - If I'm told that my order is amended, then any list that has it has that cloth, unless a later
   amend replaced it. So does any look that's asked for afterwards.
-- A look's answer is right for the book up to one timestamp. That part has all that was completed
-  before the look was asked for, and nothing that wasn't completed by its answer. So a look never
-  calls an order open that was canceled or listed before it was asked for.
-- Every answer is just as right with the looks left out of the book.
+- A look shows the book as it stood at one moment, with all that was completed before I asked, and
+  nothing that wasn't completed by its answer. So it never calls an order open that was canceled or
+  listed before I asked.
+- Looking never changes the book.
 - Someone who was given a ticket before they ask to cancel, amend or look is never told that there's
   no such order.
 - Cutters are told that no list is ready only if all that were closed before they asked are cut.
 
 **In turn** (src/proofs/promises.stet, src/cluster.stet). Here, earlier means on an earlier line.
 
-- A close isn't answered before every add, cancel and amend that was asked for earlier at its shop.
+- A close is answered only after its shop's earlier adds, cancels and amends have all been answered.
 - So if I ask a shop to cancel or amend an order, a close that's asked for later there never makes
   me too late. An order that was asked for earlier there is on the close's list, unless it was
   canceled or is on an earlier list, and is on no later list.
-- A cut isn't answered before every close that was asked for earlier at its shop, unless some
-  outage's line in the run told that shop that cut can proceed and close must wait. That a cut goes
-  first only while that line stands is only tested.
-- After each of its steps, a shop has started its first request of each kind, unless that's a close
-  or a cut, and one of those earlier requests of its own is unanswered. That a started request
-  sends its first messages at once is only tested.
+- A cut is answered only after its shop's earlier closes, if no outage's line in the whole run says
+  that this shop can cut but not close. With the default ranking and three shops or more, one dark
+  shop brings such a line for all the others. So in most runs with an outage, a cut's turn is only
+  tested.
+- No request waits its turn behind a later one, or behind one at another shop. That it goes ahead at
+  once when its turn comes is only tested.
 
 **The outages** (src/simulation.stet, src/network.stet, src/forecast.stet)
 
 - A power cut ends whatever a shop was attempting. While it's dark it begins nothing, and no message
   or tick reaches it. A message only reaches a shop over a link that's up as it arrives.
-- A group's forecast promises no operation that needs more shops than the group has. If it holds back
-  one that has enough, it names a shop. Finding the doubts, and so the right shops, is only tested.
+- An outage's line never says that an operation can proceed in a group that has too few shops for it.
+  If it has enough and must still wait, the line names a shop. Finding the groups and the doubts, and
+  so naming the right shops, is only tested.
 
 ### Where the proofs stop
 
@@ -159,13 +160,16 @@ or repeated. All but the first are proved of the `Run` that the command prints (
   what a shop has on its disk. The disk is simulated, and the program writes no files.
 - They allow an order that's taken after a close was asked for, and before its answer, to go on a
   later list, however long the close waited.
+- They allow a cancel or an amend to overtake an order that has no ticket yet, even at the same shop.
+  It's told that there's no such order, and the order then goes on a list unchanged.
 - A look's moment is a place in the book, and not a time on the clock. Of two orders that are taken
   at different shops during a look, it may show only the second.
 - A look can delay a request that it overtakes, and so change which of two racing requests is first.
 - None says that a request is ever completed, or that a run ends without a panic.
 - "Before", by the clock, means in an earlier millisecond. That the simulated clock never goes back
   is checked at run time.
-- They end at the `Run`. Putting it into words is only tested.
+- They begin once the scenario and options are read, and end before the answers are put into words.
+  That a run is played with the sizes that are printed above it isn't proved either.
 
 ## What's only tested
 
@@ -175,6 +179,8 @@ or repeated. All but the first are proved of the `Run` that the command prints (
 - What an outage's line says can proceed is served, if no further outage comes and no message is
   lost, even among a crowd of requests that must wait. The shops that it names are those whose
   entries stay in doubt.
+- A cut goes ahead of its shop's earlier close only while the latest outage's line says that cut can
+  proceed and close must wait, or up to a quarter of a second afterwards.
 - The summary counts each request once, and a wait under the cause that took most of it. Random
   storms check its counts against the scenario's lines.
 - Any request but an add that had to wait takes in what was completed while it waited (NOTES.md has
