@@ -875,6 +875,97 @@ test "crowds of closes, amends and looks that must wait starve nothing that can 
   }
 }
 
+// Whether a job is unanswered, though an outage's line would now say that it can proceed.
+fn Simulation.owes_an_answer(self) -> Bool {
+  @forecasts().any(line => {
+    @ledger.jobs.any(job => {
+      job.completion is none
+        and line.group.has(job.shop)
+        and line.can_proceed.has(job.request.operation())
+    })
+  })
+}
+
+fn Simulation.expect_answers_within(edit self, limit: Duration) {
+  deadline = @ledger.now + limit
+  while @owes_an_answer() {
+    expect @ledger.now < deadline
+    @run_until(@ledger.now + 1s)
+  }
+}
+
+// Shop 0 goes dark just as it has asked the others to record an entry.
+fn with_a_doubt(edit rng: random.Rng, plan: Plan, request: Request, loss: Percent) -> Simulation {
+  var simulation = Simulation.new(plan, loss, rng.below(1000))
+  simulation.act(:ask(0, request))
+  while simulation.ledger.cluster.shops[0].keeper.doubts.is_empty() {
+    next = simulation.agenda.pop(is_sooner) else panic("the request has stopped")
+    simulation.ledger.advance_to(next.at)
+    simulation.happen(next.event)
+  }
+
+  simulation.act(:change(:power_off([0])))
+  simulation
+}
+
+test "nor do they when messages are lost" {
+  set_time_limit(120s)
+  var rng = random.new(each(1..=8))
+  plan = plan_for(rng.between(12, 20), :close)
+  in_doubt = writes.filter(request => request is :cancel(_) | :amend(_))[rng.below(2)]
+  loss = rng.between(30, 60)
+  var simulation = with_a_doubt(edit rng, plan, in_doubt, 0)
+  simulation.loss = loss
+  for shop in 1..plan.shops {
+    for request in one_of_each.filter(each => each is :close | :amend(_) | :look(none)) {
+      simulation.run_until(simulation.ledger.now + Duration.from_ms(rng.below(200)))
+      simulation.act(:ask(shop, request))
+    }
+  }
+
+  expect simulation.forecasts()[0].can_proceed == [Operation.add, :cancel, :cut]
+  for request in writes {
+    simulation.act(:ask(rng.between(1, plan.shops - 1), request))
+  }
+
+  simulation.expect_answers_within(2m)
+}
+
+// Each shop is asked for everything, amid a doubt and one more outage of any kind. By the end, only
+// requests that must wait are left, and they've been waiting for a minute.
+fn any_standstill(seed: Int) -> Simulation {
+  var rng = random.new(seed)
+  plan = any_plan(edit rng)
+  in_doubt = writes[rng.below(writes.size)]
+  loss = rng.below(3) * 20
+  var simulation = with_a_doubt(edit rng, plan, in_doubt, loss)
+  for shop in 0..plan.shops {
+    for request in one_of_each { simulation.act(:ask(shop, request)) }
+  }
+
+  simulation.run_until(simulation.ledger.now + Duration.from_ms(rng.below(1000)))
+  simulation.act(any_outage(edit rng, plan.shops))
+  simulation.expect_answers_within(10m)
+  simulation.run_until(simulation.ledger.now + 1m)
+  simulation
+}
+
+// A request is only overtaken by a later stamp, and a shop's time keeps up with all that it's
+// shown.
+test "requests that must wait soon stop overtaking, and are served when the outage ends" (
+  seed: Int,
+) {
+  set_time_limit(120s)
+  var simulation = any_standstill(seed)
+  times = simulation.ledger.cluster.shops.map(shop => shop.keeper.latest_time)
+  simulation.run_until(simulation.ledger.now + 30s)
+  expect simulation.ledger.cluster.shops.map(shop => shop.keeper.latest_time) == times
+
+  for step in all_clear(times.size, simulation.ledger.now) { simulation.act(step.action) }
+  simulation.expect_answers_within(10m)
+  expect simulation.ledger.jobs.all(job => job.completion is not none)
+}
+
 test "nobody waits for a look whose shop goes dark halfway, and it leaves no trace in the book" {
   set_time_limit(120s)
   var simulation = Simulation.new(plan_for(3, :close), 0, 1)
