@@ -42,6 +42,7 @@
     never makes me too late.
 19. A close never leaves for a later list an order that was asked for earlier at its shop.
 20. No request waits its turn behind a later one, or behind one at another shop.
+21. Requests that must wait never starve one that can proceed, even when messages are lost.
 
 ## Other rules
 - Cutting is an operation of its own. It hands the oldest closed list to the cutters, once.

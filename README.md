@@ -81,6 +81,9 @@ completed meanwhile, so it goes through them once more before it records anythin
 overtaken again and again rests for longer, and in the end asks its rivals to give way. One
 that a look overtakes tries again at once, and asks all looks to hold back for that attempt.
 
+A desk that gets no new history for a few seconds keeps its timestamp, and goes on asking only to
+learn when the wait is over. It then begins anew. So a request that must wait soon stops overtaking.
+
 A keeper that holds an entry and hasn't heard whether it was completed gives no history to those
 who must see it. So a request that has waited its turn passes on what was completed meanwhile, as it
 gathers. src/cluster.stet joins the shops, src/ledger.stet keeps what each customer asked and was
@@ -179,6 +182,8 @@ or repeated (src/desk.stet, src/cluster.stet, src/ledger.stet).
 - What an outage's line says can proceed is served, if no further outage comes and no message is
   lost, even among a crowd of requests that must wait. The shops that it names are those whose
   entries stay in doubt.
+- Requests that must wait starve none that can proceed, among up to 20 shops and with up to 60% of
+  the messages lost. They soon stop overtaking, and are served when the outage ends.
 - A cut goes ahead of its shop's earlier close only while the latest outage's line says that cut can
   proceed and close must wait, or up to a quarter of a second afterwards.
 - The summary counts each request once, and a wait under the cause that took most of it. Random

@@ -1,18 +1,18 @@
 // Serves one shop's requests for one operation, in the order that they came, each when the shop
 // starts it. An attempt at a request has three rounds: call the roll, gather histories from a read
-// quorum, and record the outcome at a write quorum. One that's overtaken or hears nothing is
-// abandoned, and the request is tried again. A look has no third round, as it records nothing.
+// quorum, and record the outcome at a write quorum. If it's overtaken or hears nothing, the request
+// is tried again. A look has no third round, as it records nothing.
 import ./book { Entry, Request, ShopId, Stamp, Ticket }
 import ./evidence { Submission, Said, is_decided, is_gathered, is_recorded, is_written }
 import ./messages { Envelope, Message, Verdict }
 import ./operations { Operation, must_see, waits_for }
 import ./quorums { Plan, Quorum }
 
-// A round is abandoned after this many ticks without a new answer.
+// An attempt is given up after this many ticks without a new answer.
 const patience = 8
 
 // A desk is starved once this many attempts in a row have been overtaken, which takes a few
-// minutes. Resting gets it past rivals that can finish, but not past a crowd that a doubt holds up.
+// minutes. Resting gets it past a few rivals, but not past a steady stream of them.
 const starving_streak = 40
 
 // A desk gives way for this many ticks, which is long enough for another's attempt.
@@ -30,7 +30,11 @@ type Round =
 // that's held up goes on only until a read quorum has answered, which shows that the wait is over,
 // and then starts afresh. That attempt isn't started over for being slow, or lost messages could
 // keep it from ever ending.
-type Pace = prompt | held_up | afresh
+//
+// An attempt that's given up as it gathers is stalled. It goes on asking with the same stamp, only
+// to learn when the wait is over, since each new stamp would overtake requests that can proceed.
+// Its answers may then be hours apart, so they earn no fresh start, and the request begins anew.
+type Pace = prompt | held_up | afresh | stalled
 
 // Who has answered the current round's question.
 data Poll { answered: Set<ShopId> = Set(), ticks: Int = 0, quiet_ticks: Int = 0 }
@@ -204,7 +208,9 @@ pub fn Desk.asked_count(self) -> Size { @completed.size + @queue.size }
 pub fn Desk.is_waiting(self) -> Bool { not @queue.is_empty() and not @is_started }
 
 // Whether it has had to ask again, and can't finish before a read quorum answers.
-pub fn Desk.is_held_up(self) -> Bool { @pace == :held_up and @round is not :recording(_) }
+pub fn Desk.is_held_up(self) -> Bool {
+  @pace is :held_up | :stalled and @round is not :recording(_)
+}
 
 // Whether its first request has to wait for the other's.
 pub fn Desk.is_behind(self, other: Desk) -> Bool {
@@ -284,11 +290,11 @@ fn Desk.abandon(edit self, latest_time: Int) -> List<Envelope> {
   messages.to_all(@stamp.shop, @plan.shops, :verdict(entry, :abandoned))
 }
 
-fn Desk.start_afresh(edit self) -> List<Envelope> {
+fn Desk.start_over(edit self, pace: Pace) -> List<Envelope> {
   claim @follows(old self, result) and @heard == old @heard
 
   sent = @abandon(0)
-  @pace = :afresh
+  @pace = pace
   sent + @call_roll()
 }
 
@@ -338,7 +344,8 @@ fn Desk.hear_history(
   if @round is not :gathering(_) or stamp != @stamp or not @poll.add(from) { return [] }
   if edit @round is :gathering(past) { past.extend(history) }
   if @round is :gathering(past) and @poll.answered.size >= @quorum().reads {
-    if @pace == :held_up { return @start_afresh() }
+    if @pace == :stalled { return @start_over(:prompt) }
+    if @pace == :held_up { return @start_over(:afresh) }
     entry = @entry_after(past)
     if @stamp.operation.records() { return @begin(:recording(entry)) }
     prove is_recorded(@heard, entry, Set<ShopId>())
@@ -466,11 +473,16 @@ fn Desk.carry_on(edit self, dice: Size) -> List<Envelope> {
   // A fresh start took two rounds to earn, so it isn't given up as soon.
   limit = if @pace == :afresh { 2 * patience } else { patience }
   if @poll.quiet_ticks < limit { return @ask() }
-  @pace = :held_up
 
   // Nobody should give way to a request that can't get through anyway.
   @streak = 0
   @holds_looks = false
+  if @round is :gathering(_) {
+    @pace = :stalled
+    return @ask()
+  }
+
+  @pace = :held_up
   @abandon(0)
 }
 

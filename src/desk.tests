@@ -116,6 +116,26 @@ test "a request whose fresh attempt is cut off has to start afresh again" {
   expect desk.gather_after(2) == messages.to_all(0, 3, :roll_call(desk.stamp))
 }
 
+test "a request that's stuck as it gathers keeps its stamp, and later begins anew" {
+  var desk = desk_with(:cut)
+  for shop in [1, 2] { _ = desk.hear(shop, :present(desk.stamp, 0)) }
+  stamp = desk.stamp
+  _ = desk.hear(1, :history(stamp, []))
+  _ = desk.tick(0)
+  for _ in 0..4 * patience {
+    expect desk.tick(0) == [0, 2].map(to => Envelope { from: 0, to, message: :gather(stamp, []) })
+    expect desk.is_held_up()
+  }
+
+  // Shop 1 may be long gone, so these two answers don't show that the wait is over.
+  expect desk.hear(2, :history(stamp, [])) == messages.to_all(0, 3, :roll_call(desk.stamp))
+  if each(false, true) {
+    expect desk.gather_after(2) == messages.to_all(0, 3, :roll_call(desk.stamp))
+  }
+
+  expect desk.gather_after(0)[0].message is :record(_)
+}
+
 type Mishap = overtaken | silence | power_cut
 
 test "an abandoned attempt is never completed, and its request is tried again" {
@@ -194,6 +214,15 @@ test "a starved desk that loses its quorum stops holding the others back" {
   var desk = starved_desk()
   for _ in 0..=patience { _ = desk.tick(0) }
   expect desk.round == :resting and desk.tick(1).is_empty()
+}
+
+test "so does one that a doubt holds up" {
+  var desk = starved_desk()
+  _ = desk.hear(1, :overtaken(desk.stamp, 0, :look))
+  _ = desk.tick(0)
+  for shop in [1, 2] { _ = desk.hear(shop, :present(desk.stamp, 0)) }
+  for _ in 0..patience { _ = desk.tick(0) }
+  expect desk.tick(1) == messages.to_all(0, 3, :gather(desk.stamp, [])) and not desk.is_starved()
 }
 
 test "a desk gives way only to what it could overtake, and only for a moment" {
