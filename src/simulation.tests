@@ -966,6 +966,25 @@ test "requests that must wait soon stop overtaking, and are served when the outa
   expect simulation.ledger.jobs.all(job => job.completion is not none)
 }
 
+// A message's size has no bound if it has entries, since one of them can hold a whole list.
+fn has_entries(message: Message) -> Bool {
+  match message {
+    :roll_call(_) | :present(_, _) | :overtaken(_, _, _) | :starved(_) | :hold_looks(_, _) => false
+    :gather(_, completed) => not completed.is_empty()
+    :history(_, _) | :record(_) | :recorded(_) | :inquiry(_) | :verdict(_, _) => true
+  }
+}
+
+test "shops repeat only stamps during a wait, so it costs no more for a large book" (seed: Int) {
+  set_time_limit(120s)
+  var simulation = any_standstill(seed)
+  for _ in 0..5000 / fastest_message_ms {
+    simulation.run_until(simulation.ledger.now + Duration.from_ms(fastest_message_ms))
+    on_the_way = simulation.ledger.cluster.in_flight.map((_, envelope) => envelope.message)
+    expect on_the_way.filter(has_entries).first_items(1) == []
+  }
+}
+
 test "nobody waits for a look whose shop goes dark halfway, and it leaves no trace in the book" {
   set_time_limit(120s)
   var simulation = Simulation.new(plan_for(3, :close), 0, 1)
