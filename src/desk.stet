@@ -51,12 +51,13 @@ pub data Queued { number: Size, request: Request }
 
 pub type Desk {
   pub readonly plan: Plan,
-  // A power cut leaves these five.
+  // A power cut leaves these six.
   pub readonly stamp: Stamp,  // The current attempt's. All earlier attempts have ended.
   pub readonly queue: Deque<Queued> = Deque(),
   pub readonly is_started: Bool = false,  // Whether the first request may be attempted.
   pub readonly completed: List<Entry> = [],
   pub readonly awaited: List<Entry> = [],  // What was completed while it waited its turn.
+  proposed: Map<Stamp, Entry> = Map(),     // Each entry that it has asked the shops to record.
   round: Round = :resting,
   poll: Poll = Poll {},
   pace: Pace = :prompt,
@@ -258,6 +259,7 @@ fn Desk.begin(edit self, take round: Round) -> List<Envelope> {
   proved require round is :calling(_) or @has_late_stamp()
   claim @follows(old self, result) and @heard == old @heard
 
+  if round is :recording(entry) { @proposed[entry.stamp] = entry }
   @round = round
   @poll = Poll {}
   @ask()
@@ -395,7 +397,8 @@ pub fn Desk.hear(edit self, from: ShopId, message: Message) -> List<Envelope> {
 
       @abandon(time)
     }
-    :inquiry(entry) => {
+    :inquiry(stamp) => {
+      entry = @proposed.get(stamp) else return []
       verdict = @verdict_on(entry) else return []
       [Envelope { from: @stamp.shop, to: from, message: :verdict(entry, verdict) }]
     }

@@ -147,7 +147,7 @@ test "an abandoned attempt is never completed, and its request is tried again" {
   }
 
   for shop in 0..3 { expect desk.hear(shop, :recorded(added(0))).is_empty() }
-  expect desk.hear(1, :inquiry(added(0)))
+  expect desk.hear(1, :inquiry(added(0).stamp))
     == [Envelope { from: 0, to: 1, message: :verdict(added(0), :abandoned) }]
   expect desk.tick(0) == messages.to_all(0, 3, :roll_call(desk.stamp))
 }

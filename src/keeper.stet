@@ -10,6 +10,7 @@ pub type Keeper {
   fences: [Stamp?; operation_count] = [none; operation_count],
   pub readonly doubts: Set<Entry> = Set(),  // These are recorded, and have no verdict yet.
   verdicts: Map<Entry, Verdict> = Map(),
+  settled: Map<Stamp, Entry> = Map(),  // Finds the entries that have a verdict.
 }
   claim every doubt in @doubts { not @verdicts.has(doubt) }
   claim every entry: Entry {
@@ -103,7 +104,9 @@ fn Keeper.record(edit self, entry: Entry) -> Message {
 }
 
 fn Keeper.settle(edit self, entry: Entry, verdict: Verdict) {
-  if @doubts.swap_remove(entry) { @verdicts[entry] = verdict }
+  if not @doubts.swap_remove(entry) { return }
+  @verdicts[entry] = verdict
+  @settled[entry.stamp] = entry
 }
 
 // Returns the reply, if there is one.
@@ -140,7 +143,10 @@ pub fn Keeper.answer(edit self, message: Message) -> Message? {
       @gather(stamp)
     }
     :record(entry) => @record(entry)
-    :inquiry(entry) => :verdict(entry, try @verdicts.get(entry))
+    :inquiry(stamp) => {
+      entry = try @settled.get(stamp)
+      :verdict(entry, try @verdicts.get(entry))
+    }
     :verdict(entry, verdict) => {
       @settle(entry, verdict)
       none

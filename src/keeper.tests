@@ -38,12 +38,12 @@ test "a shop gives no history while it's in doubt" {
   var keeper = Keeper.new()
   _ = keeper.answer(:record(added(1)))
   expect keeper.answer(:gather(stamp(:close, 5), [])) is none
-  expect keeper.answer(:inquiry(added(1))) is none
+  expect keeper.answer(:inquiry(added(1).stamp)) is none
 
   _ = keeper.answer(:verdict(added(1), :completed))
   expect keeper.answer(:record(added(1))) == :recorded(added(1))  // A repeat raises no new doubt.
   expect keeper.answer(:gather(stamp(:close, 5), [])) == :history(stamp(:close, 5), [added(1)])
-  expect keeper.answer(:inquiry(added(1))) == :verdict(added(1), :completed)
+  expect keeper.answer(:inquiry(added(1).stamp)) == :verdict(added(1), :completed)
 }
 
 test "a reader can settle a doubt, but records nothing by that" {

@@ -16,7 +16,8 @@ pub type Message =
   | record(Entry)
   | recorded(Entry)
   | overtaken(Stamp, latest_time: Int, by: Operation)
-  | inquiry(Entry)
+  // This is repeated for as long as a doubt lasts, so it leaves out the entry, which may be large.
+  | inquiry(Stamp)
   | verdict(Entry, Verdict)
   // These have no answer. The first asks the attempt's rivals to give way, and the second asks
   // looks.
@@ -30,8 +31,8 @@ pub fn Message.stamp(self) -> Stamp {
   match self {
     :roll_call(stamp) | :gather(stamp, _) | :starved(stamp) | :hold_looks(stamp, _) => stamp
     :present(stamp, _) | :overtaken(stamp, _, _) => stamp
-    :history(stamp, _) => stamp
-    :record(entry) | :recorded(entry) | :inquiry(entry) | :verdict(entry, _) => entry.stamp
+    :history(stamp, _) | :inquiry(stamp) => stamp
+    :record(entry) | :recorded(entry) | :verdict(entry, _) => entry.stamp
   }
 }
 

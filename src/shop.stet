@@ -283,7 +283,7 @@ pub fn Shop.tick(edit self, dice: Size) -> List<Envelope> {
   var sent = List<Envelope>()
   for edit desk in @desks { sent.append(desk.tick(dice)) }
   for doubt in @keeper.doubts {
-    sent.append(messages.to_all(@id, @plan.shops, :inquiry(doubt)))
+    sent.append(messages.to_all(@id, @plan.shops, :inquiry(doubt.stamp)))
   }
 
   prove @is_quiet_step(old self, sent)

@@ -969,9 +969,10 @@ test "requests that must wait soon stop overtaking, and are served when the outa
 // A message's size has no bound if it has entries, since one of them can hold a whole list.
 fn has_entries(message: Message) -> Bool {
   match message {
-    :roll_call(_) | :present(_, _) | :overtaken(_, _, _) | :starved(_) | :hold_looks(_, _) => false
+    :roll_call(_) | :present(_, _) | :overtaken(_, _, _) | :inquiry(_) => false
+    :starved(_) | :hold_looks(_, _) => false
     :gather(_, completed) => not completed.is_empty()
-    :history(_, _) | :record(_) | :recorded(_) | :inquiry(_) | :verdict(_, _) => true
+    :history(_, _) | :record(_) | :recorded(_) | :verdict(_, _) => true
   }
 }
 
