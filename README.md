@@ -92,10 +92,14 @@ shop is told one thing that no message brings: whether its line lets a cut go fi
 
 Histories are sent whole, so a run's time grows with the square of its requests, and steeply with
 its shops. With five shops, a day of 5,000 takes two seconds, and one of 20,000 about half a minute.
-So does a day of 5,000 with twenty shops. Shops in doubt ask each other four times a second, so an
-outage that leaves hundreds of orders in doubt for hours adds tens of seconds. Each outage's line
-looks at every message on its way, so ten thousand outages among 5,000 orders, all in one
-millisecond, take over a minute. Spread over a few seconds, they take a few seconds.
+So does a day of 5,000 with twenty shops. Each outage's line looks at every message on its way, so
+ten thousand outages among 5,000 orders, all in one millisecond, take over a minute. Spread over a
+few seconds, they take a few seconds.
+
+Shops that wait or are in doubt ask each other four times a second. They soon repeat only
+timestamps, so a wait costs no more for a large book. Eight hours of one doubt take about three
+seconds with ten shops, and seven with twenty. Hours with hundreds of orders in doubt, or dozens of
+requests held up, add tens of seconds.
 
 ## What's proved
 
@@ -184,6 +188,7 @@ or repeated (src/desk.stet, src/cluster.stet, src/ledger.stet).
   entries stay in doubt.
 - Requests that must wait starve none that can proceed, among up to 20 shops and with up to 60% of
   the messages lost. They soon stop overtaking, and are served when the outage ends.
+- During a long wait, no message has an entry in it. A script times waits behind 5,000 orders.
 - A cut goes ahead of its shop's earlier close only while the latest outage's line says that cut can
   proceed and close must wait, or up to a quarter of a second afterwards.
 - The summary counts each request once, and a wait under the cause that took most of it. Random

@@ -482,6 +482,7 @@ fn Desk.carry_on(edit self, dice: Size) -> List<Envelope> {
   @holds_looks = false
   if @round is :gathering(_) {
     @pace = :stalled
+    @awaited.clear()  // These may be thousands, and a shop that still needs one will inquire.
     return @ask()
   }
 
