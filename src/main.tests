@@ -157,6 +157,67 @@ test "simulate gives the same day for the same seed" with scenarios {
   })
 }
 
+test "a day that's all dark has one power cut at each shop" with scenarios {
+  with_tool(() => {
+    expect run_command("simulate --shops 2 --requests 0 --dark 100").stdout == """
+      operation  reads  writes   needs  must see
+      add            0       1  1 of 2  nothing
+      cancel         2       1  2 of 2  add, close
+      close          2       1  2 of 2  add, cancel, close, amend
+      cut            2       1  2 of 2  close, cut
+      amend          2       1  2 of 2  add, cancel, close, amend
+      look           2       0  2 of 2  add, cancel, close, cut, amend
+
+      08:00:00    POWER OFF at shop1
+                    1 of 2 (shop2): add can proceed; cancel, close, cut, amend, look must wait
+      08:00:00    POWER OFF at shop2
+                    0 of 2: everything must wait
+      18:00:00    POWER ON at shop1
+                    1 of 2 (shop1): add can proceed; cancel, close, cut, amend, look must wait
+      18:00:00    POWER ON at shop2
+                    2 of 2 (shop1, shop2): everything can proceed
+
+      operation  asked  at once  waited for power  for others  undone  longest wait
+      add            0        0                 0           0       0             -
+      cancel         0        0                 0           0       0             -
+      close          0        0                 0           0       0             -
+      cut            0        0                 0           0       0             -
+      amend          0        0                 0           0       0             -
+      look           0        0                 0           0       0             -
+
+      """
+
+    taken = run_command("simulate --shops 2 --requests 6 --dark 100").stdout
+      .lines()
+      .filter_map(line => if line.contains("taken as") { "{line[..5]}" } else { none })
+    expect not taken.is_empty() and taken.all(time => time == "18:00")
+  })
+}
+
+test "a day that's never dark has none" with scenarios {
+  with_tool(() => {
+    expect run_command("simulate --shops 2 --requests 0 --dark 0").stdout == """
+      operation  reads  writes   needs  must see
+      add            0       1  1 of 2  nothing
+      cancel         2       1  2 of 2  add, close
+      close          2       1  2 of 2  add, cancel, close, amend
+      cut            2       1  2 of 2  close, cut
+      amend          2       1  2 of 2  add, cancel, close, amend
+      look           2       0  2 of 2  add, cancel, close, cut, amend
+
+
+      operation  asked  at once  waited for power  for others  undone  longest wait
+      add            0        0                 0           0       0             -
+      cancel         0        0                 0           0       0             -
+      close          0        0                 0           0       0             -
+      cut            0        0                 0           0       0             -
+      amend          0        0                 0           0       0             -
+      look           0        0                 0           0       0             -
+
+      """
+  })
+}
+
 test "the summary tells a dark shop from a missing quorum" with scenarios {
   with_tool(() => {
     input = """
