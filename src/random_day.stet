@@ -18,6 +18,15 @@ fn any_length(edit rng: random.Rng, longest: Duration) -> Duration {
 
 // The shop has no power for about `dark` percent of the day, and has it again by closing time.
 fn power_cuts(edit rng: random.Rng, shop: ShopId, dark: Percent) -> List<Step> {
+  // Its power never changes twice in one instant.
+  claim every i in 1..result.size { result[i - 1].at < result[i].at }
+  claim if dark == 100 {
+    result == [
+      Step { at: 8h, action: :change(:power_off([shop])) },
+      Step { at: 18h, action: :change(:power_on([shop])) },
+    ]
+  }
+
   var steps = List<Step>(), at = opening
   if dark == 0 { return steps }
   loop {

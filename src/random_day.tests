@@ -1,3 +1,5 @@
+import ./quorums
+
 // For what percentage of the time from `start` to `end` the average shop is dark.
 fn dark_share(day: Scenario, start: Duration, end: Duration) -> F64 {
   var total = 0s
@@ -14,4 +16,35 @@ test "a small share of darkness is right over two hundred seeds" {
   dark = each(1, 2, 5)
   shares = List.filled_by(200, at => dark_share(make(10, 0, dark, at + 1), opening, closing))
   expect (shares.sum() / 200.0 - F64(dark)).abs() < 0.1 * F64(dark)
+}
+
+// Each day has about 12,000 power cuts, so chance moves either share by about a hundredth of
+// itself.
+test "at every setting, the dark and the light are each within a twentieth of what was asked for" {
+  dark = each(0..=100)
+  share = dark_share(make(40_000 / max(dark, 1), 0, dark, dark), opening, closing)
+  expect (share - F64(dark)).abs() <= 0.05 * F64(min(dark, 100 - dark))
+}
+
+test "every half hour of the day is about as dark as any other" {
+  dark = each(1, 10, 50, 90)
+  day = make(400_000 / dark, 0, dark, 1)
+  for half_hour in 0..20 {
+    start = opening + 30m * half_hour
+    expect (dark_share(day, start, start + 30m) - F64(dark)).abs() <= 0.05 * F64(dark)
+  }
+}
+
+test "a day that's all dark serves nothing before 18:00" (first: Operation, seed: Int) {
+  set_time_limit(120s)
+  shops = each(1..=3)
+  plan = quorums.pick(shops, quorums.complete_ranking([first]) else panic("a repeat"), 1)
+  run = simulation.play(make(shops, 20, 100, seed), plan, 0, seed)
+  expect run.jobs.all(job => job.completion is some(done) and done.at >= 18h)
+}
+
+test "on such a day, the shops are dark before a request that comes at 08:00:00" {
+  steps = make(2, 200_000, 100, 1).steps
+  expect steps[2].at == opening and steps[2].action is :ask(_, _)
+  expect steps[..2].all(step => step.action is :change(:power_off(_)))
 }
