@@ -43,6 +43,7 @@
 19. A close never leaves for a later list an order that was asked for earlier at its shop.
 20. No request waits its turn behind a later one, or behind one at another shop.
 21. Requests that must wait never starve one that can proceed, even when messages are lost.
+22. With `--dark 100`, nothing is served before 18:00.
 
 ## Other rules
 - Cutting is an operation of its own. It hands the oldest closed list to the cutters, once.
@@ -108,3 +109,6 @@
 - A random day runs from 08:00 to 18:00, and every shop has power again at its end. About a tenth of
   its requests are amends, and a tenth are looks. Amends, and about half of the looks, are for one
   of the last three tickets.
+- Over many seeds, a shop is dark for the `--dark` percentage of a random day, and of any hour in it,
+  so it may be dark from 08:00. Its power never changes twice in one instant. A power cut lasts up to
+  40 minutes, but at 100 each shop goes off once, at 08:00, and comes on once, at 18:00.

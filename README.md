@@ -161,6 +161,11 @@ or repeated (src/desk.stet, src/cluster.stet, src/ledger.stet).
   If it has enough and must still wait, the line names a shop. Finding the groups and the doubts, and
   so naming the right shops, is only tested.
 
+**A random day** (src/random_day.stet)
+
+- The power cuts that are drawn for a shop never change its power twice in one instant. With
+  `--dark 100` there's just one, from 08:00 to 18:00. Joining them into a day is only tested.
+
 ### Where the proofs stop
 
 - They take it that shops follow these rules, that no message is forged, and that a power cut leaves
@@ -205,5 +210,7 @@ or repeated (src/desk.stet, src/cluster.stet, src/ledger.stet).
 - The orders under a list or a look are in the order of their tickets.
 - An order that's taken in the same millisecond as a later line's close at another shop is on its
   list.
+- On average, a random day is as dark as was asked for, at every setting. With `--dark 100`, nothing
+  is served before 18:00.
 - That outages happen at the scenario's times, messages' delays and losses, reading scenarios and
   options, and all that's printed.

@@ -9,6 +9,7 @@ import ./simulation { Percent }
 const opening = 8h
 const closing = 18h
 const longest_cut = 40m
+const shortest_spell = 1s
 const cloths: List<Text> = ["linen", "denim", "tweed", "poplin", "velvet", "silk", "wool", "calico"]
 
 // Returns a whole number of seconds, from none to `longest`.
@@ -16,7 +17,19 @@ fn any_length(edit rng: random.Rng, longest: Duration) -> Duration {
   Duration.from_seconds(rng.between(0, longest.seconds()))
 }
 
-// The shop has no power for about `dark` percent of the day, and has it again by closing time.
+// A spell is a power cut, or the gap between two.
+fn any_spell(edit rng: random.Rng, longest: Duration) -> Duration {
+  shortest_spell + any_length(edit rng, longest - shortest_spell)
+}
+
+fn power_cut(shop: ShopId, start: Duration, end: Duration) -> List<Step> {
+  [
+    Step { at: start, action: :change(:power_off([shop])) },
+    Step { at: end, action: :change(:power_on([shop])) },
+  ]
+}
+
+// On average, the shop has no power for `dark` percent of the day. It has it again by closing time.
 fn power_cuts(edit rng: random.Rng, shop: ShopId, dark: Percent) -> List<Step> {
   // Its power never changes twice in one instant.
   claim every i in 1..result.size { result[i - 1].at < result[i].at }
@@ -27,15 +40,28 @@ fn power_cuts(edit rng: random.Rng, shop: ShopId, dark: Percent) -> List<Step> {
     ]
   }
 
-  var steps = List<Step>(), at = opening
-  if dark == 0 { return steps }
-  loop {
-    at += any_length(edit rng, longest_cut * (100 - dark) / dark)
-    if at >= closing { return steps }
-    steps.push(Step { at, action: :change(:power_off([shop])) })
-    at = min(at + any_length(edit rng, longest_cut), closing)
-    steps.push(Step { at, action: :change(:power_on([shop])) })
+  if dark == 0 { return [] }
+  if dark == 100 { return power_cut(shop, opening, closing) }
+
+  // The average spell is half of its longest and its shortest together.
+  longest_gap = (longest_cut + shortest_spell) * (100 - dark) / dark - shortest_spell
+  var steps = List<Step>(), at = opening, is_dark = rng.below(100) < dark
+  while at < closing {
+    invariant every i in 1..steps.size { steps[i - 1].at < steps[i].at }
+    invariant every step in steps { step.at < at or (step.at == at and not is_dark) }
+
+    longest = if is_dark { longest_cut } else { longest_gap }
+    var length = any_spell(edit rng, longest)
+
+    // The day opens partway through a spell, or the morning wouldn't get its share. What's left of
+    // a spell at a random moment has the same odds as the shorter of two whole ones.
+    if at == opening { length = min(length, any_spell(edit rng, longest)) }
+    if is_dark { steps.append(power_cut(shop, at, min(at + length, closing))) }
+    at += length
+    is_dark = not is_dark
   }
+
+  steps
 }
 
 fn any_cloth(edit rng: random.Rng) -> Text {
