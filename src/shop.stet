@@ -278,7 +278,7 @@ pub fn Shop.receive(edit self, envelope: Envelope) -> List<Envelope> {
 // Asks again whatever hasn't been answered. Any shop that knows a verdict may pass it on.
 pub fn Shop.tick(edit self, dice: Size) -> List<Envelope> {
   claim @follows(old self, none, result) and @keeps_time(old self, none, result)
-  claim @has_served_the_same(old self)
+  claim @has_served_the_same(old self) and @is_prompt()
 
   var sent = List<Envelope>()
   for edit desk in @desks { sent.append(desk.tick(dice)) }
