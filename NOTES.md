@@ -29,7 +29,8 @@
     served, so long as no further outage comes and no message is lost.
 12. The summary counts each request in one column, and a wait under the cause that took most of it.
 13. If I'm told that my order is amended, then any list that has it has that cloth, unless a later
-    amend replaced it.
+    amend replaced it. Later means later in the book, as shops share no clock. An amend is sure to be
+    the later one only if it's asked for later at the same shop, or after the other's answer.
 14. A look shows the book as it stood at one moment, with all that was completed before I asked, and
     nothing that wasn't completed by its answer. The moment is a place in the book's order, and not
     a time on the clock.

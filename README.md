@@ -50,6 +50,10 @@ or `no such order is in the book`. A look at a ticket answers `open`, `canceled`
 `cut with list 2`, with the order's latest cloth under it, or else that there's no such order. A
 look with no ticket answers like `2 open orders, 1 list to cut`, with the open orders under it.
 
+Shops share no clock. So if two amends of one order wait at different shops, both can be answered
+`amended`, and the list can have the cloth that was asked for first. To be sure of replacing an
+amend, ask at the same shop, or after its answer.
+
 A shop serves each operation's requests in the order of their lines. A close also waits until its
 shop's earlier adds, cancels and amends have been answered, and a cut until its shop's earlier
 closes have. The one exception is an outage whose line says that cut can proceed and close must
@@ -131,7 +135,9 @@ or repeated (src/desk.stet, src/cluster.stet, src/ledger.stet).
   put on an earlier list by the time of the close's answer. A list or a look has only orders that
   were taken by its answer, with cloth that they had been given by then.
 - If I'm told that my order is amended, then any list that has it has that cloth, unless a later
-  amend replaced it. So does any look that's asked for afterwards.
+  amend replaced it. So does any look that's asked for afterwards. "A later amend" means later in the
+  book. An amend is sure to be the later one only if it's asked for later at the same shop, or after
+  the other's answer.
 - A look shows the book as it stood at one moment, with all that was completed before I asked, and
   nothing that wasn't completed by its answer. So it never calls an order open that was canceled or
   listed before I asked.

@@ -179,11 +179,13 @@ pub proof fn sees_what_came_first(cluster: Cluster, turn: Turn, entry: Entry) {
   }
 }
 
-// A request that waits for an earlier one at its shop is answered after it, and has a later stamp.
+// A request that waits for an earlier one at its shop, as it does for any of its own kind, is
+// answered after it, and has a later stamp.
 pub proof fn keeps_its_turn(cluster: Cluster, first: Turn, second: Turn) {
   claim if first.shop == second.shop
       and cluster.came_before(first, second)
-      and cluster.shops[second.shop].keeps_in_turn(second.operation, first.operation)
+      and (first.operation == second.operation
+        or cluster.shops[second.shop].keeps_in_turn(second.operation, first.operation))
       and cluster.entry_at(second) is some(later) {
     cluster.entry_at(first) is some(earlier) and earlier.stamp.is_before(later.stamp)
   }

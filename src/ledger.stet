@@ -123,7 +123,8 @@ spec fn keeps_turns(jobs: [Job], log: [(Duration, Note)]) -> Bool {
   every j, later in jobs {
     every i in 0..j {
       if jobs[i].shop == later.shop
-          and waits_for(later.request.operation(), jobs[i].request.operation())
+          and (later.request.operation() == jobs[i].request.operation()
+            or waits_for(later.request.operation(), jobs[i].request.operation()))
           and not (later.request == :cut and could_only_cut(log, later.shop))
           and later.entry() is some(b) {
         jobs[i].entry() is some(a) and a.stamp.is_before(b.stamp)
@@ -315,7 +316,8 @@ pub fn Ledger.into_run(take self) -> Run {
       every second: Turn {
         if first.shop == second.shop
             and @cluster.came_before(first, second)
-            and @cluster.shops[second.shop].keeps_in_turn(second.operation, first.operation)
+            and (first.operation == second.operation
+              or @cluster.shops[second.shop].keeps_in_turn(second.operation, first.operation))
             and @cluster.entry_at(second) is some(later) {
           @cluster.entry_at(first) is some(earlier) and earlier.stamp.is_before(later.stamp)
         }

@@ -599,6 +599,43 @@ test "an order is amended and looked at, all the way to the cutters" with scenar
   })
 }
 
+test "an amend that's asked for after another's answer replaces it" with scenarios {
+  with_tool(() => {
+    input = """
+      shops a b
+      09:00 add a linen
+      09:02 amend b a-1 silk
+      09:02:01 amend a a-1 wool
+      09:03 close b
+      """
+
+    expect run_command("run -", input: input).stdout == """
+      operation  reads  writes   needs  must see
+      add            0       1  1 of 2  nothing
+      cancel         2       1  2 of 2  add, close
+      close          2       1  2 of 2  add, cancel, close, amend
+      cut            2       1  2 of 2  close, cut
+      amend          2       1  2 of 2  add, cancel, close, amend
+      look           2       0  2 of 2  add, cancel, close, cut, amend
+
+      09:00:00  a  add linen: taken as a-1
+      09:02:00  b  amend a-1 silk: amended from linen
+      09:02:01  a  amend a-1 wool: amended from silk
+      09:03:00  b  close: list 1 has 1 order
+                     a-1: wool
+
+      operation  asked  at once  waited for power  for others  undone  longest wait
+      add            1        1                 0           0       0             -
+      cancel         0        0                 0           0       0             -
+      close          1        1                 0           0       0             -
+      cut            0        0                 0           0       0             -
+      amend          2        2                 0           0       0             -
+      look           0        0                 0           0       0             -
+
+      """
+  })
+}
+
 test "an unknown or canceled order isn't amended" with scenarios {
   with_tool(() => {
     input = """

@@ -129,6 +129,30 @@ test "an amend comes wholly before or after its rival, and the answers agree on 
   }
 }
 
+// Silk is asked for at shop a, and waits. Returns the cloth that's listed after another amend.
+fn listed_after(lines: Str, seed: Int) -> Text {
+  day =
+    "shops a b c\n09:00 add a linen\n09:01 off c\n09:02 amend a a-1 silk\n{lines}\n10:30 close c"
+  run = play(scenario.parse(day), plan_for(3, :add), 0, seed)
+  answers = (run.completion(1).entry.outcome.value, run.completion(2).entry.outcome.value)
+  cloth = run.listed(3)[0]
+  expect (answers, cloth) is ((:amended(_, "linen"), :amended(_, "silk")), "wool")
+    | ((:amended(_, "wool"), :amended(_, "linen")), "silk")
+  cloth
+}
+
+test "of two amends that wait at different shops, either may be later in the book" {
+  set_time_limit(120s)
+  cloths = List.filled_by(10, seed => listed_after("09:50 amend b a-1 wool\n10:00 on c", seed))
+  expect cloths.has("silk") and cloths.has("wool")
+}
+
+test "an amend is the later one at the same shop, or after the other's answer" (seed: Int) {
+  set_time_limit(120s)
+  lines = each("09:50 amend a a-1 wool\n10:00 on c", "10:00 on c\n10:00:02 amend b a-1 wool")
+  expect listed_after(lines, seed) == "wool"
+}
+
 test "a request whose quorum never comes back still waits at the end" {
   run = play_text(:close, "09:00 split a\n09:00 cut a\n09:00 cut b")
   expect run.completion(1).entry.outcome is :nothing_to_cut

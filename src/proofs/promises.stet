@@ -9,6 +9,11 @@ spec fn Job.was_done_by(self, other: Job) -> Bool {
   @completion is some(a) and other.completion is some(b) and a.at <= b.at
 }
 
+// Both jobs were completed, and this one comes first in the book.
+spec fn Job.is_earlier_in_book(self, other: Job) -> Bool {
+  @entry() is some(a) and other.entry() is some(b) and a.stamp.is_before(b.stamp)
+}
+
 // The job canceled the order, or put it on a list that came before this one.
 spec fn Job.settled(self, ticket: Ticket, list: CuttingList) -> Bool {
   @outcome() == :canceled(ticket)
@@ -67,10 +72,11 @@ pub proof fn no_order_is_invented(run: Run, reader: Job, order: Order) {
   is_right_in_run(run, reader)
 }
 
-// Another amend gave the order this cloth, between the first one's answer and the reader's.
+// An amend that's later in the book gave the order this cloth, between the first one's answer and
+// the reader's. It may have been asked for first.
 spec fn was_amended_again(run: Run, amend: Job, order: Order, reader: Job) -> Bool {
   any later in run.jobs {
-    later != amend
+    amend.is_earlier_in_book(later)
       and later.request == :amend(order)
       and later.gave(order)
       and amend.was_done_by(later)
@@ -78,8 +84,8 @@ spec fn was_amended_again(run: Run, amend: Job, order: Order, reader: Job) -> Bo
   }
 }
 
-// If I'm told that my order is amended, then any list that has it has that cloth, unless a later
-// amend replaced it. So does any look that's asked for afterwards.
+// If I'm told that my order is amended, then any list that has it has that cloth, unless an amend
+// that's later in the book replaced it. So does any look that's asked for afterwards.
 pub proof fn amend_is_honored(run: Run, amend: Job, reader: Job, order: Order, shown: Order) {
   require run.jobs.has(amend), amend.request == :amend(order), amend.gave(order)
   require run.jobs.has(reader), reader.shows(shown), shown.ticket == order.ticket
@@ -107,6 +113,16 @@ pub proof fn amend_is_honored(run: Run, amend: Job, reader: Job, order: Order, s
     prove latest == mine
       or (mine.stamp.is_before(latest.stamp) and latest.outcome is :amended(_, _))
   }
+}
+
+// An amend is later in the book than another if it's asked for later at the same shop, or after the
+// other's answer. Otherwise either may be first, as shops share no clock.
+pub proof fn amend_is_the_later_one(run: Run, first: Job, second: Job) {
+  require run.jobs.has(first), first.request is :amend(_)
+  require run.jobs.has(second), second.request is :amend(_), second.completion is not none
+  require run.has_in_order(first, second) or first.precedes(second)
+
+  claim first.is_earlier_in_book(second)
 }
 
 // A look's answer is right for the book up to one place. That part has all that was completed
