@@ -1,14 +1,7 @@
 # Notes
 
 ## Open questions about the spec
-- **Should a cut wait for a close that an outage holds up, when the outage's line says that cut can
-  proceed?** The ticket "Close and cut in turn" has every cut wait for its shop's earlier closes, but
-  rule 11 says that this cut is served, and a cut often needs fewer shops than a close. The ticket
-  doesn't name rule 11, so the rule is kept, and in just this case the cut goes first, as it used to.
-  With `shops a b c`, `09:01 off c`, `09:02 close a` and `09:03 cut a`, the cutters get an older list
-  at 09:03, or are told that none is ready. A shop can't tell an outage from lost messages, so it's
-  the simulation, which works out the line, that tells it to let the cut go. If the cut should wait
-  instead, rule 11 needs an exception, and the wait needs a reason that today's wording can't give.
+None.
 
 ## Rules that must always hold
 1. Whenever one operation must see another, its read size plus the other's write size exceeds the
@@ -65,7 +58,10 @@
   all those entries, once each, in the order of the shops: `(in doubt: a, d)`.
 - The line counts only a doubt that nobody in the group can settle, as the entry's maker or by knowing
   its verdict. An entry or a verdict that's on its way, over a link that's up, counts as having
-  arrived. But a shop that has yet to get an entry isn't counted on to settle it for others.
+  arrived. But a shop that has yet to get an entry isn't counted on to settle it for others. So
+  with close timing, a line can say "must wait" of what's then served.
+- A quorum's shops need only answer within a few seconds of each other. So if they have power by quick
+  turns, a request can be completed while every line says that it must wait.
 - A cancel, an amend or a look doesn't wait for an order whose ticket hasn't been given out. If it
   overtakes the order, even at the same shop, it's told that there's no such order, and the order
   stands.
@@ -89,7 +85,7 @@
 - A cut doesn't wait for a close while the latest outage's line says that cut can proceed and close
   must wait, and the shop finds that the close is indeed held up, which takes about half a second.
   If either ends before the cut is answered, it goes back to waiting its turn within a quarter of a
-  second.
+  second. A cut that goes first gets an older list, or is told that none is ready.
 - A wait for its turn is shown and counted like a wait behind a request of the same kind. So the
   reason is what would hold up the request itself, or else that the network is busy.
 - A shop numbers its orders from 1. Canceling an order twice says "canceled" both times.

@@ -57,7 +57,7 @@ amend, ask at the same shop, or after its answer.
 A shop serves each operation's requests in the order of their lines. A close also waits until its
 shop's earlier adds, cancels and amends have been answered, and a cut until its shop's earlier
 closes have. The one exception is an outage whose line says that cut can proceed and close must
-wait: a cut then goes ahead of a close that's held up (see NOTES.md's open question).
+wait: a cut then goes ahead of a close that's held up.
 
 Under each outage, a line for each group of shops says what it can do. If an operation has enough
 shops, but too few of them know how another shop's request ended, the line names that shop:
