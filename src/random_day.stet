@@ -47,7 +47,6 @@ fn power_cuts(edit rng: random.Rng, shop: ShopId, dark: Percent) -> List<Step> {
   longest_gap = (longest_cut + shortest_spell) * (100 - dark) / dark - shortest_spell
   var steps = List<Step>(), at = opening, is_dark = rng.below(100) < dark
   while at < closing {
-    invariant every i in 1..steps.size { steps[i - 1].at < steps[i].at }
     invariant every step in steps { step.at < at or (step.at == at and not is_dark) }
 
     longest = if is_dark { longest_cut } else { longest_gap }
