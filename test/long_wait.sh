@@ -43,3 +43,34 @@ grep -q '(in doubt: a)' out
 grep -q '^17:00:0.* close: list 1 has 5,001 orders' out
 grep -q '^close  *1  *0  *0  *1  *0  *8h 30m$' out
 grep -q '^amend  *1  *0  *1  *0  *0  *8h 0m$' out
+
+echo "Longer waits, behind fewer orders, have the right totals."
+{
+  echo shops a b c d e f g h i j
+  orders 00:10 300
+  printf '01:00 close a\n01:00:00.300 off a\n13:00 on a\n'
+} | play_within 60 --summary
+diff - out <<END
+operation  asked  at once  waited for power  for others  undone  longest wait
+add          300      300                 0           0       0             -
+cancel         0        0                 0           0       0             -
+close          1        0                 1           0       0        12h 0m
+cut            0        0                 0           0       0             -
+amend          0        0                 0           0       0             -
+look           0        0                 0           0       0             -
+END
+
+{
+  printf 'shops a b c d e f g h i j\n00:01 add a silk\n00:05 off b\n'
+  orders 00:10 300
+  printf '00:30 close b\n01:00 amend a a-1 wool\n01:00:00.220 off a\n01:10:40 on b\n23:00 on a\n'
+} | play_within 60 --rank close --summary
+diff - out <<END
+operation  asked  at once  waited for power  for others  undone  longest wait
+add          301        1               300           0       0         1h 1m
+cancel         0        0                 0           0       0             -
+close          1        0                 0           1       0       22h 30m
+cut            0        0                 0           0       0             -
+amend          1        0                 1           0       0        22h 0m
+look           0        0                 0           0       0             -
+END
