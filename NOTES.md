@@ -58,8 +58,8 @@ None.
   all those entries, once each, in the order of the shops: `(in doubt: a, d)`.
 - The line counts only a doubt that nobody in the group can settle, as the entry's maker or by knowing
   its verdict. An entry or a verdict that's on its way, over a link that's up, counts as having
-  arrived. But a shop that has yet to get an entry isn't counted on to settle it for others. So
-  with close timing, a line can say "must wait" of what's then served.
+  arrived. But a shop that has yet to get an entry isn't counted on to settle it for others.
+  With close timing, a line can say "must wait" of what's then served.
 - A quorum's shops need only answer within a few seconds of each other. So if they have power by quick
   turns, a request can be completed while every line says that it must wait.
 - A cancel, an amend or a look doesn't wait for an order whose ticket hasn't been given out. If it
