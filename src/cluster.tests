@@ -2,7 +2,7 @@ import random
 import ./book { Order, Ticket }
 import ./model { Served, one_of_each }
 import ./operations { Operation, must_see }
-import ./quorums
+import ./quorums { FewShops, plan_for }
 
 // `earlier` is all that had been completed, anywhere, when the request was made.
 data Asked { shop: ShopId, request: Request, earlier: List<Entry> }
@@ -10,8 +10,7 @@ data Asked { shop: ShopId, request: Request, earlier: List<Entry> }
 // A cluster, and a record of what its customers asked.
 type Trial { cluster: Cluster, rng: random.Rng, asked: List<Asked> = [], cuts_wait: Bool = true }
 
-fn Trial.new(shops: Int, ranking: [Operation], copies: Int, seed: Int) -> Trial {
-  plan = quorums.pick(shops, quorums.complete_ranking(ranking) else panic("a repeat"), copies)
+fn Trial.new(plan: Plan, seed: Int) -> Trial {
   Trial { cluster: Cluster.new(plan), rng: random.new(seed) }
 }
 
@@ -95,8 +94,6 @@ fn Trial.expect_all_served_rightly(self) {
   model.expect_one_book(served)
 }
 
-type FewShops = Int where 1 <= it <= 5
-
 test "shops that act at once on a hostile network keep one book, and drop no request" (
   shops: FewShops,
   copies: FewShops,
@@ -104,7 +101,7 @@ test "shops that act at once on a hostile network keep one book, and drop no req
   seed: Int,
 ) {
   set_time_limit(120s)
-  var trial = Trial.new(shops, [first], min(copies, shops), seed)
+  var trial = Trial.new(plan_for(shops, first, min(copies, shops)), seed)
   for _ in 0..1000 { trial.take_any_step() }
   trial.settle(List.filled_by(shops, shop => shop))
   trial.expect_all_served_rightly()
@@ -116,7 +113,7 @@ test "so they do if their cuts are let go first, and called back, at any moment"
   seed: Int,
 ) {
   set_time_limit(120s)
-  var trial = Trial { ..Trial.new(shops, [first], 1, seed), cuts_wait: false }
+  var trial = Trial { ..Trial.new(plan_for(shops, first), seed), cuts_wait: false }
   for _ in 0..100 {
     trial.cluster.let_cut_first(trial.any_shop(), trial.rng.below(4) > 0)
     for _ in 0..10 { trial.take_any_step() }
@@ -128,7 +125,7 @@ test "so they do if their cuts are let go first, and called back, at any moment"
 
 test "an operation proceeds exactly when its quorum can be reached, and otherwise waits" {
   set_time_limit(120s)
-  var trial = Trial.new(4, [each(Operation.all)], each(1, 2), 0)
+  var trial = Trial.new(plan_for(4, each(Operation.all), copies: each(1, 2)), 0)
   request = each(one_of_each)
   reachable = each(1..5)
   trial.ask(0, request)
@@ -141,7 +138,7 @@ test "an operation proceeds exactly when its quorum can be reached, and otherwis
 }
 
 test "a shop in doubt learns the verdict from another, while the entry's own shop is away" {
-  var trial = Trial.new(3, [:close], 1, 0)
+  var trial = Trial.new(plan_for(3, :close), 0)
   trial.ask(0, :add("linen"))
   while trial.cluster.in_flight.keys().min() is some(number) {
     envelope = trial.cluster.in_flight[number]
@@ -185,7 +182,7 @@ fn Trial.pass_on(edit self, number: Int) {
 
 // Shop 1 has gathered its histories by the time that shop 0 is asked.
 fn rivals(request: Request, seed: Int) -> Trial {
-  var trial = Trial.new(3, [:close], 1, seed)
+  var trial = Trial.new(plan_for(3, :close), seed)
   trial.ask(1, request)
   trial.deliver_all_but_records()
   trial.ask(0, request)

@@ -1,13 +1,9 @@
 import ./book { CuttingList, Order }
-import ./quorums
+import ./quorums { plan_for }
 
 // Shop 0's desk, of three shops that each operation needs two of, with one request under way.
 fn desk_with(request: Request) -> Desk {
-  var desk = Desk.new(
-    quorums.pick(3, [:close, :add, :cancel, :cut, :amend, :look], 1),
-    0,
-    request.operation(),
-  )
+  var desk = Desk.new(plan_for(3, :close), 0, request.operation())
   desk.submit(0, request, proof_only([]))
   expect desk.start(0) == messages.to_all(0, 3, :roll_call(desk.stamp))
   desk
@@ -285,7 +281,7 @@ test "a request that's stopped abandons its attempt, and holds back no look" {
 }
 
 test "a look that's asked for during a plea waits it out, and heeds no other" {
-  var desk = Desk.new(desk_with(:close).plan, 0, :look)
+  var desk = Desk.new(plan_for(3, :close), 0, :look)
   desk.give_way(:hold_looks(added(1).stamp, 3))
   expect desk.is_busy()
   desk.submit(0, :look(none), proof_only([]))

@@ -1,3 +1,11 @@
+// Few enough shops for a generated test to play quickly.
+pub type FewShops = Int where 1 <= it <= 5
+
+// The plan of an owner who ranks just one operation.
+pub fn plan_for(shops: ShopCount, first: Operation, copies: ShopCount = 1) -> Plan {
+  pick(shops, complete_ranking([first]) else panic("a repeat"), copies)
+}
+
 // The reads and writes of add, cancel, close, cut, amend and look.
 fn sizes(shops: ShopCount, named: [Operation], copies: ShopCount) -> Text {
   plan = pick(shops, complete_ranking(named) else panic("a repeat"), copies)

@@ -1,4 +1,4 @@
-import ./quorums
+import ./quorums { plan_for }
 
 // For what percentage of the time from `start` to `end` the average shop is dark.
 fn dark_share(day: Scenario, start: Duration, end: Duration) -> F64 {
@@ -38,8 +38,7 @@ test "every half hour of the day is about as dark as any other" {
 test "a day that's all dark serves nothing before 18:00" (first: Operation, seed: Int) {
   set_time_limit(120s)
   shops = each(1..=3)
-  plan = quorums.pick(shops, quorums.complete_ranking([first]) else panic("a repeat"), 1)
-  run = simulation.play(make(shops, 20, 100, seed), plan, 0, seed)
+  run = simulation.play(make(shops, 20, 100, seed), plan_for(shops, first), 0, seed)
   expect run.jobs.all(job => job.completion is some(done) and done.at >= 18h)
 }
 

@@ -1,11 +1,11 @@
 import ./model { one_of_each }
-import ./quorums
+import ./quorums { plan_for }
 
 // A shop that has no others, and the messages that it has yet to get from itself.
 type Lone { shop: Shop, mail: List<Envelope> = [] }
 
 fn Lone.new(requests: [Request]) -> Lone {
-  var lone = Lone { shop: Shop.new(quorums.pick(1, Operation.all.map(each => each), 1), 0) }
+  var lone = Lone { shop: Shop.new(plan_for(1, :add), 0) }
   for request in requests { lone.mail.append(lone.shop.submit(request, proof_only([]))) }
   lone
 }

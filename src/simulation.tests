@@ -2,13 +2,9 @@ import ./book { Order, Outcome, Ticket }
 import ./ledger { Completion }
 import ./model { Served, one_of_each }
 import ./operations { Operation }
-import ./quorums
+import ./quorums { FewShops, plan_for }
 import ./report
 import ./scenario { Step }
-
-fn plan_for(shops: Int, first: Operation) -> Plan {
-  quorums.pick(shops, quorums.complete_ranking([first]) else panic("a repeat"), 1)
-}
 
 fn play_text(first: Operation, text: Str) -> Run {
   play(scenario.parse("shops a b c\n{text}"), plan_for(3, first), 0, 1)
@@ -281,8 +277,6 @@ fn any_action(edit rng: random.Rng, shops: Int) -> Action {
     }
   }
 }
-
-type FewShops = Int where 1 <= it <= 5
 
 fn stormy_steps(shops: Int, seed: Int) -> List<Step> {
   var rng = random.new(seed), steps = List<Step>(), at = 9h
@@ -1071,7 +1065,7 @@ test "the summary counts each request once, and a wait under the cause that took
 test "a backlog is served to its end, however long after the last step that is" {
   set_time_limit(120s)
   steps = List.filled(4000, Step { at: 9h, action: :ask(0, :add("linen")) })
-  run = play_steps(steps, quorums.pick(2, Operation.all.map(each => each), 2), 0, 1)
+  run = play_steps(steps, plan_for(2, :add, copies: 2), 0, 1)
   expect run.completion(3999).at > 9h + 10m
 }
 
