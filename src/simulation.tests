@@ -590,26 +590,29 @@ test "a request misses nothing that was completed during a long wait, up to its 
   }
 }
 
-// Of five shops, shop 0 goes dark when this many others have recorded its order. A close needs
-// three.
-fn in_doubt_at(doubters: Int) -> Simulation {
-  var simulation = Simulation.new(plan_for(5, :close), 0, 1)
-  simulation.act(:ask(0, :add("linen")))
-  while simulation.ledger.cluster.shops[0].keeper.doubts.is_empty() {
-    simulation.run_until(simulation.ledger.now + 1ms)
+// Shop 0 is given the request, and goes dark just as it has asked the others to record the entry.
+// So they're left in doubt, apart from those in `cut_off`, whose links go down at that moment.
+fn Simulation.leave_in_doubt(edit self, request: Request, cut_off: [ShopId] = []) {
+  @act(:ask(0, request))
+  while @ledger.cluster.shops[0].keeper.doubts.is_empty() {
+    next = @agenda.pop(is_sooner) else panic("the request has stopped")
+    @ledger.advance_to(next.at)
+    @happen(next.event)
   }
 
-  // Its requests to record have just set out, and it hears no answer to them.
-  for shop in doubters + 1..5 { simulation.act(:change(:split([shop]))) }
-  simulation.act(:change(:power_off([0])))
-  simulation.run_until(1s)
-  simulation.act(:change(:join))
-  simulation
+  for shop in cut_off { @act(:change(:split([shop]))) }
+  @act(:change(:power_off([0])))
 }
 
 test "a doubt holds up only what must see it, and only if no quorum is free of it" {
+  // A close needs three of the five shops, and this many of them get shop 0's order.
   doubters = each(0..=4)
-  var simulation = in_doubt_at(doubters)
+  var simulation = Simulation.new(plan_for(5, :close), 0, 1)
+  others: List<ShopId> = [1, 2, 3, 4]
+  simulation.leave_in_doubt(:add("linen"), cut_off: others[doubters..])
+  simulation.run_until(1s)
+  simulation.act(:change(:join))
+
   request = each(Request.add("wool"), :close, :cut)
   simulation.act(:ask(4, request))
   is_held_up = request == :close and doubters > 1
@@ -764,12 +767,7 @@ test "messages are foreseen in the order of their arrival, so a verdict may come
 // shop is then asked for a close, `gap` after the one before.
 fn with_stuck_closes(shops: Int, gap: Duration, seed: Int) -> Simulation {
   var simulation = Simulation.new(plan_for(shops, :close), 0, seed)
-  simulation.act(:ask(0, :cancel(Ticket { shop: 0, number: 1 })))
-  while simulation.ledger.cluster.shops[0].keeper.doubts.is_empty() {
-    simulation.run_until(simulation.ledger.now + 1ms)
-  }
-
-  simulation.act(:change(:power_off([0])))
+  simulation.leave_in_doubt(:cancel(Ticket { shop: 0, number: 1 }))
   for shop in 1..shops {
     simulation.run_until(simulation.ledger.now + gap)
     simulation.act(:ask(shop, :close))
@@ -912,27 +910,14 @@ fn Simulation.expect_answers_within(edit self, limit: Duration) {
   }
 }
 
-// Shop 0 goes dark just as it has asked the others to record an entry.
-fn with_a_doubt(edit rng: random.Rng, plan: Plan, request: Request, loss: Percent) -> Simulation {
-  var simulation = Simulation.new(plan, loss, rng.below(1000))
-  simulation.act(:ask(0, request))
-  while simulation.ledger.cluster.shops[0].keeper.doubts.is_empty() {
-    next = simulation.agenda.pop(is_sooner) else panic("the request has stopped")
-    simulation.ledger.advance_to(next.at)
-    simulation.happen(next.event)
-  }
-
-  simulation.act(:change(:power_off([0])))
-  simulation
-}
-
 test "nor do they when messages are lost" {
   set_time_limit(120s)
   var rng = random.new(each(1..=8))
   plan = plan_for(rng.between(12, 20), :close)
   in_doubt = writes.filter(request => request is :cancel(_) | :amend(_))[rng.below(2)]
   loss = rng.between(30, 60)
-  var simulation = with_a_doubt(edit rng, plan, in_doubt, 0)
+  var simulation = Simulation.new(plan, 0, rng.below(1000))
+  simulation.leave_in_doubt(in_doubt)
   simulation.loss = loss
   for shop in 1..plan.shops {
     for request in one_of_each.filter(each => each is :close | :amend(_) | :look(none)) {
@@ -956,7 +941,8 @@ fn any_standstill(seed: Int) -> Simulation {
   plan = any_plan(edit rng)
   in_doubt = writes[rng.below(writes.size)]
   loss = rng.below(3) * 20
-  var simulation = with_a_doubt(edit rng, plan, in_doubt, loss)
+  var simulation = Simulation.new(plan, loss, rng.below(1000))
+  simulation.leave_in_doubt(in_doubt)
   for shop in 0..plan.shops {
     for request in one_of_each { simulation.act(:ask(shop, request)) }
   }
