@@ -1,26 +1,15 @@
 import ./book { Order, Outcome, Ticket }
-import ./ledger { Completion }
 import ./model { Served, one_of_each }
 import ./operations { Operation }
 import ./quorums { FewShops, plan_for }
 import ./report
-import ./scenario { Step }
-
-fn play_text(first: Operation, text: Str) -> Run {
-  play(scenario.parse("shops a b c\n{text}"), plan_for(3, first), 0, 1)
+import ./runs/helpers {
+  answered_at, cloths_listed, completion_of, outcome_of, play_steps, play_text, shop_names,
 }
+import ./scenario { Step }
 
 fn Run.obstacles(self) -> List<Obstacle> {
   @log.filter_map(((_, note)) => if note is :waits(_, obstacle) { obstacle } else { none })
-}
-
-fn Run.completion(self, job: Size) -> Completion {
-  @jobs[job].completion else panic("the job still waits")
-}
-
-fn Run.listed(self, job: Size) -> List<Text> {
-  :closed(list) = @completion(job).entry.outcome else panic("the job isn't a close")
-  list.orders.map(order => order.cloth)
 }
 
 test "a lone shop takes orders while its close waits" {
@@ -34,8 +23,8 @@ test "a lone shop takes orders while its close waits" {
     """)
 
   expect run.obstacles() == [Obstacle.too_few(1), :no_power]
-  expect run.completion(1).at == 9h + 2s and run.completion(2).at == 9h + 10s
-  expect run.completion(0).at > 9h + 20s and run.listed(0) == ["linen", "wool"]
+  expect answered_at(run, 1) == 9h + 2s and answered_at(run, 2) == 9h + 10s
+  expect answered_at(run, 0) > 9h + 20s and cloths_listed(run, 0) == ["linen", "wool"]
 }
 
 test "a close that waits for its quorum takes in an order from the last second of its wait" {
@@ -49,7 +38,7 @@ test "a close that waits for its quorum takes in an order from the last second o
     09:09:03 on c
     """)
 
-  expect run.completion(2).at == 9h + 9m + 2s and run.listed(1) == ["linen"]
+  expect answered_at(run, 2) == 9h + 9m + 2s and cloths_listed(run, 1) == ["linen"]
 }
 
 test "a close that waits for a doubt takes in an order from the last second of its wait" {
@@ -62,7 +51,7 @@ test "a close that waits for a doubt takes in an order from the last second of i
     """)
 
   expect run.obstacles() is [:no_power, :in_doubt(_)]
-  expect run.completion(2).at < 9h + 9m + 3s and run.listed(1).has("linen")
+  expect answered_at(run, 2) < 9h + 9m + 3s and cloths_listed(run, 1).has("linen")
 }
 
 // Wherever the cut falls, the first list has the order only if it was completed by then.
@@ -76,15 +65,15 @@ test "a shop loses power at each moment of taking an order" {
     09:00:20 close c
     """)
 
-  expect run.listed(1) + run.listed(2) == ["linen"]
-  if run.completion(0).at < 9h + 1s { expect run.listed(1) == ["linen"] }
-  if run.completion(0).at > run.completion(1).at { expect run.listed(1).is_empty() }
-  if run.completion(1).at > 9h + 10s { expect run.obstacles() is [:no_power, :in_doubt(_)] }
+  expect cloths_listed(run, 1) + cloths_listed(run, 2) == ["linen"]
+  if answered_at(run, 0) < 9h + 1s { expect cloths_listed(run, 1) == ["linen"] }
+  if answered_at(run, 0) > answered_at(run, 1) { expect cloths_listed(run, 1).is_empty() }
+  if answered_at(run, 1) > 9h + 10s { expect run.obstacles() is [:no_power, :in_doubt(_)] }
 }
 
 test "an order that's taken at once is on a list that's asked for in the same millisecond" {
   run = play_text(:add, "09:00 add c linen\n09:00 add c wool\n09:00 close a")
-  expect run.completion(1).at == 9h and run.listed(2) == ["linen", "wool"]
+  expect answered_at(run, 1) == 9h and cloths_listed(run, 2) == ["linen", "wool"]
 }
 
 // An order for linen is amended to silk, up to 400 ms before or after another shop's request. A
@@ -94,7 +83,7 @@ fn amend_race(first: Operation, rival: Str, lead: Int) -> (Outcome, Outcome, Run
   other = "09:01:00.{max(lead, 0).zero_pad(3)} {rival}"
   (race, amend_job) = if lead >= 0 { ("{amend}\n{other}", 1) } else { ("{other}\n{amend}", 2) }
   run = play_text(first, "09:00 add a linen\n{race}\n09:02 close a")
-  (run.completion(amend_job).entry.outcome, run.completion(3 - amend_job).entry.outcome, run)
+  (outcome_of(run, amend_job), outcome_of(run, 3 - amend_job), run)
 }
 
 test "an amend comes wholly before or after its rival, and the answers agree on which" {
@@ -106,20 +95,20 @@ test "an amend comes wholly before or after its rival, and the answers agree on 
       (amend, :closed(list), run) = amend_race(first, "close c", lead) else panic("no list")
       expect (amend, list.orders[0].cloth) is (:amended(_, "linen"), "silk")
         | (:not_amended(_, :on_list(1)), "linen")
-      expect list.orders.size == 1 and run.listed(3).is_empty()
+      expect list.orders.size == 1 and cloths_listed(run, 3).is_empty()
     }
     :cancel => {
       (amend, cancel, run) = amend_race(first, "cancel c a-1", lead)
       expect amend is :amended(_, "linen") | :not_amended(_, :canceled)
-      expect cancel is :canceled(_) and run.listed(3).is_empty()
+      expect cancel is :canceled(_) and cloths_listed(run, 3).is_empty()
     }
     else => {
       (amend, other, run) = amend_race(first, "amend c a-1 wool", lead)
-      if run.listed(3) == ["wool"] {
+      if cloths_listed(run, 3) == ["wool"] {
         expect amend is :amended(_, "linen") and other is :amended(_, "silk")
       } else {
         expect other is :amended(_, "linen") and amend is :amended(_, "wool")
-        expect run.listed(3) == ["silk"]
+        expect cloths_listed(run, 3) == ["silk"]
       }
     }
   }
@@ -127,11 +116,10 @@ test "an amend comes wholly before or after its rival, and the answers agree on 
 
 // Silk is asked for at shop a, and waits. Returns the cloth that's listed after another amend.
 fn listed_after(lines: Str, seed: Int) -> Text {
-  day =
-    "shops a b c\n09:00 add a linen\n09:01 off c\n09:02 amend a a-1 silk\n{lines}\n10:30 close c"
-  run = play(scenario.parse(day), plan_for(3, :add), 0, seed)
-  answers = (run.completion(1).entry.outcome.value, run.completion(2).entry.outcome.value)
-  cloth = run.listed(3)[0]
+  day = "09:00 add a linen\n09:01 off c\n09:02 amend a a-1 silk\n{lines}\n10:30 close c"
+  run = play_text(:add, day, seed: seed)
+  answers = (outcome_of(run, 1), outcome_of(run, 2))
+  cloth = cloths_listed(run, 3)[0]
   expect (answers, cloth) is ((:amended(_, "linen"), :amended(_, "silk")), "wool")
     | ((:amended(_, "wool"), :amended(_, "linen")), "silk")
   cloth
@@ -151,7 +139,7 @@ test "an amend is the later one at the same shop, or after the other's answer" (
 
 test "a request whose quorum never comes back still waits at the end" {
   run = play_text(:close, "09:00 split a\n09:00 cut a\n09:00 cut b")
-  expect run.completion(1).entry.outcome is :nothing_to_cut
+  expect outcome_of(run, 1) is :nothing_to_cut
   expect run.log.last() is some((_, :still_waits(0, :too_few(1))))
 }
 
@@ -192,14 +180,14 @@ test "a message that's on its way doesn't cross a link that has gone down" {
 
 test "a message that's sent while its link is down isn't kept for later" {
   run = play_text(:close, "09:00 split a\n09:00 add a linen\n09:00:00.001 join")
-  expect run.completion(0).at > 9h + tick_interval
+  expect answered_at(run, 0) > 9h + tick_interval
 }
 
 test "the briefest power cut makes a shop start its request again" {
-  undisturbed = play_text(:close, "09:00 add a linen").completion(0)
+  undisturbed = completion_of(play_text(:close, "09:00 add a linen"), 0)
   ms = each(0..30) * 10
   at = "09:00:00.{ms.zero_pad(3)}"
-  disturbed = play_text(:close, "09:00 add a linen\n{at} off a\n{at} on a").completion(0)
+  disturbed = completion_of(play_text(:close, "09:00 add a linen\n{at} off a\n{at} on a"), 0)
   if undisturbed.at <= 9h + Duration.from_ms(ms) {
     expect disturbed == undisturbed
   } else {
@@ -295,12 +283,6 @@ fn all_clear(shops: Int, at: Duration) -> List<Step> {
   ]
 }
 
-fn shop_names(plan: Plan) -> List<Text> { List.filled_by(plan.shops, shop => "shop{shop}") }
-
-fn play_steps(steps: [Step], plan: Plan, loss: Percent, seed: Int) -> Run {
-  play(Scenario { shops: shop_names(plan), steps }, plan, loss, seed)
-}
-
 test "a busy, stormy minute keeps one book, and serves nothing without its quorum" (
   shops: FewShops,
   first: Operation,
@@ -318,7 +300,7 @@ test "a busy, stormy minute keeps one book, and serves nothing without its quoru
       other.shop == job.shop and other.request.operation() == job.request.operation()
     })
 
-    served.push(Served { request: job.request, number, entry: run.completion(index).entry })
+    served.push(Served { request: job.request, number, entry: completion_of(run, index).entry })
   }
 
   model.expect_one_book(served)
@@ -370,32 +352,31 @@ test "in a storm, each shop answers its requests in turn" (
   expect run.jobs.all(job => job.completion is not none)
   for (earlier, later) in run.out_of_turn() {
     expect run.jobs[earlier].request == :close and run.jobs[later].request == :cut
-    expect run.could_only_cut(run.jobs[later].shop, run.completion(later).at)
+    expect run.could_only_cut(run.jobs[later].shop, answered_at(run, later))
   }
 }
 
 // Three shops, of which a cut needs two and a close needs all. Returns the number of the list that
 // the last request, a cut, was given.
 fn last_cut(text: Str, loss: Percent, seed: Int) -> Int? {
-  run = play(scenario.parse("shops a b c\n{text}"), plan_for(3, :add), loss, seed)
-  if run.completion(run.jobs.size - 1).entry.outcome is :cut(list) { list.number } else { none }
+  run = play_text(:add, text, loss, seed)
+  if outcome_of(run, run.jobs.size - 1) is :cut(list) { list.number } else { none }
 }
 
 test "the ticket's cancel is in time, and its list is cut, whatever the seed" {
   set_time_limit(120s)
-  day = scenario.parse("""
-    shops a b c
+  day = """
     09:00 add a 10 m of linen
     09:01 off a
     09:05 cancel a a-1
     09:30 close a
     09:31 cut a
     10:00 on a
-    """)
+    """
 
-  run = play(day, plan_for(3, :add), 0, each(1..=200))
-  expect run.completion(1).entry.outcome is :canceled(_) and run.listed(2).is_empty()
-  expect run.completion(3).entry.outcome is :cut(list) and list.number == 1
+  run = play_text(:add, day, seed: each(1..=200))
+  expect outcome_of(run, 1) is :canceled(_) and cloths_listed(run, 2).is_empty()
+  expect outcome_of(run, 3) is :cut(list) and list.number == 1
 }
 
 test "a cut that can proceed doesn't wait for a close that can't, or for what that waits for" {
@@ -403,7 +384,7 @@ test "a cut that can proceed doesn't wait for a close that can't, or for what th
   run = play_text(:add, "09:00 close b\n09:01 off c\n{ahead}\n09:02 close a\n09:02 cut a")
   cut = run.jobs.size - 1
   expect run.jobs[cut - 1].completion is none
-  expect run.completion(cut).entry.outcome is :cut(_) and run.completion(cut).at < 9h + 2m + 2s
+  expect outcome_of(run, cut) is :cut(_) and answered_at(run, cut) < 9h + 2m + 2s
 }
 
 test "a cut keeps its turn when the shops come back one line at a time" (seed: Int) {
@@ -421,8 +402,8 @@ test "a cut that has gone first goes back to its turn, if it's interrupted" (see
 test "a cut waits for a close that gets through as the outage begins" {
   set_time_limit(120s)
   day = "09:00 close a\n09:00 cut a\n09:00:00.{(each(0..50) * 10).zero_pad(3)} off c"
-  run = play(scenario.parse("shops a b c\n{day}"), plan_for(3, :add), 0, each(1..=4))
-  expect (run.completion(1).entry.outcome is :cut(_)) == (run.jobs[0].completion is not none)
+  run = play_text(:add, day, seed: each(1..=4))
+  expect (outcome_of(run, 1) is :cut(_)) == (run.jobs[0].completion is not none)
 }
 
 test "lost messages alone never let a cut go first" (seed: Int) {
@@ -443,14 +424,14 @@ test "a request whose turn has come isn't held up by a doubt about what it waite
 
   run = play(day, plan_for(2, :add), 0, seed)
   last = run.jobs.size - 1
-  expect run.completion(last).at - run.completion(last - 1).at <= 320ms
+  expect answered_at(run, last) - answered_at(run, last - 1) <= 320ms
 }
 
 test "a wait for its turn is shown after five seconds, like one behind its own kind" {
   run = play_text(:close, "09:00 add a linen\n".repeat(60) + "09:00 close a")
   expect run.log.has((9h + 5s, :waits(59, :slow_network)))
   expect run.log.has((9h + 5s, :waits(60, :slow_network)))
-  expect run.listed(60).size == 60
+  expect cloths_listed(run, 60).size == 60
 }
 
 test "when a storm never lifts, a request is left waiting only for the reason that's given" (
@@ -825,7 +806,7 @@ fn longest_wait(flood: [Step], others: [Step], plan: Plan, loss: Percent, seed: 
   run = play_steps((flood + others).sorted_by(step => step.at), plan, loss, seed)
   var longest = 0s
   for index, job in run.jobs {
-    wait = run.completion(index).at - job.asked_at
+    wait = answered_at(run, index) - job.asked_at
     if others.has(Step { at: job.asked_at, action: :ask(job.shop, job.request) }) {
       longest = max(longest, wait)
     }
@@ -1035,7 +1016,7 @@ test "the summary counts each request once, and a wait under the cause that took
       if job.completion is none {
         undone += 1
       } else if run.log.any(((_, note)) => note is :waits(shown, _) and shown == index) {
-        end = run.completion(index).at
+        end = answered_at(run, index)
         dark = time_in_the_dark(steps, job.shop, job.asked_at, end)
         if dark * 2 >= end - job.asked_at { for_power += 1 } else { for_others += 1 }
       } else {
@@ -1052,7 +1033,7 @@ test "a backlog is served to its end, however long after the last step that is" 
   set_time_limit(120s)
   steps = List.filled(4000, Step { at: 9h, action: :ask(0, :add("linen")) })
   run = play_steps(steps, plan_for(2, :add, copies: 2), 0, 1)
-  expect run.completion(3999).at > 9h + 10m
+  expect answered_at(run, 3999) > 9h + 10m
 }
 
 test "a message takes 10 to 80 ms, and none is lost unless that's asked for" {
@@ -1066,12 +1047,12 @@ test "a message takes 10 to 80 ms, and none is lost unless that's asked for" {
 }
 
 test "a shop takes orders though every message between shops is lost" {
-  run = play(scenario.parse("shops a b c\n09:00 add a linen"), plan_for(3, :add), 100, 1)
-  expect run.completion(0).at == 9h
+  run = play_text(:add, "09:00 add a linen", loss: 100)
+  expect answered_at(run, 0) == 9h
 }
 
 test "twenty shops that all close a list at the same moment are all served within a minute" {
   steps = List.filled_by(20, shop => Step { at: 9h, action: :ask(shop, :close) })
   run = play_steps(steps, plan_for(20, :close), 0, each(1..4))
-  for job in 0..20 { expect run.completion(job).at < 9h + 1m }
+  for job in 0..20 { expect answered_at(run, job) < 9h + 1m }
 }
