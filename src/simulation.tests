@@ -1,12 +1,14 @@
 import ./book { Order, Outcome, Ticket }
-import ./model { Served, one_of_each }
+import ./model { one_of_each }
 import ./operations { Operation }
 import ./quorums { FewShops, plan_for }
 import ./report
+import ./runs/drawing { any_outage, any_plan, flurry, stormy_steps }
 import ./runs/helpers {
-  answered_at, cloths_listed, completion_of, outcome_of, play_steps, play_text, shop_names,
+  all_clear, answered_at, cloths_listed, completion_of, outcome_of, play_steps, play_text,
+  shop_names,
 }
-import ./scenario { Step }
+import ./runs/reach { reached_count }
 
 fn Run.obstacles(self) -> List<Obstacle> {
   @log.filter_map(((_, note)) => if note is :waits(_, obstacle) { obstacle } else { none })
@@ -196,116 +198,6 @@ test "the briefest power cut makes a shop start its request again" {
   }
 }
 
-// Whether a shop can reach another once the steps have been taken. It's worked out from the steps
-// alone, and shares nothing with Network.
-fn can_reach(steps: [Step], from: ShopId, to: ShopId) -> Bool {
-  var is_linked = true, dark = List<ShopId>()
-  for step in steps {
-    :change(outage) = step.action else continue
-    match outage {
-      :power_off(shops) => dark.extend(shops)
-      :power_on(shops) => dark.retain(shop => not shops.has(shop))
-      :split(shops) => if shops.has(from) or shops.has(to) {
-        is_linked = shops.has(from) and shops.has(to)
-      }
-      :join => is_linked = true
-    }
-  }
-
-  is_linked and not dark.has(from) and not dark.has(to)
-}
-
-// Whether one shop could reach another at any moment from `start` to `end`.
-fn could_reach(steps: [Step], from: ShopId, to: ShopId, start: Duration, end: Duration) -> Bool {
-  for taken in steps.count(step => step.at < start)..=steps.count(step => step.at <= end) {
-    if can_reach(steps[..taken], from, to) { return true }
-  }
-
-  false
-}
-
-// How many shops the job's own could reach at some moment from its request until `end`.
-fn reached_count(steps: [Step], plan: Plan, job: Job, end: Duration) -> Int {
-  List
-    .filled_by(plan.shops, shop => shop)
-    .count(shop => could_reach(steps, job.shop, shop, job.asked_at, end))
-}
-
-fn expect_quorums_were_reached(run: Run, steps: [Step], plan: Plan) {
-  for job in run.jobs {
-    done = job.completion else continue
-    expect could_reach(steps, job.shop, job.shop, done.at, done.at)
-
-    quorum = plan.quorum(job.request.operation())
-    reached = reached_count(steps, plan, job, done.at)
-    expect reached >= quorum.reads and reached >= quorum.writes
-  }
-}
-
-fn any_ticket(edit rng: random.Rng, shops: Int) -> Ticket {
-  Ticket { shop: rng.below(shops), number: rng.between(1, 3) }
-}
-
-fn any_action(edit rng: random.Rng, shops: Int) -> Action {
-  shop = rng.below(shops)
-  match rng.below(16) {
-    0..=2 => :ask(shop, :add("linen"))
-    3 | 4 => :ask(shop, :cancel(any_ticket(edit rng, shops)))
-    5 => :ask(shop, :close)
-    6 => :ask(shop, :cut)
-    7 => :change(:power_off([shop]))
-    8 => :change(:split([shop, rng.below(shops)]))
-    9 => :change(:join)
-    10 | 11 => :change(:power_on([shop]))
-    12 => :ask(shop, :look(any_ticket(edit rng, shops)))
-    13 => :ask(shop, :look(none))
-    else => {
-      ticket = any_ticket(edit rng, shops)
-      :ask(shop, :amend(Order { ticket, cloth: "bolt {rng.below(1000)}" }))
-    }
-  }
-}
-
-fn stormy_steps(shops: Int, seed: Int) -> List<Step> {
-  var rng = random.new(seed), steps = List<Step>(), at = 9h
-  for _ in 0..60 {
-    at += Duration.from_ms(rng.below(400))
-    steps.push(Step { at, action: any_action(edit rng, shops) })
-  }
-
-  steps
-}
-
-fn all_clear(shops: Int, at: Duration) -> List<Step> {
-  [
-    Step { at, action: :change(:join) },
-    Step { at, action: :change(:power_on(List.filled_by(shops, shop => shop))) },
-  ]
-}
-
-test "a busy, stormy minute keeps one book, and serves nothing without its quorum" (
-  shops: FewShops,
-  first: Operation,
-  seed: Int,
-) {
-  set_time_limit(120s)
-  var steps = stormy_steps(shops, seed)
-  steps.append(all_clear(shops, steps[steps.size - 1].at))
-  run = play_steps(steps, plan_for(shops, first), 20, seed)
-  expect_quorums_were_reached(run, steps, plan_for(shops, first))
-
-  var served = List<Served>()
-  for index, job in run.jobs {
-    number = run.jobs[..index + 1].count(other => {
-      other.shop == job.shop and other.request.operation() == job.request.operation()
-    })
-
-    served.push(Served { request: job.request, number, entry: completion_of(run, index).entry })
-  }
-
-  model.expect_one_book(served)
-}
-
 // Each pair of jobs at one shop where the second had to come after the first, and didn't.
 fn Run.out_of_turn(self) -> List<(Size, Size)> {
   answers = @log.filter_map(((_, note)) => if note is :completed(job) { job } else { none })
@@ -432,34 +324,6 @@ test "a wait for its turn is shown after five seconds, like one behind its own k
   expect run.log.has((9h + 5s, :waits(59, :slow_network)))
   expect run.log.has((9h + 5s, :waits(60, :slow_network)))
   expect cloths_listed(run, 60).size == 60
-}
-
-test "when a storm never lifts, a request is left waiting only for the reason that's given" (
-  shops: FewShops,
-  first: Operation,
-  seed: Int,
-) {
-  set_time_limit(120s)
-  steps = stormy_steps(shops, seed)
-  plan = plan_for(shops, first)
-  run = play_steps(steps, plan, 0, seed)
-  expect_quorums_were_reached(run, steps, plan)
-  for (_, note) in run.log {
-    :still_waits(index, obstacle) = note else continue
-    job = run.jobs[index]
-    operation = job.request.operation()
-    reachable = List.filled_by(shops, shop => shop).filter(shop => can_reach(steps, job.shop, shop))
-    expect job.completion is none
-    if reachable.is_empty() {
-      expect obstacle == :no_power
-    } else if reachable.size < plan.quorum(operation).needs() {
-      expect obstacle == :too_few(reachable.size)
-    } else {
-      expect obstacle is :in_doubt(stamp)
-        and must_see(operation, stamp.operation)
-        and not reachable.has(stamp.shop)
-    }
-  }
 }
 
 // Each job that was answered without another that it must see, though that was completed sooner.
@@ -618,30 +482,6 @@ fn Run.last_forecast(self, plan: Plan, shop: ShopId) -> Text? {
   }
 
   forecast
-}
-
-fn any_plan(edit rng: random.Rng) -> Plan {
-  var ranking = Operation.all.map(operation => operation)
-  rng.shuffle(edit ranking)
-  quorums.pick(rng.between(3, 6), ranking, rng.between(1, 2))
-}
-
-// Requests and outages so close together that many messages outlive their links or their senders.
-fn flurry(edit rng: random.Rng, shops: Int) -> List<Step> {
-  var steps = List<Step>(), at = 9h
-  for _ in 0..rng.between(1, 20) {
-    at += Duration.from_ms(rng.below(100))
-    steps.push(Step { at, action: any_action(edit rng, shops) })
-  }
-
-  steps
-}
-
-fn any_outage(edit rng: random.Rng, shops: Int) -> Action {
-  loop {
-    action = any_action(edit rng, shops)
-    if action is :change(_) { return action }
-  }
 }
 
 test "whatever the last outage's line says can proceed is served" (seed: Int) {
@@ -983,50 +823,6 @@ test "nobody waits for a look whose shop goes dark halfway, and it leaves no tra
   simulation.act(:ask(1, each(one_of_each)))
   simulation.run_until(2s)
   expect simulation.ledger.jobs[1].completion is not none
-}
-
-// How long the shop was dark from `start` to `end`, going by the steps alone.
-fn time_in_the_dark(steps: [Step], shop: ShopId, start: Duration, end: Duration) -> Duration {
-  var total = 0s
-  for index, step in steps {
-    span = min(steps.get(index + 1)?.at else end, end) - max(step.at, start)
-    if span > 0s and not can_reach(steps[..index + 1], shop, shop) { total += span }
-  }
-
-  total
-}
-
-test "the summary counts each request once, and a wait under the cause that took most of it" (
-  shops: FewShops,
-  first: Operation,
-  is_lifted: Bool,
-  seed: Int,
-) {
-  set_time_limit(120s)
-  var steps = stormy_steps(shops, seed)
-  if is_lifted { steps.append(all_clear(shops, steps[steps.size - 1].at)) }
-  plan = plan_for(shops, first)
-  run = play_steps(steps, plan, 0, seed)
-  summary = report.summary(run, plan)
-  for operation in Operation.all {
-    var asked = 0, at_once = 0, for_power = 0, for_others = 0, undone = 0
-    for index, job in run.jobs {
-      if job.request.operation() != operation { continue }
-      asked += 1
-      if job.completion is none {
-        undone += 1
-      } else if run.log.any(((_, note)) => note is :waits(shown, _) and shown == index) {
-        end = answered_at(run, index)
-        dark = time_in_the_dark(steps, job.shop, job.asked_at, end)
-        if dark * 2 >= end - job.asked_at { for_power += 1 } else { for_others += 1 }
-      } else {
-        at_once += 1
-      }
-    }
-
-    row = summary.lines()[Int(operation) + 1].words().list()[..6].join(" ")
-    expect row == "{operation.name} {asked} {at_once} {for_power} {for_others} {undone}"
-  }
 }
 
 test "a backlog is served to its end, however long after the last step that is" {

@@ -18,6 +18,14 @@ pub fn play_steps(steps: [Step], plan: Plan, loss: Percent, seed: Int) -> Run {
   simulation.play(Scenario { shops: shop_names(plan), steps }, plan, loss, seed)
 }
 
+// The steps that end every outage.
+pub fn all_clear(shops: Int, at: Duration) -> List<Step> {
+  [
+    Step { at, action: :change(:join) },
+    Step { at, action: :change(:power_on(List.filled_by(shops, shop => shop))) },
+  ]
+}
+
 pub fn completion_of(run: Run, job: Size) -> Completion {
   run.jobs[job].completion else panic("the job still waits")
 }
