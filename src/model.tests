@@ -107,3 +107,5 @@ pub const one_of_each: List<Request> = [
   :look(first_ticket),
   :look(none),
 ]
+
+pub const writes: List<Request> = one_of_each.filter(request => request is not :look(_))
