@@ -2,9 +2,25 @@ import ./book { Ticket }
 import ./model { one_of_each, writes }
 import ./operations { Operation }
 import ./quorums { plan_for }
-import ./report
-import ./runs/drawing { any_outage, any_plan, flurry }
-import ./runs/helpers { all_clear, answered_at, completion_of, play_steps, play_text, shop_names }
+import ./runs/drawing { any_outage, any_plan }
+import ./runs/helpers { all_clear, answered_at, completion_of, play_steps, play_text }
+
+// A simulation that other modules' tests can play a step at a time.
+pub type Playback { simulation: Simulation }
+
+pub fn Playback.new(plan: Plan, loss: Percent, seed: Int) -> Playback {
+  Playback { simulation: Simulation.new(plan, loss, seed) }
+}
+
+pub fn Playback.ledger(self) -> read Ledger { @simulation.ledger }
+
+pub fn Playback.groups(self) -> List<List<ShopId>> { @simulation.network.groups() }
+
+pub fn Playback.act(edit self, action: Action) { @simulation.act(action) }
+
+pub fn Playback.wait(edit self, length: Duration) {
+  @simulation.run_until(@simulation.ledger.now + length)
+}
 
 // Three shops, of which an order needs two, this long after the first of them was given one.
 fn taking_an_order(ms: Int) -> Simulation {
@@ -95,103 +111,6 @@ test "a doubt holds up only what must see it, and only if no quorum is free of i
   expect simulation.obstacle(1) is none
   simulation.run_until(2m)
   expect simulation.ledger.jobs.all(job => job.completion is not none)
-}
-
-// What the last outage's line tells the shop's group. A dark shop has no line.
-fn Run.last_forecast(self, plan: Plan, shop: ShopId) -> Text? {
-  var forecast: Text? = none
-  for line in report.timeline(self, plan, shop_names(plan)).lines() {
-    if line.contains("POWER") or line.contains("LINKS") { forecast = none }
-    if line.cut_text("): ") is (who, some(rest)) and who.contains("shop{shop}") { forecast = rest }
-  }
-
-  forecast
-}
-
-test "whatever the last outage's line says can proceed is served" (seed: Int) {
-  set_time_limit(120s)
-  var rng = random.stream(seed, each(1..=8))
-  plan = any_plan(edit rng)
-  var steps = flurry(edit rng, plan.shops)
-  var at = steps[steps.size - 1].at + Duration.from_ms(rng.below(200))
-  steps.push(Step { at, action: any_outage(edit rng, plan.shops) })
-  at += [0ms, 30ms, 10s][rng.below(3)]
-  for shop in 0..plan.shops {
-    for request in one_of_each { steps.push(Step { at, action: :ask(shop, request) }) }
-  }
-
-  run = play_steps(steps, plan, 0, seed)
-  for job in run.jobs.filter(each => each.completion is none) {
-    forecast = run.last_forecast(plan, job.shop) else continue
-    if forecast.cut_text(" can proceed") is (promised, some(_)) {
-      expect promised != "everything" and not promised.contains(job.request.operation().name)
-    }
-  }
-}
-
-// What the line should have told a group, judging by the doubts that time hasn't settled.
-fn Simulation.hindsight(self, group: [ShopId]) -> Text {
-  var can = List<Text>(), cannot = List<Text>(), blamed = List<Text>()
-  for operation in Operation.all {
-    quorum = @ledger.cluster.plan.quorum(operation)
-    doubts = group.map(shop => {
-      @ledger.cluster.shops[shop].keeper.doubts
-        .map(doubt => doubt.stamp)
-        .filter(stamp => must_see(operation, stamp.operation) and not group.has(stamp.shop))
-    })
-
-    if group.size < quorum.needs() {
-      cannot.push(operation.name)
-    } else if doubts.count(stamps => stamps.is_empty()) < quorum.reads {
-      cannot.push(operation.name)
-      for stamps in doubts {
-        for stamp in stamps { blamed.push_unique("shop{stamp.shop}") }
-      }
-    } else {
-      can.push(operation.name)
-    }
-  }
-
-  ending = if blamed.is_empty() { "" } else { " (in doubt: {blamed.sorted().join(", ")})" }
-  if cannot.is_empty() { return "everything can proceed" }
-  if can.is_empty() { return "everything must wait{ending}" }
-  "{can.join(", ")} can proceed; {cannot.join(", ")} must wait{ending}"
-}
-
-fn expect_last_forecast_was_exact(steps: [Step], plan: Plan, seed: Int) {
-  var simulation = Simulation.new(plan, 0, seed)
-  for step in steps {
-    simulation.run_until(step.at)
-    simulation.act(step.action)
-  }
-
-  simulation.run_until(simulation.ledger.now + 2s)
-  expected = simulation.network.groups().map(group => (group[0], simulation.hindsight(group)))
-  run = simulation.ledger.into_run()
-  for (shop, line) in expected { expect run.last_forecast(plan, shop) == line }
-}
-
-test "a line that cuts a request short names just the doubts that will last" (seed: Int) {
-  set_time_limit(120s)
-  var rng = random.new(seed)
-  plan = any_plan(edit rng)
-  lost: List<ShopId> = [0, rng.below(2)]
-  outage: Outage = if rng.below(3) == 0 { :split(lost) } else { :power_off(lost) }
-  steps = [
-    Step { at: 9h, action: :ask(0, one_of_each[rng.below(one_of_each.size)]) },
-    Step { at: 9h + 20ms * each(0..20), action: :change(outage) },
-  ]
-
-  expect_last_forecast_was_exact(steps, plan, seed)
-}
-
-test "a line after a storm names just the doubts that will last" (seed: Int) {
-  set_time_limit(120s)
-  var rng = random.stream(seed, each(1..=20))
-  plan = any_plan(edit rng)
-  var steps = flurry(edit rng, plan.shops)
-  steps.push(Step { at: 9h + 30s, action: any_outage(edit rng, plan.shops) })
-  expect_last_forecast_was_exact(steps, plan, seed)
 }
 
 test "messages are foreseen in the order of their arrival, so a verdict may come too early" {
