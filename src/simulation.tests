@@ -1,9 +1,9 @@
-import ./book { Ticket }
-import ./model { one_of_each, writes }
+// These try the simulated network, and what only the simulation can see. The tests of whole runs
+// are in runs/.
+import ./model { one_of_each }
 import ./operations { Operation }
 import ./quorums { plan_for }
-import ./runs/drawing { any_outage, any_plan }
-import ./runs/helpers { all_clear, answered_at, completion_of, play_steps, play_text }
+import ./runs/helpers { answered_at, completion_of, play_steps, play_text }
 
 // A simulation that other modules' tests can play a step at a time.
 pub type Playback { simulation: Simulation }
@@ -16,10 +16,33 @@ pub fn Playback.ledger(self) -> read Ledger { @simulation.ledger }
 
 pub fn Playback.groups(self) -> List<List<ShopId>> { @simulation.network.groups() }
 
+pub fn Playback.forecasts(self) -> List<Forecast> { @simulation.forecasts() }
+
+pub fn Playback.set_loss(edit self, loss: Percent) { @simulation.loss = loss }
+
 pub fn Playback.act(edit self, action: Action) { @simulation.act(action) }
 
 pub fn Playback.wait(edit self, length: Duration) {
   @simulation.run_until(@simulation.ledger.now + length)
+}
+
+pub fn Playback.leave_in_doubt(edit self, request: Request) { @simulation.leave_in_doubt(request) }
+
+pub fn Playback.finish(edit self) { @simulation.finish() }
+
+test "a message takes 10 to 80 ms, and none is lost unless that's asked for" {
+  var simulation = Simulation.new(plan_for(2000, :add), 0, 1)
+  simulation.act(:ask(0, :add("linen")))
+  delays = simulation.agenda.unordered()
+    .filter_map(each => if each.event is :arrival(_) { each.at } else { none })
+    .sorted()
+  expect delays.size == 2000
+  expect (delays[0], delays[1], delays[1999]) == (0ms, 10ms, 80ms)
+}
+
+test "a shop takes orders though every message between shops is lost" {
+  run = play_text(:add, "09:00 add a linen", loss: 100)
+  expect answered_at(run, 0) == 9h
 }
 
 // Three shops, of which an order needs two, this long after the first of them was given one.
@@ -113,183 +136,6 @@ test "a doubt holds up only what must see it, and only if no quorum is free of i
   expect simulation.ledger.jobs.all(job => job.completion is not none)
 }
 
-test "messages are foreseen in the order of their arrival, so a verdict may come too early" {
-  var simulation = Simulation.new(plan_for(20, :add), 0, 1)
-  simulation.act(:ask(0, :add("linen")))
-
-  // The order is taken at once, so its entry and verdict set out together.
-  simulation.run_until(0s)
-  incoming = simulation.incoming()
-  foreseen =
-    simulation.ledger.cluster.shops.map(shop => shop.keeper.doubts_after(incoming[shop.id]))
-  simulation.run_until(80ms)
-  expect foreseen == simulation.ledger.cluster.shops.map(shop => shop.keeper.doubts)
-  expect foreseen.any(doubts => not doubts.is_empty())
-}
-
-// Shop 0 goes dark while it records a cancel, which holds up only what must see it. Each other
-// shop is then asked for a close, `gap` after the one before.
-fn with_stuck_closes(shops: Int, gap: Duration, seed: Int) -> Simulation {
-  var simulation = Simulation.new(plan_for(shops, :close), 0, seed)
-  simulation.leave_in_doubt(:cancel(Ticket { shop: 0, number: 1 }))
-  for shop in 1..shops {
-    simulation.run_until(simulation.ledger.now + gap)
-    simulation.act(:ask(shop, :close))
-  }
-
-  simulation
-}
-
-test "a cancel that can proceed is served, though fourteen closes keep trying" {
-  set_time_limit(120s)
-  var simulation = with_stuck_closes(15, 165ms, 2)
-  expect simulation.forecasts()[0].can_proceed == [Operation.add, :cancel, :cut]
-  simulation.act(:ask(1, :cancel(Ticket { shop: 1, number: 1 })))
-  simulation.run_until(simulation.ledger.now + final_wait)
-  expect simulation.ledger.jobs[15].completion is not none
-}
-
-test "requests that must wait never starve those that can proceed" {
-  set_time_limit(120s)
-  seed = each(1..=8)
-  var rng = random.new(seed)
-  shops = rng.between(10, 24)
-  spread = Duration.from_ms(rng.between(2000, 5000))
-  var simulation = with_stuck_closes(shops, spread / shops, seed)
-  for _ in 0..rng.between(1, 3) {
-    for request in one_of_each { simulation.act(:ask(rng.between(1, shops - 1), request)) }
-  }
-
-  simulation.finish()
-  for job in simulation.ledger.jobs[1..] {
-    expect (job.completion is none) == (job.request is :close | :amend(_) | :look(_))
-  }
-
-  // Nor are the closes any the worse for it.
-  simulation.act(:change(:power_on([0])))
-  simulation.finish()
-  expect simulation.ledger.jobs.all(job => job.completion is not none)
-}
-
-test "crowds of closes, amends and looks that must wait starve nothing that can proceed" {
-  set_time_limit(120s)
-  seed = each(1..=4)
-  var rng = random.new(seed)
-  shops = rng.between(10, 20)
-  var simulation = with_stuck_closes(shops, 150ms, seed)
-  for shop in 1..shops {
-    for request in one_of_each.filter(each => each is :amend(_) | :look(none)) {
-      simulation.run_until(simulation.ledger.now + Duration.from_ms(rng.below(200)))
-      simulation.act(:ask(shop, request))
-    }
-  }
-
-  for request in writes { simulation.act(:ask(rng.between(1, shops - 1), request)) }
-  simulation.run_until(simulation.ledger.now + final_wait)
-  for job in simulation.ledger.jobs[1..] {
-    expect (job.completion is none) == (job.request is :close | :amend(_) | :look(_))
-  }
-}
-
-// Whether a job is unanswered, though an outage's line would now say that it can proceed.
-fn Simulation.owes_an_answer(self) -> Bool {
-  @forecasts().any(line => {
-    @ledger.jobs.any(job => {
-      job.completion is none
-        and line.group.has(job.shop)
-        and line.can_proceed.has(job.request.operation())
-    })
-  })
-}
-
-fn Simulation.expect_answers_within(edit self, limit: Duration) {
-  deadline = @ledger.now + limit
-  while @owes_an_answer() {
-    expect @ledger.now < deadline
-    @run_until(@ledger.now + 1s)
-  }
-}
-
-test "nor do they when messages are lost" {
-  set_time_limit(120s)
-  var rng = random.new(each(1..=8))
-  plan = plan_for(rng.between(12, 20), :close)
-  in_doubt = writes.filter(request => request is :cancel(_) | :amend(_))[rng.below(2)]
-  loss = rng.between(30, 60)
-  var simulation = Simulation.new(plan, 0, rng.below(1000))
-  simulation.leave_in_doubt(in_doubt)
-  simulation.loss = loss
-  for shop in 1..plan.shops {
-    for request in one_of_each.filter(each => each is :close | :amend(_) | :look(none)) {
-      simulation.run_until(simulation.ledger.now + Duration.from_ms(rng.below(200)))
-      simulation.act(:ask(shop, request))
-    }
-  }
-
-  expect simulation.forecasts()[0].can_proceed == [Operation.add, :cancel, :cut]
-  for request in writes {
-    simulation.act(:ask(rng.between(1, plan.shops - 1), request))
-  }
-
-  simulation.expect_answers_within(2m)
-}
-
-// Each shop is asked for everything, amid a doubt and one more outage of any kind. By the end, only
-// requests that must wait are left, and they've been waiting for a minute.
-fn any_standstill(seed: Int) -> Simulation {
-  var rng = random.new(seed)
-  plan = any_plan(edit rng)
-  in_doubt = writes[rng.below(writes.size)]
-  loss = rng.below(3) * 20
-  var simulation = Simulation.new(plan, loss, rng.below(1000))
-  simulation.leave_in_doubt(in_doubt)
-  for shop in 0..plan.shops {
-    for request in one_of_each { simulation.act(:ask(shop, request)) }
-  }
-
-  simulation.run_until(simulation.ledger.now + Duration.from_ms(rng.below(1000)))
-  simulation.act(any_outage(edit rng, plan.shops))
-  simulation.expect_answers_within(10m)
-  simulation.run_until(simulation.ledger.now + 1m)
-  simulation
-}
-
-// A request is only overtaken by a later stamp, and a shop's time keeps up with all that it's
-// shown.
-test "requests that must wait soon stop overtaking, and are served when the outage ends" (
-  seed: Int,
-) {
-  set_time_limit(120s)
-  var simulation = any_standstill(seed)
-  times = simulation.ledger.cluster.shops.map(shop => shop.keeper.latest_time)
-  simulation.run_until(simulation.ledger.now + 30s)
-  expect simulation.ledger.cluster.shops.map(shop => shop.keeper.latest_time) == times
-
-  for step in all_clear(times.size, simulation.ledger.now) { simulation.act(step.action) }
-  simulation.expect_answers_within(10m)
-  expect simulation.ledger.jobs.all(job => job.completion is not none)
-}
-
-// A message's size has no bound if it has entries, since one of them can hold a whole list.
-fn has_entries(message: Message) -> Bool {
-  match message {
-    :roll_call(_) | :present(_, _) | :overtaken(_, _, _) | :inquiry(_) => false
-    :starved(_) | :hold_looks(_, _) => false
-    :gather(_, completed) => not completed.is_empty()
-    :history(_, _) | :record(_) | :recorded(_) | :verdict(_, _) => true
-  }
-}
-
-test "shops repeat only stamps during a wait, so it costs no more for a large book" (seed: Int) {
-  set_time_limit(120s)
-  var simulation = any_standstill(seed)
-  for _ in 0..5000 / fastest_message_ms {
-    simulation.run_until(simulation.ledger.now + Duration.from_ms(fastest_message_ms))
-    on_the_way = simulation.ledger.cluster.in_flight.map((_, envelope) => envelope.message)
-    expect on_the_way.filter(has_entries).first_items(1) == []
-  }
-}
-
 test "nobody waits for a look whose shop goes dark halfway, and it leaves no trace in the book" {
   set_time_limit(120s)
   var simulation = Simulation.new(plan_for(3, :close), 0, 1)
@@ -304,24 +150,23 @@ test "nobody waits for a look whose shop goes dark halfway, and it leaves no tra
   expect simulation.ledger.jobs[1].completion is not none
 }
 
+test "messages are foreseen in the order of their arrival, so a verdict may come too early" {
+  var simulation = Simulation.new(plan_for(20, :add), 0, 1)
+  simulation.act(:ask(0, :add("linen")))
+
+  // The order is taken at once, so its entry and verdict set out together.
+  simulation.run_until(0s)
+  incoming = simulation.incoming()
+  foreseen =
+    simulation.ledger.cluster.shops.map(shop => shop.keeper.doubts_after(incoming[shop.id]))
+  simulation.run_until(80ms)
+  expect foreseen == simulation.ledger.cluster.shops.map(shop => shop.keeper.doubts)
+  expect foreseen.any(doubts => not doubts.is_empty())
+}
+
 test "a backlog is served to its end, however long after the last step that is" {
   set_time_limit(120s)
   steps = List.filled(4000, Step { at: 9h, action: :ask(0, :add("linen")) })
   run = play_steps(steps, plan_for(2, :add, copies: 2), 0, 1)
   expect answered_at(run, 3999) > 9h + 10m
-}
-
-test "a message takes 10 to 80 ms, and none is lost unless that's asked for" {
-  var simulation = Simulation.new(plan_for(2000, :add), 0, 1)
-  simulation.act(:ask(0, :add("linen")))
-  delays = simulation.agenda.unordered()
-    .filter_map(each => if each.event is :arrival(_) { each.at } else { none })
-    .sorted()
-  expect delays.size == 2000
-  expect (delays[0], delays[1], delays[1999]) == (0ms, 10ms, 80ms)
-}
-
-test "a shop takes orders though every message between shops is lost" {
-  run = play_text(:add, "09:00 add a linen", loss: 100)
-  expect answered_at(run, 0) == 9h
 }
