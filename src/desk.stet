@@ -1,22 +1,14 @@
 // Serves one shop's requests for one operation, in the order that they came, each when the shop
 // starts it. An attempt at a request has three rounds: call the roll, gather histories from a read
 // quorum, and record the outcome at a write quorum. If it's overtaken or hears nothing, the request
-// is tried again. A look has no third round, as it records nothing.
+// is tried again. A look has no third round, as it records nothing. When to try again is left to
+// pacing.stet.
 import ./book { Entry, Request, ShopId, Stamp, Ticket }
 import ./evidence { Submission, Said, is_decided, is_gathered, is_recorded, is_written }
 import ./messages { Envelope, Message, Verdict }
-import ./operations { Operation, must_see, waits_for }
+import ./operations { Operation, waits_for }
+import ./pacing { Pacing }
 import ./quorums { Plan, Quorum }
-
-// An attempt is given up after this many ticks without a new answer.
-const patience = 8
-
-// A desk is starved once this many attempts in a row have been overtaken, which takes a few
-// minutes. Resting gets it past a few rivals, but not past a steady stream of them.
-const starving_streak = 40
-
-// A desk gives way for this many ticks, which is long enough for another's attempt.
-const giving_way_ticks = 4
 
 type Round =
   | resting
@@ -25,16 +17,6 @@ type Round =
   | calling(latest_time: Int)
   | gathering(past: List<Entry>)
   | recording(Entry)
-
-// A stamp that was picked before a wait would leave out what was completed during it. So a request
-// that's held up goes on only until a read quorum has answered, which shows that the wait is over,
-// and then starts afresh. That attempt isn't started over for being slow, or lost messages could
-// keep it from ever ending.
-//
-// An attempt that's given up as it gathers is stalled. It goes on asking with the same stamp, only
-// to learn when the wait is over, since each new stamp would overtake requests that can proceed.
-// Its answers may then be hours apart, so they earn no fresh start, and the request begins anew.
-type Pace = prompt | held_up | afresh | stalled
 
 // Who has answered the current round's question.
 data Poll { answered: Set<ShopId> = Set(), ticks: Int = 0, quiet_ticks: Int = 0 }
@@ -60,12 +42,7 @@ pub type Desk {
   proposed: Map<Stamp, Entry> = Map(),     // Each entry that it has asked the shops to record.
   round: Round = :resting,
   poll: Poll = Poll {},
-  pace: Pace = :prompt,
-  setbacks: Size = 0,         // How often rivals have overtaken the first request.
-  streak: Size = 0,           // How many of those came since it last ran out of patience.
-  look_setbacks: Size = 0,    // How often looks have overtaken it since a rival did.
-  holds_looks: Bool = false,  // Whether it was a look that overtook the last attempt.
-  ticks_to_give_way: Size = 0,
+  pacing: Pacing,
   pub readonly heard: ProofOnly<List<Said>> = proof_only([]),
   pub readonly asked: ProofOnly<List<Submission>> = proof_only([]),  // Every request so far.
 }
@@ -200,7 +177,7 @@ pub spec fn Desk.follows(self, before: Desk, sent: [Envelope]) -> Bool {
 }
 
 pub fn Desk.new(plan: Plan, shop: ShopId, operation: Operation) -> Desk {
-  Desk { plan, stamp: Stamp { time: 1, shop, operation } }
+  Desk { plan, stamp: Stamp { time: 1, shop, operation }, pacing: Pacing.new(operation) }
 }
 
 pub fn Desk.asked_count(self) -> Size { @completed.size + @queue.size }
@@ -209,9 +186,7 @@ pub fn Desk.asked_count(self) -> Size { @completed.size + @queue.size }
 pub fn Desk.is_waiting(self) -> Bool { not @queue.is_empty() and not @is_started }
 
 // Whether it has had to ask again, and can't finish before a read quorum answers.
-pub fn Desk.is_held_up(self) -> Bool {
-  @pace is :held_up | :stalled and @round is not :recording(_)
-}
+pub fn Desk.is_held_up(self) -> Bool { @pacing.must_start_over() and @round is not :recording(_) }
 
 // Whether its first request has to wait for the other's.
 pub fn Desk.is_behind(self, other: Desk) -> Bool {
@@ -221,14 +196,8 @@ pub fn Desk.is_behind(self, other: Desk) -> Bool {
     and theirs.number < mine.number
 }
 
-// Other requests only give way once they've had a setback. Nothing overtakes a look, so it gives
-// way before its first attempt, even if it's asked for after the plea was heard.
-fn Desk.is_holding_back(self) -> Bool { not @stamp.operation.records() and @ticks_to_give_way > 0 }
-
 // Whether a tick could change anything that matters.
-pub fn Desk.is_busy(self) -> Bool { not @queue.is_empty() or @is_holding_back() }
-
-fn Desk.is_starved(self) -> Bool { @streak >= starving_streak }
+pub fn Desk.is_busy(self) -> Bool { not @queue.is_empty() or @pacing.is_holding_back() }
 
 fn Desk.quorum(self) -> Quorum { @plan.quorum(@stamp.operation) }
 
@@ -268,7 +237,7 @@ fn Desk.begin(edit self, take round: Round) -> List<Envelope> {
 fn Desk.call_roll(edit self) -> List<Envelope> {
   claim @follows(old self, result) and @heard == old @heard
 
-  if @round is not :resting or not @is_started or @is_holding_back() { return [] }
+  if @round is not :resting or not @is_started or @pacing.is_holding_back() { return [] }
   @begin(:calling(0))
 }
 
@@ -292,11 +261,11 @@ fn Desk.abandon(edit self, latest_time: Int) -> List<Envelope> {
   messages.to_all(@stamp.shop, @plan.shops, :verdict(entry, :abandoned))
 }
 
-fn Desk.start_over(edit self, pace: Pace) -> List<Envelope> {
+fn Desk.start_over(edit self) -> List<Envelope> {
   claim @follows(old self, result) and @heard == old @heard
 
   sent = @abandon(0)
-  @pace = pace
+  @pacing.start_over()
   sent + @call_roll()
 }
 
@@ -313,11 +282,7 @@ fn Desk.complete(edit self, entry: Entry) {
   @queue.pop_front()
   @is_started = false
   @awaited.clear()
-  @pace = :prompt
-  @setbacks = 0
-  @streak = 0
-  @look_setbacks = 0
-  @holds_looks = false
+  @pacing.forget_request()
 }
 
 fn Desk.hear_present(edit self, from: ShopId, stamp: Stamp, time: Int) -> List<Envelope> {
@@ -346,8 +311,7 @@ fn Desk.hear_history(
   if @round is not :gathering(_) or stamp != @stamp or not @poll.add(from) { return [] }
   if edit @round is :gathering(past) { past.extend(history) }
   if @round is :gathering(past) and @poll.answered.size >= @quorum().reads {
-    if @pace == :stalled { return @start_over(:prompt) }
-    if @pace == :held_up { return @start_over(:afresh) }
+    if @pacing.must_start_over() { return @start_over() }
     entry = @entry_after(past)
     if @stamp.operation.records() { return @begin(:recording(entry)) }
     prove is_recorded(@heard, entry, Set<ShopId>())
@@ -386,15 +350,7 @@ pub fn Desk.hear(edit self, from: ShopId, message: Message) -> List<Envelope> {
     :recorded(entry) => @hear_recorded(from, entry)
     :overtaken(stamp, time, by) => {
       if stamp != @stamp { return [] }
-      @holds_looks = not by.records()
-      if by.records() {
-        @setbacks += 1
-        @streak += 1
-        @look_setbacks = 0
-      } else {
-        @look_setbacks += 1
-      }
-
+      @pacing.note_overtaken(by)
       @abandon(time)
     }
     :inquiry(stamp) => {
@@ -407,20 +363,7 @@ pub fn Desk.hear(edit self, from: ShopId, message: Message) -> List<Envelope> {
   }
 }
 
-// If the plea is meant for this desk, it tries nothing again for a moment. Desks that are both
-// starved are left to their dice, or each would wait for the other. Looks only heed their own plea,
-// which lasts for one attempt, or they'd be starved for as long as any other request was.
-pub fn Desk.give_way(edit self, plea: Message) {
-  if @stamp.operation.records() {
-    if plea is :starved(stamp)
-        and must_see(@stamp.operation, stamp.operation)
-        and not @is_starved() {
-      @ticks_to_give_way = giving_way_ticks
-    }
-  } else if plea is :hold_looks(_, ticks) {
-    @ticks_to_give_way = max(@ticks_to_give_way, ticks)
-  }
-}
+pub fn Desk.give_way(edit self, plea: Message) { @pacing.hear_plea(plea) }
 
 // `times` has each keeper's latest time, which the desk itself doesn't know.
 pub fn Desk.submit(edit self, number: Size, take request: Request, times: ProofOnly<List<Int>>) {
@@ -453,72 +396,44 @@ pub fn Desk.start(edit self, latest_time: Int) -> List<Envelope> {
   @call_roll()
 }
 
-// `dice` is a random number. The more often a request is overtaken, the longer it tends to rest, so
-// that rivals don't overtake each other forever. But it doesn't rest while looks wait for it.
-fn Desk.carry_on(edit self, dice: Size) -> List<Envelope> {
+// Spends a tick between attempts.
+fn Desk.rest(edit self, dice: Size) -> List<Envelope> {
   claim @follows(old self, result) and @heard == old @heard
   claim @asked == old @asked and @completed == old @completed
 
-  if @round is :resting {
-    if @holds_looks or dice % (@setbacks + 1) == 0 { return @call_roll() }
-    return if @is_starved() {
-      messages.to_all(@stamp.shop, @plan.shops, :starved(@stamp))
-    } else {
-      []
-    }
-  }
+  if @pacing.has_rested(dice) { return @call_roll() }
+  if not @pacing.is_starved() { return [] }
+  messages.to_all(@stamp.shop, @plan.shops, :starved(@stamp))
+}
+
+// Spends a tick waiting for this round's answers.
+fn Desk.await_answers(edit self) -> List<Envelope> {
+  claim @follows(old self, result) and @heard == old @heard
+  claim @asked == old @asked and @completed == old @completed
 
   @poll.ticks += 1
   @poll.quiet_ticks += 1
   if @poll.ticks == 1 { return [] }  // The question may only just have set out.
-  if @pace == :prompt { @pace = :held_up }
+  @pacing.note_asking_again()
+  if not @pacing.is_out_of_patience(@poll.quiet_ticks) { return @ask() }
 
-  // A fresh start took two rounds to earn, so it isn't given up as soon.
-  limit = if @pace == :afresh { 2 * patience } else { patience }
-  if @poll.quiet_ticks < limit { return @ask() }
-
-  // Nobody should give way to a request that can't get through anyway.
-  @streak = 0
-  @holds_looks = false
-  if @round is :gathering(_) {
-    @pace = :stalled
-    @awaited.clear()  // These may be thousands, and a shop that still needs one will inquire.
-    return @ask()
-  }
-
-  @pace = :held_up
-  @abandon(0)
+  is_gathering = @round is :gathering(_)
+  @pacing.give_up(is_gathering)
+  if not is_gathering { return @abandon(0) }
+  @awaited.clear()  // These may be thousands, and a shop that still needs one will inquire.
+  @ask()
 }
 
+// `dice` is a random number.
 pub fn Desk.tick(edit self, dice: Size) -> List<Envelope> {
   claim @follows(old self, result) and @heard == old @heard
   claim @asked == old @asked and @completed == old @completed
 
-  if @ticks_to_give_way > 0 {
-    @ticks_to_give_way -= 1
-    if @round is :resting { return [] }
-  }
-
-  sent = @carry_on(dice)
-  if not @holds_looks { return sent }
-
-  // Looks start again if the pleas are lost for a while, so each setback asks for a longer pause.
-  plea: Message = :hold_looks(@stamp, giving_way_ticks * @look_setbacks)
-  sent + messages.to_all(@stamp.shop, @plan.shops, plea)
-}
-
-// Ends the attempt, and forgets how the request has fared.
-fn Desk.reset(edit self) -> List<Envelope> {
-  claim @follows(old self, result) and @heard == old @heard
-  claim @asked == old @asked and @completed == old @completed
-  claim @is_resting()
-
-  @pace = :prompt
-  @setbacks = 0
-  @streak = 0
-  @look_setbacks = 0
-  @holds_looks = false
-  @abandon(0)
+  is_giving_way = @pacing.spend_tick()
+  if is_giving_way and @round is :resting { return [] }
+  sent = if @round is :resting { @rest(dice) } else { @await_answers() }
+  ticks = @pacing.pause_for_looks() else return sent
+  sent + messages.to_all(@stamp.shop, @plan.shops, :hold_looks(@stamp, ticks))
 }
 
 // The first request goes back to waiting its turn, and nobody gives way to it meanwhile.
@@ -526,7 +441,8 @@ pub fn Desk.stop(edit self) -> List<Envelope> {
   claim @follows(old self, result) and @heard == old @heard
   claim @asked == old @asked and @completed == old @completed
 
-  sent = @reset()
+  @pacing.forget_request()
+  sent = @abandon(0)
   @is_started = false
   sent
 }
@@ -537,6 +453,6 @@ pub fn Desk.lose_power(edit self) {
   claim @asked == old @asked and @completed == old @completed
   claim @is_resting()
 
-  _ = @reset()
-  @ticks_to_give_way = 0
+  @pacing = Pacing.new(@stamp.operation)
+  _ = @abandon(0)
 }

@@ -1,4 +1,5 @@
 import ./book { CuttingList, Order }
+import ./pacing { giving_way_ticks, patience, starving_streak }
 import ./quorums { plan_for }
 
 // Shop 0's desk, of three shops that each operation needs two of, with one request under way.
@@ -218,7 +219,8 @@ test "so does one that a doubt holds up" {
   _ = desk.tick(0)
   for shop in [1, 2] { _ = desk.hear(shop, :present(desk.stamp, 0)) }
   for _ in 0..patience { _ = desk.tick(0) }
-  expect desk.tick(1) == messages.to_all(0, 3, :gather(desk.stamp, [])) and not desk.is_starved()
+  expect desk.tick(1) == messages.to_all(0, 3, :gather(desk.stamp, []))
+    and not desk.pacing.is_starved()
 }
 
 test "a desk gives way only to what it could overtake, and only for a moment" {
@@ -248,7 +250,7 @@ test "a request that a look overtakes tries again at once, and holds looks for l
     expect desk.next_plea() == count * giving_way_ticks and desk.round is :calling(_)
   }
 
-  expect not desk.is_starved()
+  expect not desk.pacing.is_starved()
 }
 
 test "a request holds looks for just one attempt, however that ends" {
