@@ -1,24 +1,39 @@
 // These tests run the real main on a simulated machine.
 import server/scenarios { CommandResult, run_command, write_file }
+import ./tables { Row, plan_table, summary_table }
 
 fn with_tool(scene: fn()) { scenarios.run(main, autostart: false, scene) }
+
+// What a command prints, which has to succeed without complaint.
+fn printed(arguments: Str, input: Str = "") -> Text {
+  ended = run_command(arguments, input: input)
+  expect ended.exit_code == 0 and ended.stderr.is_empty()
+  ended.stdout
+}
+
+// All that a run prints, cut at its two blank lines.
+data Printout { plan: Text, timeline: Text, summary: Text }
+
+fn printout(arguments: Str, input: Str = "") -> Printout {
+  output = printed(arguments, input)
+  [plan, timeline, summary] = output.split_text("\n\n").list() else panic("a part is missing")
+  Printout { plan: "{plan}\n", timeline, summary }
+}
 
 fn refused(message: Str) -> CommandResult {
   CommandResult { exit_code: 2, stderr: "orderbook: {message}\n" }
 }
 
+// The plans that most of these runs print. The first three are for the default ranking.
+const one_shop = plan_table(1, [(0, 1), (1, 1), (1, 1), (1, 1), (1, 1), (1, 0)])
+const two_shops = plan_table(2, [(0, 1), (2, 1), (2, 1), (2, 1), (2, 1), (2, 0)])
+const three_shops = plan_table(3, [(0, 1), (3, 1), (3, 2), (2, 2), (3, 1), (3, 0)])
+const three_with_close_first = plan_table(3, [(0, 2), (2, 2), (2, 2), (2, 2), (2, 2), (2, 0)])
+
 test "plan prints the sizes" with scenarios {
   with_tool(() => {
-    expect run_command("plan --copies 2").stdout == """
-      operation  reads  writes   needs  must see
-      add            0       2  2 of 5  nothing
-      cancel         4       2  4 of 5  add, close
-      close          4       3  4 of 5  add, cancel, close, amend
-      cut            3       3  3 of 5  close, cut
-      amend          4       2  4 of 5  add, cancel, close, amend
-      look           4       0  4 of 5  add, cancel, close, cut, amend
-
-      """
+    expect printed("plan --copies 2")
+      == plan_table(5, [(0, 2), (4, 2), (4, 3), (3, 3), (4, 2), (4, 0)])
   })
 }
 
@@ -79,15 +94,9 @@ test "run prints every kind of outcome, and says when nothing can proceed" with 
       10:15 on a c
       """
 
-    expect run_command("run - --rank close", input: input).stdout == """
-      operation  reads  writes   needs  must see
-      add            0       2  2 of 3  nothing
-      cancel         2       2  2 of 3  add, close
-      close          2       2  2 of 3  add, cancel, close, amend
-      cut            2       2  2 of 3  close, cut
-      amend          2       2  2 of 3  add, cancel, close, amend
-      look           2       0  2 of 3  add, cancel, close, cut, amend
-
+    run = printout("run - --rank close", input)
+    expect run.plan == three_with_close_first
+    expect run.timeline == """
       09:00:00  a  close: list 1 has 0 orders
       09:01:00  b  add silk: taken as b-1
       09:02:00  a  add linen: taken as a-1
@@ -109,16 +118,14 @@ test "run prints every kind of outcome, and says when nothing can proceed" with 
                      2 of 3 (a, c): everything can proceed
       10:15:00  c  cut: list 2 goes to the cutters (waited 1m 0s)
       10:15:01  a  cut: no list is ready (waited 1h 6m)
-
-      operation  asked  at once  waited for power  for others  undone  longest wait
-      add            3        3                 0           0       0             -
-      cancel         2        2                 0           0       0             -
-      close          2        2                 0           0       0             -
-      cut            3        1                 2           0       0         1h 6m
-      amend          0        0                 0           0       0             -
-      look           0        0                 0           0       0             -
-
       """
+
+    expect run.summary == summary_table([
+      Row { operation: :add, at_once: 3 },
+      Row { operation: :cancel, at_once: 2 },
+      Row { operation: :close, at_once: 2 },
+      Row { operation: :cut, at_once: 1, for_power: 2, longest: "1h 6m" },
+    ])
   })
 }
 
@@ -159,15 +166,9 @@ test "simulate gives the same day for the same seed" with scenarios {
 
 test "a day that's all dark has one power cut at each shop" with scenarios {
   with_tool(() => {
-    expect run_command("simulate --shops 2 --requests 0 --dark 100").stdout == """
-      operation  reads  writes   needs  must see
-      add            0       1  1 of 2  nothing
-      cancel         2       1  2 of 2  add, close
-      close          2       1  2 of 2  add, cancel, close, amend
-      cut            2       1  2 of 2  close, cut
-      amend          2       1  2 of 2  add, cancel, close, amend
-      look           2       0  2 of 2  add, cancel, close, cut, amend
-
+    run = printout("simulate --shops 2 --requests 0 --dark 100")
+    expect run.plan == two_shops
+    expect run.timeline == """
       08:00:00    POWER OFF at shop1
                     1 of 2 (shop2): add can proceed; cancel, close, cut, amend, look must wait
       08:00:00    POWER OFF at shop2
@@ -176,16 +177,9 @@ test "a day that's all dark has one power cut at each shop" with scenarios {
                     1 of 2 (shop1): add can proceed; cancel, close, cut, amend, look must wait
       18:00:00    POWER ON at shop2
                     2 of 2 (shop1, shop2): everything can proceed
-
-      operation  asked  at once  waited for power  for others  undone  longest wait
-      add            0        0                 0           0       0             -
-      cancel         0        0                 0           0       0             -
-      close          0        0                 0           0       0             -
-      cut            0        0                 0           0       0             -
-      amend          0        0                 0           0       0             -
-      look           0        0                 0           0       0             -
-
       """
+
+    expect run.summary == summary_table([])
 
     taken = run_command("simulate --shops 2 --requests 6 --dark 100").stdout
       .lines()
@@ -196,25 +190,8 @@ test "a day that's all dark has one power cut at each shop" with scenarios {
 
 test "a day that's never dark has none" with scenarios {
   with_tool(() => {
-    expect run_command("simulate --shops 2 --requests 0 --dark 0").stdout == """
-      operation  reads  writes   needs  must see
-      add            0       1  1 of 2  nothing
-      cancel         2       1  2 of 2  add, close
-      close          2       1  2 of 2  add, cancel, close, amend
-      cut            2       1  2 of 2  close, cut
-      amend          2       1  2 of 2  add, cancel, close, amend
-      look           2       0  2 of 2  add, cancel, close, cut, amend
-
-
-      operation  asked  at once  waited for power  for others  undone  longest wait
-      add            0        0                 0           0       0             -
-      cancel         0        0                 0           0       0             -
-      close          0        0                 0           0       0             -
-      cut            0        0                 0           0       0             -
-      amend          0        0                 0           0       0             -
-      look           0        0                 0           0       0             -
-
-      """
+    expect printed("simulate --shops 2 --requests 0 --dark 0")
+      == "{two_shops}\n\n{summary_table([])}"
   })
 }
 
@@ -230,16 +207,11 @@ test "the summary tells a dark shop from a missing quorum" with scenarios {
       09:00:30 on b
       """
 
-    expect run_command("run - --summary", input: input).stdout == """
-      operation  asked  at once  waited for power  for others  undone  longest wait
-      add            2        1                 1           0       0           30s
-      cancel         0        0                 0           0       0             -
-      close          1        0                 0           0       1             -
-      cut            1        0                 0           1       0           30s
-      amend          0        0                 0           0       0             -
-      look           0        0                 0           0       0             -
-
-      """
+    expect printed("run - --summary", input) == summary_table([
+      Row { operation: :add, at_once: 1, for_power: 1, longest: "30s" },
+      Row { operation: :close, undone: 1 },
+      Row { operation: :cut, for_others: 1, longest: "30s" },
+    ])
   })
 }
 
@@ -253,15 +225,9 @@ test "an outage's line says what a doubt holds up" with scenarios {
       09:05 on a
       """
 
-    expect run_command("--rank close run -", input: input).stdout == """
-      operation  reads  writes   needs  must see
-      add            0       2  2 of 3  nothing
-      cancel         2       2  2 of 3  add, close
-      close          2       2  2 of 3  add, cancel, close, amend
-      cut            2       2  2 of 3  close, cut
-      amend          2       2  2 of 3  add, cancel, close, amend
-      look           2       0  2 of 3  add, cancel, close, cut, amend
-
+    run = printout("--rank close run -", input)
+    expect run.plan == three_with_close_first
+    expect run.timeline == """
       09:00:00     POWER OFF at a
                      2 of 3 (b, c): add, cut can proceed; cancel, close, amend, look must wait (in doubt: a)
       09:00:05  a  add silk: waits, as the shop has no power
@@ -271,16 +237,12 @@ test "an outage's line says what a doubt holds up" with scenarios {
       09:05:00  a  add silk: taken as a-1 (waited 5m 0s)
       09:05:00  b  close: list 1 has 1 order (waited 4m 0s)
                      a-1: silk
-
-      operation  asked  at once  waited for power  for others  undone  longest wait
-      add            1        0                 1           0       0         5m 0s
-      cancel         0        0                 0           0       0             -
-      close          1        0                 0           1       0         4m 0s
-      cut            0        0                 0           0       0             -
-      amend          0        0                 0           0       0             -
-      look           0        0                 0           0       0             -
-
       """
+
+    expect run.summary == summary_table([
+      Row { operation: :add, for_power: 1, longest: "5m 0s" },
+      Row { operation: :close, for_others: 1, longest: "4m 0s" },
+    ])
   })
 }
 
@@ -297,15 +259,9 @@ test "each later line says so too, while the group has enough shops" with scenar
       09:05 join
       """
 
-    expect run_command("--rank close run -", input: input).stdout == """
-      operation  reads  writes   needs  must see
-      add            0       2  2 of 3  nothing
-      cancel         2       2  2 of 3  add, close
-      close          2       2  2 of 3  add, cancel, close, amend
-      cut            2       2  2 of 3  close, cut
-      amend          2       2  2 of 3  add, cancel, close, amend
-      look           2       0  2 of 3  add, cancel, close, cut, amend
-
+    run = printout("--rank close run -", input)
+    expect run.plan == three_with_close_first
+    expect run.timeline == """
       09:00:00     LINKS DOWN between a and the rest
                      1 of 3 (a): everything must wait
                      2 of 3 (b, c): add, cut can proceed; cancel, close, amend, look must wait (in doubt: a)
@@ -323,16 +279,13 @@ test "each later line says so too, while the group has enough shops" with scenar
       09:05:00  a  add silk: taken as a-1 (waited 5m 0s)
       09:05:00  b  close: list 1 has 1 order (waited 4m 0s)
                      a-1: silk
-
-      operation  asked  at once  waited for power  for others  undone  longest wait
-      add            1        0                 0           1       0         5m 0s
-      cancel         0        0                 0           0       0             -
-      close          1        0                 0           1       0         4m 0s
-      cut            1        1                 0           0       0             -
-      amend          0        0                 0           0       0             -
-      look           0        0                 0           0       0             -
-
       """
+
+    expect run.summary == summary_table([
+      Row { operation: :add, for_others: 1, longest: "5m 0s" },
+      Row { operation: :close, for_others: 1, longest: "4m 0s" },
+      Row { operation: :cut, at_once: 1 },
+    ])
   })
 }
 
@@ -345,30 +298,18 @@ test "a doubt isn't counted if its verdict is on its way" with scenarios {
       09:01 close b
       """
 
-    expect run_command("--rank close run -", input: input).stdout == """
-      operation  reads  writes   needs  must see
-      add            0       2  2 of 3  nothing
-      cancel         2       2  2 of 3  add, close
-      close          2       2  2 of 3  add, cancel, close, amend
-      cut            2       2  2 of 3  close, cut
-      amend          2       2  2 of 3  add, cancel, close, amend
-      look           2       0  2 of 3  add, cancel, close, cut, amend
-
+    run = printout("--rank close run -", input)
+    expect run.plan == three_with_close_first
+    expect run.timeline == """
       09:00:00  a  add silk: taken as a-1
       09:00:00     POWER OFF at a
                      2 of 3 (b, c): everything can proceed
       09:01:00  b  close: list 1 has 1 order
                      a-1: silk
-
-      operation  asked  at once  waited for power  for others  undone  longest wait
-      add            1        1                 0           0       0             -
-      cancel         0        0                 0           0       0             -
-      close          1        1                 0           0       0             -
-      cut            0        0                 0           0       0             -
-      amend          0        0                 0           0       0             -
-      look           0        0                 0           0       0             -
-
       """
+
+    expect run.summary
+      == summary_table([Row { operation: :add, at_once: 1 }, Row { operation: :close, at_once: 1 }])
   })
 }
 
@@ -394,16 +335,10 @@ test "a minute in the dark doesn't hide eight hours of waiting for others" with 
       17:00 on b
       """
 
-    expect run_command("--summary run -", input: input).stdout == """
-      operation  asked  at once  waited for power  for others  undone  longest wait
-      add            1        0                 1           0       0         1m 0s
-      cancel         0        0                 0           0       0             -
-      close          1        0                 0           1       0        7h 59m
-      cut            0        0                 0           0       0             -
-      amend          0        0                 0           0       0             -
-      look           0        0                 0           0       0             -
-
-      """
+    expect printed("--summary run -", input) == summary_table([
+      Row { operation: :add, for_power: 1, longest: "1m 0s" },
+      Row { operation: :close, for_others: 1, longest: "7h 59m" },
+    ])
   })
 }
 
@@ -418,16 +353,8 @@ test "a wait that began for others counts under power if that took most of it" w
       17:00 on a
       """
 
-    expect run_command("--summary run -", input: input).stdout == """
-      operation  asked  at once  waited for power  for others  undone  longest wait
-      add            0        0                 0           0       0             -
-      cancel         0        0                 0           0       0             -
-      close          1        0                 1           0       0        7h 59m
-      cut            0        0                 0           0       0             -
-      amend          0        0                 0           0       0             -
-      look           0        0                 0           0       0             -
-
-      """
+    expect printed("--summary run -", input)
+      == summary_table([Row { operation: :close, for_power: 1, longest: "7h 59m" }])
   })
 }
 
@@ -447,16 +374,11 @@ test "all of a shop's power cuts during a wait are added up" with scenarios {
       11:20 on b
       """
 
-    expect run_command("--summary run -", input: input).stdout == """
-      operation  asked  at once  waited for power  for others  undone  longest wait
-      add            1        1                 0           0       0             -
-      cancel         1        0                 0           1       0        2h 20m
-      close          1        0                 1           0       0        2h 20m
-      cut            0        0                 0           0       0             -
-      amend          0        0                 0           0       0             -
-      look           0        0                 0           0       0             -
-
-      """
+    expect printed("--summary run -", input) == summary_table([
+      Row { operation: :add, at_once: 1 },
+      Row { operation: :cancel, for_others: 1, longest: "2h 20m" },
+      Row { operation: :close, for_power: 1, longest: "2h 20m" },
+    ])
   })
 }
 
@@ -484,54 +406,26 @@ test "a # inside a name, or anywhere in a cloth, is an ordinary character" with 
       09:01 close a
       """
 
-    expect run_command("run -", input: input).stdout == """
-      operation  reads  writes   needs  must see
-      add            0       1  1 of 2  nothing
-      cancel         2       1  2 of 2  add, close
-      close          2       1  2 of 2  add, cancel, close, amend
-      cut            2       1  2 of 2  close, cut
-      amend          2       1  2 of 2  add, cancel, close, amend
-      look           2       0  2 of 2  add, cancel, close, cut, amend
-
+    run = printout("run -", input)
+    expect run.plan == two_shops
+    expect run.timeline == """
       09:00:00  no#2  add linen #4 blue # rush: taken as no#2-1
       09:01:00  a     close: list 1 has 1 order
                         no#2-1: linen #4 blue # rush
-
-      operation  asked  at once  waited for power  for others  undone  longest wait
-      add            1        1                 0           0       0             -
-      cancel         0        0                 0           0       0             -
-      close          1        1                 0           0       0             -
-      cut            0        0                 0           0       0             -
-      amend          0        0                 0           0       0             -
-      look           0        0                 0           0       0             -
-
       """
+
+    expect run.summary
+      == summary_table([Row { operation: :add, at_once: 1 }, Row { operation: :close, at_once: 1 }])
   })
 }
 
 test "amend and look are ranked like the others, but a look writes nowhere" with scenarios {
   with_tool(() => {
-    expect run_command("plan --shops 5 --rank look --copies 2").stdout == """
-      operation  reads  writes   needs  must see
-      add            0       5  5 of 5  nothing
-      cancel         1       5  5 of 5  add, close
-      close          1       5  5 of 5  add, cancel, close, amend
-      cut            1       5  5 of 5  close, cut
-      amend          1       5  5 of 5  add, cancel, close, amend
-      look           1       0  1 of 5  add, cancel, close, cut, amend
+    expect printed("plan --shops 5 --rank look --copies 2")
+      == plan_table(5, [(0, 5), (1, 5), (1, 5), (1, 5), (1, 5), (1, 0)])
 
-      """
-
-    expect run_command("plan --shops 4 --rank amend,look").stdout == """
-      operation  reads  writes   needs  must see
-      add            0       3  3 of 4  nothing
-      cancel         2       3  3 of 4  add, close
-      close          2       3  3 of 4  add, cancel, close, amend
-      cut            2       3  3 of 4  close, cut
-      amend          2       3  3 of 4  add, cancel, close, amend
-      look           2       0  2 of 4  add, cancel, close, cut, amend
-
-      """
+    expect printed("plan --shops 4 --rank amend,look")
+      == plan_table(4, [(0, 3), (2, 3), (2, 3), (2, 3), (2, 3), (2, 0)])
   })
 }
 
@@ -555,15 +449,9 @@ test "an order is amended and looked at, all the way to the cutters" with scenar
       09:13 amend b b-1 wool
       """
 
-    expect run_command("run -", input: input).stdout == """
-      operation  reads  writes   needs  must see
-      add            0       1  1 of 3  nothing
-      cancel         3       1  3 of 3  add, close
-      close          3       2  3 of 3  add, cancel, close, amend
-      cut            2       2  2 of 3  close, cut
-      amend          3       1  3 of 3  add, cancel, close, amend
-      look           3       0  3 of 3  add, cancel, close, cut, amend
-
+    run = printout("run -", input)
+    expect run.plan == three_shops
+    expect run.timeline == """
       09:00:00  b  add 30 m of denim: taken as b-1
       09:01:00  a  add 12 m of linen: taken as a-1
       09:02:00  c  amend a-1 15 m of linen: amended from 12 m of linen
@@ -586,16 +474,15 @@ test "an order is amended and looked at, all the way to the cutters" with scenar
       09:12:00  b  look a-1: cut with list 1
                      a-1: 15 m of silk #2
       09:13:00  b  amend b-1 wool: too late, it's on list 1
-
-      operation  asked  at once  waited for power  for others  undone  longest wait
-      add            3        3                 0           0       0             -
-      cancel         0        0                 0           0       0             -
-      close          1        1                 0           0       0             -
-      cut            1        1                 0           0       0             -
-      amend          4        4                 0           0       0             -
-      look           5        5                 0           0       0             -
-
       """
+
+    expect run.summary == summary_table([
+      Row { operation: :add, at_once: 3 },
+      Row { operation: :close, at_once: 1 },
+      Row { operation: :cut, at_once: 1 },
+      Row { operation: :amend, at_once: 4 },
+      Row { operation: :look, at_once: 5 },
+    ])
   })
 }
 
@@ -609,30 +496,21 @@ test "an amend that's asked for after another's answer replaces it" with scenari
       09:03 close b
       """
 
-    expect run_command("run -", input: input).stdout == """
-      operation  reads  writes   needs  must see
-      add            0       1  1 of 2  nothing
-      cancel         2       1  2 of 2  add, close
-      close          2       1  2 of 2  add, cancel, close, amend
-      cut            2       1  2 of 2  close, cut
-      amend          2       1  2 of 2  add, cancel, close, amend
-      look           2       0  2 of 2  add, cancel, close, cut, amend
-
+    run = printout("run -", input)
+    expect run.plan == two_shops
+    expect run.timeline == """
       09:00:00  a  add linen: taken as a-1
       09:02:00  b  amend a-1 silk: amended from linen
       09:02:01  a  amend a-1 wool: amended from silk
       09:03:00  b  close: list 1 has 1 order
                      a-1: wool
-
-      operation  asked  at once  waited for power  for others  undone  longest wait
-      add            1        1                 0           0       0             -
-      cancel         0        0                 0           0       0             -
-      close          1        1                 0           0       0             -
-      cut            0        0                 0           0       0             -
-      amend          2        2                 0           0       0             -
-      look           0        0                 0           0       0             -
-
       """
+
+    expect run.summary == summary_table([
+      Row { operation: :add, at_once: 1 },
+      Row { operation: :close, at_once: 1 },
+      Row { operation: :amend, at_once: 2 },
+    ])
   })
 }
 
@@ -652,15 +530,9 @@ test "an unknown or canceled order isn't amended" with scenarios {
       09:09 close b
       """
 
-    expect run_command("--rank close run -", input: input).stdout == """
-      operation  reads  writes   needs  must see
-      add            0       2  2 of 3  nothing
-      cancel         2       2  2 of 3  add, close
-      close          2       2  2 of 3  add, cancel, close, amend
-      cut            2       2  2 of 3  close, cut
-      amend          2       2  2 of 3  add, cancel, close, amend
-      look           2       0  2 of 3  add, cancel, close, cut, amend
-
+    run = printout("--rank close run -", input)
+    expect run.plan == three_with_close_first
+    expect run.timeline == """
       09:00:00  a  look a-1: no such order is in the book
       09:01:00  b  amend a-1 wool: no such order is in the book
       09:02:00  a  add silk: taken as a-1
@@ -672,16 +544,15 @@ test "an unknown or canceled order isn't amended" with scenarios {
                      a-1: velvet
       09:08:00  a  look: 0 open orders, 0 lists to cut
       09:09:00  b  close: list 1 has 0 orders
-
-      operation  asked  at once  waited for power  for others  undone  longest wait
-      add            1        1                 0           0       0             -
-      cancel         1        1                 0           0       0             -
-      close          1        1                 0           0       0             -
-      cut            0        0                 0           0       0             -
-      amend          4        4                 0           0       0             -
-      look           3        3                 0           0       0             -
-
       """
+
+    expect run.summary == summary_table([
+      Row { operation: :add, at_once: 1 },
+      Row { operation: :cancel, at_once: 1 },
+      Row { operation: :close, at_once: 1 },
+      Row { operation: :amend, at_once: 4 },
+      Row { operation: :look, at_once: 3 },
+    ])
   })
 }
 
@@ -698,15 +569,9 @@ test "a lone shop can look, if that's ranked first" with scenarios {
       09:06 look b
       """
 
-    expect run_command("--rank look run -", input: input).stdout == """
-      operation  reads  writes   needs  must see
-      add            0       3  3 of 3  nothing
-      cancel         1       3  3 of 3  add, close
-      close          1       3  3 of 3  add, cancel, close, amend
-      cut            1       3  3 of 3  close, cut
-      amend          1       3  3 of 3  add, cancel, close, amend
-      look           1       0  1 of 3  add, cancel, close, cut, amend
-
+    run = printout("--rank look run -", input)
+    expect run.plan == plan_table(3, [(0, 3), (1, 3), (1, 3), (1, 3), (1, 3), (1, 0)])
+    expect run.timeline == """
       09:00:00  b  add silk: taken as b-1
       09:01:00  c  amend b-1 wool: amended from silk
       09:02:00     POWER OFF at b, c
@@ -719,16 +584,13 @@ test "a lone shop can look, if that's ranked first" with scenarios {
       09:06:00  b  look: waits, as the shop has no power
       09:16:00  a  amend b-1 denim: still waits, as it needs 3 shops and can reach 1
       09:16:00  b  look: still waits, as the shop has no power
-
-      operation  asked  at once  waited for power  for others  undone  longest wait
-      add            1        1                 0           0       0             -
-      cancel         0        0                 0           0       0             -
-      close          0        0                 0           0       0             -
-      cut            0        0                 0           0       0             -
-      amend          2        1                 0           0       1             -
-      look           3        2                 0           0       1             -
-
       """
+
+    expect run.summary == summary_table([
+      Row { operation: :add, at_once: 1 },
+      Row { operation: :amend, at_once: 1, undone: 1 },
+      Row { operation: :look, at_once: 2, undone: 1 },
+    ])
   })
 }
 
@@ -744,15 +606,9 @@ test "an amend in doubt holds up closes, amends and looks" with scenarios {
       09:04 close c
       """
 
-    expect run_command("--rank close run -", input: input).stdout == """
-      operation  reads  writes   needs  must see
-      add            0       2  2 of 3  nothing
-      cancel         2       2  2 of 3  add, close
-      close          2       2  2 of 3  add, cancel, close, amend
-      cut            2       2  2 of 3  close, cut
-      amend          2       2  2 of 3  add, cancel, close, amend
-      look           2       0  2 of 3  add, cancel, close, cut, amend
-
+    run = printout("--rank close run -", input)
+    expect run.plan == three_with_close_first
+    expect run.timeline == """
       09:00:00  a  add silk: taken as a-1
       09:01:00     POWER OFF at a
                      2 of 3 (b, c): add, cancel, cut can proceed; close, amend, look must wait (in doubt: a)
@@ -763,16 +619,14 @@ test "an amend in doubt holds up closes, amends and looks" with scenarios {
       09:14:00  a  amend a-1 wool: still waits, as the shop has no power
       09:14:00  b  look a-1: still waits, as only a knows if its amend was completed
       09:14:00  c  close: still waits, as only a knows if its amend was completed
-
-      operation  asked  at once  waited for power  for others  undone  longest wait
-      add            2        2                 0           0       0             -
-      cancel         0        0                 0           0       0             -
-      close          1        0                 0           0       1             -
-      cut            0        0                 0           0       0             -
-      amend          1        0                 0           0       1             -
-      look           1        0                 0           0       1             -
-
       """
+
+    expect run.summary == summary_table([
+      Row { operation: :add, at_once: 2 },
+      Row { operation: :close, undone: 1 },
+      Row { operation: :amend, undone: 1 },
+      Row { operation: :look, undone: 1 },
+    ])
   })
 }
 
@@ -788,16 +642,11 @@ test "the summary counts the waits of amends and looks" with scenarios {
       11:00:20 on c
       """
 
-    expect run_command("--summary run -", input: input).stdout == """
-      operation  asked  at once  waited for power  for others  undone  longest wait
-      add            1        1                 0           0       0             -
-      cancel         0        0                 0           0       0             -
-      close          0        0                 0           0       0             -
-      cut            0        0                 0           0       0             -
-      amend          1        0                 0           1       0         2h 0m
-      look           2        0                 1           1       0        1h 30m
-
-      """
+    expect printed("--summary run -", input) == summary_table([
+      Row { operation: :add, at_once: 1 },
+      Row { operation: :amend, for_others: 1, longest: "2h 0m" },
+      Row { operation: :look, for_power: 1, for_others: 1, longest: "1h 30m" },
+    ])
   })
 }
 
@@ -824,15 +673,9 @@ test "a close waits for the amends that were asked for before it" with scenarios
       11:00 on a
       """
 
-    expect run_command("run -", input: input).stdout == """
-      operation  reads  writes   needs  must see
-      add            0       1  1 of 1  nothing
-      cancel         1       1  1 of 1  add, close
-      close          1       1  1 of 1  add, cancel, close, amend
-      cut            1       1  1 of 1  close, cut
-      amend          1       1  1 of 1  add, cancel, close, amend
-      look           1       0  1 of 1  add, cancel, close, cut, amend
-
+    run = printout("run -", input)
+    expect run.plan == one_shop
+    expect run.timeline == """
       08:00:00  a  add 10 m of linen: taken as a-1
       09:01:00     POWER OFF at a
                      0 of 1: everything must wait
@@ -845,16 +688,13 @@ test "a close waits for the amends that were asked for before it" with scenarios
       11:00:00  a  amend a-1 15 m of linen: amended from 12 m of linen (waited 1h 50m)
       11:00:00  a  close: list 1 has 1 order (waited 1h 30m)
                      a-1: 15 m of linen
-
-      operation  asked  at once  waited for power  for others  undone  longest wait
-      add            1        1                 0           0       0             -
-      cancel         0        0                 0           0       0             -
-      close          1        0                 1           0       0        1h 30m
-      cut            0        0                 0           0       0             -
-      amend          2        0                 2           0       0        1h 55m
-      look           0        0                 0           0       0             -
-
       """
+
+    expect run.summary == summary_table([
+      Row { operation: :add, at_once: 1 },
+      Row { operation: :close, for_power: 1, longest: "1h 30m" },
+      Row { operation: :amend, for_power: 2, longest: "1h 55m" },
+    ])
   })
 }
 
@@ -870,15 +710,9 @@ test "a close waits for orders from earlier lines of the same millisecond" with 
       11:00 on a
       """
 
-    expect run_command("run -", input: input).stdout == """
-      operation  reads  writes   needs  must see
-      add            0       1  1 of 1  nothing
-      cancel         1       1  1 of 1  add, close
-      close          1       1  1 of 1  add, cancel, close, amend
-      cut            1       1  1 of 1  close, cut
-      amend          1       1  1 of 1  add, cancel, close, amend
-      look           1       0  1 of 1  add, cancel, close, cut, amend
-
+    run = printout("run -", input)
+    expect run.plan == one_shop
+    expect run.timeline == """
       09:01:00     POWER OFF at a
                      0 of 1: everything must wait
       09:30:00  a  add linen: waits, as the shop has no power
@@ -894,16 +728,12 @@ test "a close waits for orders from earlier lines of the same millisecond" with 
                      a-1: linen
                      a-2: silk
                      a-3: wool
-
-      operation  asked  at once  waited for power  for others  undone  longest wait
-      add            3        0                 3           0       0        1h 30m
-      cancel         0        0                 0           0       0             -
-      close          1        0                 1           0       0        1h 30m
-      cut            0        0                 0           0       0             -
-      amend          0        0                 0           0       0             -
-      look           0        0                 0           0       0             -
-
       """
+
+    expect run.summary == summary_table([
+      Row { operation: :add, for_power: 3, longest: "1h 30m" },
+      Row { operation: :close, for_power: 1, longest: "1h 30m" },
+    ])
   })
 }
 
@@ -919,15 +749,9 @@ test "no request waits its turn behind one at another shop" with scenarios {
       09:05 cut c
       """
 
-    expect run_command("--rank close run -", input: input).stdout == """
-      operation  reads  writes   needs  must see
-      add            0       2  2 of 3  nothing
-      cancel         2       2  2 of 3  add, close
-      close          2       2  2 of 3  add, cancel, close, amend
-      cut            2       2  2 of 3  close, cut
-      amend          2       2  2 of 3  add, cancel, close, amend
-      look           2       0  2 of 3  add, cancel, close, cut, amend
-
+    run = printout("--rank close run -", input)
+    expect run.plan == three_with_close_first
+    expect run.timeline == """
       09:00:00  a  add linen: taken as a-1
       09:01:00     POWER OFF at a
                      2 of 3 (b, c): everything can proceed
@@ -938,16 +762,14 @@ test "no request waits its turn behind one at another shop" with scenarios {
       09:05:00  c  cut: list 1 goes to the cutters
       09:25:00  a  cancel a-1: still waits, as the shop has no power
       09:25:00  a  close: still waits, as the shop has no power
-
-      operation  asked  at once  waited for power  for others  undone  longest wait
-      add            1        1                 0           0       0             -
-      cancel         1        0                 0           0       1             -
-      close          2        1                 0           0       1             -
-      cut            1        1                 0           0       0             -
-      amend          0        0                 0           0       0             -
-      look           0        0                 0           0       0             -
-
       """
+
+    expect run.summary == summary_table([
+      Row { operation: :add, at_once: 1 },
+      Row { operation: :cancel, undone: 1 },
+      Row { operation: :close, at_once: 1, undone: 1 },
+      Row { operation: :cut, at_once: 1 },
+    ])
   })
 }
 
@@ -963,15 +785,9 @@ test "an order isn't held up by a close that waits its turn" with scenarios {
       09:05 amend a a-2 wool
       """
 
-    expect run_command("run -", input: input).stdout == """
-      operation  reads  writes   needs  must see
-      add            0       1  1 of 3  nothing
-      cancel         3       1  3 of 3  add, close
-      close          3       2  3 of 3  add, cancel, close, amend
-      cut            2       2  2 of 3  close, cut
-      amend          3       1  3 of 3  add, cancel, close, amend
-      look           3       0  3 of 3  add, cancel, close, cut, amend
-
+    run = printout("run -", input)
+    expect run.plan == three_shops
+    expect run.timeline == """
       09:00:00  a  add linen: taken as a-1
       09:01:00     POWER OFF at c
                      2 of 3 (a, b): add, cut can proceed; cancel, close, amend, look must wait
@@ -982,16 +798,14 @@ test "an order isn't held up by a close that waits its turn" with scenarios {
       09:15:00  a  cancel a-1: still waits, as it needs 3 shops and can reach 2
       09:15:00  a  close: still waits, as it needs 3 shops and can reach 2
       09:15:00  a  amend a-2 wool: still waits, as it needs 3 shops and can reach 2
-
-      operation  asked  at once  waited for power  for others  undone  longest wait
-      add            2        2                 0           0       0             -
-      cancel         1        0                 0           0       1             -
-      close          1        0                 0           0       1             -
-      cut            0        0                 0           0       0             -
-      amend          1        0                 0           0       1             -
-      look           0        0                 0           0       0             -
-
       """
+
+    expect run.summary == summary_table([
+      Row { operation: :add, at_once: 2 },
+      Row { operation: :cancel, undone: 1 },
+      Row { operation: :close, undone: 1 },
+      Row { operation: :amend, undone: 1 },
+    ])
   })
 }
 
@@ -1008,15 +822,9 @@ test "a cancel, a close and a cut that waited for power are served in turn" with
       11:00 on a
       """
 
-    expect run_command("run -", input: input).stdout == """
-      operation  reads  writes   needs  must see
-      add            0       1  1 of 1  nothing
-      cancel         1       1  1 of 1  add, close
-      close          1       1  1 of 1  add, cancel, close, amend
-      cut            1       1  1 of 1  close, cut
-      amend          1       1  1 of 1  add, cancel, close, amend
-      look           1       0  1 of 1  add, cancel, close, cut, amend
-
+    run = printout("run -", input)
+    expect run.plan == one_shop
+    expect run.timeline == """
       08:00:00  a  add linen: taken as a-1
       08:01:00  a  add silk: taken as a-2
       09:01:00     POWER OFF at a
@@ -1030,16 +838,14 @@ test "a cancel, a close and a cut that waited for power are served in turn" with
       11:00:00  a  close: list 1 has 1 order (waited 1h 30m)
                      a-2: silk
       11:00:00  a  cut: list 1 goes to the cutters (waited 1h 29m)
-
-      operation  asked  at once  waited for power  for others  undone  longest wait
-      add            2        2                 0           0       0             -
-      cancel         1        0                 1           0       0        1h 55m
-      close          1        0                 1           0       0        1h 30m
-      cut            1        0                 1           0       0        1h 29m
-      amend          0        0                 0           0       0             -
-      look           0        0                 0           0       0             -
-
       """
+
+    expect run.summary == summary_table([
+      Row { operation: :add, at_once: 2 },
+      Row { operation: :cancel, for_power: 1, longest: "1h 55m" },
+      Row { operation: :close, for_power: 1, longest: "1h 30m" },
+      Row { operation: :cut, for_power: 1, longest: "1h 29m" },
+    ])
   })
 }
 
@@ -1056,15 +862,9 @@ test "cuts wait for all the closes that were asked for before them" with scenari
       11:00 on a
       """
 
-    expect run_command("run -", input: input).stdout == """
-      operation  reads  writes   needs  must see
-      add            0       1  1 of 1  nothing
-      cancel         1       1  1 of 1  add, close
-      close          1       1  1 of 1  add, cancel, close, amend
-      cut            1       1  1 of 1  close, cut
-      amend          1       1  1 of 1  add, cancel, close, amend
-      look           1       0  1 of 1  add, cancel, close, cut, amend
-
+    run = printout("run -", input)
+    expect run.plan == one_shop
+    expect run.timeline == """
       08:00:00  a  add linen: taken as a-1
       09:01:00     POWER OFF at a
                      0 of 1: everything must wait
@@ -1079,16 +879,13 @@ test "cuts wait for all the closes that were asked for before them" with scenari
       11:00:00  a  close: list 2 has 0 orders (waited 1h 40m)
       11:00:00  a  cut: list 1 goes to the cutters (waited 1h 30m)
       11:00:00  a  cut: list 2 goes to the cutters (waited 1h 20m)
-
-      operation  asked  at once  waited for power  for others  undone  longest wait
-      add            1        1                 0           0       0             -
-      cancel         0        0                 0           0       0             -
-      close          2        0                 2           0       0        1h 50m
-      cut            2        0                 2           0       0        1h 30m
-      amend          0        0                 0           0       0             -
-      look           0        0                 0           0       0             -
-
       """
+
+    expect run.summary == summary_table([
+      Row { operation: :add, at_once: 1 },
+      Row { operation: :close, for_power: 2, longest: "1h 50m" },
+      Row { operation: :cut, for_power: 2, longest: "1h 30m" },
+    ])
   })
 }
 
@@ -1101,29 +898,20 @@ test "a cut waits for a close without an outage too" with scenarios {
       09:30 cut a
       """
 
-    expect run_command("run -", input: input).stdout == """
-      operation  reads  writes   needs  must see
-      add            0       1  1 of 2  nothing
-      cancel         2       1  2 of 2  add, close
-      close          2       1  2 of 2  add, cancel, close, amend
-      cut            2       1  2 of 2  close, cut
-      amend          2       1  2 of 2  add, cancel, close, amend
-      look           2       0  2 of 2  add, cancel, close, cut, amend
-
+    run = printout("run -", input)
+    expect run.plan == two_shops
+    expect run.timeline == """
       09:00:00  b  add denim: taken as b-1
       09:30:00  a  close: list 1 has 1 order
                      b-1: denim
       09:30:00  a  cut: list 1 goes to the cutters
-
-      operation  asked  at once  waited for power  for others  undone  longest wait
-      add            1        1                 0           0       0             -
-      cancel         0        0                 0           0       0             -
-      close          1        1                 0           0       0             -
-      cut            1        1                 0           0       0             -
-      amend          0        0                 0           0       0             -
-      look           0        0                 0           0       0             -
-
       """
+
+    expect run.summary == summary_table([
+      Row { operation: :add, at_once: 1 },
+      Row { operation: :close, at_once: 1 },
+      Row { operation: :cut, at_once: 1 },
+    ])
   })
 }
 
