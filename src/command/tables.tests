@@ -1,5 +1,5 @@
 // The two tables that the command should print. They're laid out by hand, apart from report.stet.
-import ./operations { Operation }
+import ../operations { Operation }
 
 const must_see_column: List<Text> = [
   "nothing",
@@ -24,6 +24,12 @@ pub fn plan_table(shops: Int, sizes: [(Int, Int)]) -> Text {
 
   text
 }
+
+// The plans that most of the tests' runs print. The first three are for the default ranking.
+pub const one_shop = plan_table(1, [(0, 1), (1, 1), (1, 1), (1, 1), (1, 1), (1, 0)])
+pub const two_shops = plan_table(2, [(0, 1), (2, 1), (2, 1), (2, 1), (2, 1), (2, 0)])
+pub const three_shops = plan_table(3, [(0, 1), (3, 1), (3, 2), (2, 2), (3, 1), (3, 0)])
+pub const three_with_close_first = plan_table(3, [(0, 2), (2, 2), (2, 2), (2, 2), (2, 2), (2, 0)])
 
 // What became of one operation's requests.
 pub data Row {
