@@ -16,8 +16,8 @@ fn orderbook(arguments: Str, input: Str = "", files: [(Str, [u8])] = []) -> Comm
 }
 
 // What a command prints, which has to succeed without complaint.
-pub fn printed(arguments: Str, input: Str = "") -> Text {
-  ended = orderbook(arguments, input)
+pub fn printed(arguments: Str, input: Str = "", files: [(Str, [u8])] = []) -> Text {
+  ended = orderbook(arguments, input, files)
   expect ended.exit_code == 0 and ended.stderr.is_empty()
   ended.stdout
 }
@@ -25,8 +25,8 @@ pub fn printed(arguments: Str, input: Str = "") -> Text {
 // All that a run prints, cut at its two blank lines.
 pub data Printout { plan: Text, timeline: Text, summary: Text }
 
-pub fn printout(arguments: Str, input: Str = "") -> Printout {
-  output = printed(arguments, input)
+pub fn printout(arguments: Str, input: Str = "", files: [(Str, [u8])] = []) -> Printout {
+  output = printed(arguments, input, files)
   [plan, timeline, summary] = output.split_text("\n\n").list() else panic("a part is missing")
   Printout { plan: "{plan}\n", timeline, summary }
 }
@@ -38,6 +38,8 @@ fn refused(message: Str) -> CommandResult {
 test "plan prints the sizes" {
   expect printed("plan --copies 2")
     == plan_table(5, [(0, 2), (4, 2), (4, 3), (3, 3), (4, 2), (4, 0)])
+  expect printed("plan --shops 7 --rank cancel,add")
+    == plan_table(7, [(0, 7), (1, 1), (7, 7), (4, 4), (7, 1), (7, 0)])
 }
 
 test "amend and look are ranked like the others, but a look writes nowhere" {
@@ -128,6 +130,8 @@ test "a day that's never dark has no power cut" {
 
 test "options that make no sense are refused" {
   expect orderbook("plan --rank add,add") == refused("--rank names an operation twice")
+  expect orderbook("plan --shops 3 --rank close,add,close")
+    == refused("--rank names an operation twice")
   expect orderbook("plan --rank sew")
     == refused("--rank takes add, cancel, close, cut, amend and look, with commas between")
   expect orderbook("plan --copies 6") == refused("--copies is more than the number of shops")
@@ -137,6 +141,8 @@ test "options that make no sense are refused" {
 test "a bad scenario is refused before anything is played" {
   expect orderbook("run -", "shops a\n09:00 cut a\n09:01 cut b")
     == refused("line 3: no shop is named b")
+  expect orderbook("run -", "shops a b\n09:00 add a linen\n08:59 close b\n")
+    == refused("line 3: this is earlier than the line before")
   expect orderbook("run missing") == refused("\"missing\": no such file or folder")
   expect orderbook("run latin1", files: [("latin1", [u8(0xe9)])])
     == refused("the scenario isn't UTF-8")

@@ -229,3 +229,85 @@ test "a lone shop can look, if that's ranked first" {
     Row { operation: :look, at_once: 2, undone: 1 },
   ])
 }
+
+test "an order can be canceled twice, and a list follows the order of the shops" {
+  input = """
+    shops quay mill
+    09:00 add mill denim
+    09:01 add quay linen
+    09:02 add quay silk
+    09:03 cancel mill quay-1
+    09:04 cancel quay quay-1
+    09:05 close mill
+    09:06 cancel quay mill-1
+    09:07 cancel mill quay-3
+    """
+
+  run = printout("run monday.txt", files: [("monday.txt", input.bytes)])
+  expect run.plan == two_shops
+  expect run.timeline == """
+    09:00:00  mill  add denim: taken as mill-1
+    09:01:00  quay  add linen: taken as quay-1
+    09:02:00  quay  add silk: taken as quay-2
+    09:03:00  mill  cancel quay-1: canceled
+    09:04:00  quay  cancel quay-1: canceled
+    09:05:00  mill  close: list 1 has 2 orders
+                      quay-2: silk
+                      mill-1: denim
+    09:06:00  quay  cancel mill-1: too late, it's on list 1
+    09:07:00  mill  cancel quay-3: no such order is in the book
+    """
+
+  expect run.summary == summary_table([
+    Row { operation: :add, at_once: 3 },
+    Row { operation: :cancel, at_once: 4 },
+    Row { operation: :close, at_once: 1 },
+  ])
+}
+
+test "when every message is lost, only an order is served" {
+  input = """
+    shops a b c
+    09:00 add a linen
+    09:01 cut b
+    """
+
+  run = printout("--loss 100 run -", input)
+  expect run.plan == three_shops
+  expect run.timeline == """
+    09:00:00  a  add linen: taken as a-1
+    09:01:05  b  cut: waits, as the network is busy or losing messages
+    09:11:00  b  cut: still waits, as the network is busy or losing messages
+    """
+
+  expect run.summary
+    == summary_table([Row { operation: :add, at_once: 1 }, Row { operation: :cut, undone: 1 }])
+}
+
+test "a shop that's cut off can't take an order that needs two copies" {
+  input = """
+    shops a b c
+    09:00 split a
+    09:01 add a linen
+    09:02 add b silk
+    09:03 close c
+    """
+
+  run = printout("--copies 2 run -", input)
+  expect run.plan == plan_table(3, [(0, 2), (2, 2), (2, 2), (2, 2), (2, 2), (2, 0)])
+  expect run.timeline == """
+    09:00:00     LINKS DOWN between a and the rest
+                   1 of 3 (a): everything must wait
+                   2 of 3 (b, c): everything can proceed
+    09:01:00  a  add linen: waits, as it needs 2 shops and can reach 1
+    09:02:00  b  add silk: taken as b-1
+    09:03:00  c  close: list 1 has 1 order
+                   b-1: silk
+    09:23:00  a  add linen: still waits, as it needs 2 shops and can reach 1
+    """
+
+  expect run.summary == summary_table([
+    Row { operation: :add, at_once: 1, undone: 1 },
+    Row { operation: :close, at_once: 1 },
+  ])
+}

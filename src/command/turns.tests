@@ -262,3 +262,35 @@ test "a cut goes first if the outage's line says that only it can proceed" {
     09:23:00  a  close: still waits, as it needs 3 shops and can reach 2
     """)
 }
+
+test "a close that a cut has gone ahead of holds up no later order" {
+  input = """
+    shops a b c
+    08:59 add c tweed
+    09:00 close b
+    09:01 off c
+    09:02 close a
+    09:03 cut a
+    09:04 add b wool
+    """
+
+  run = printout("run -", input)
+  expect run.plan == three_shops
+  expect run.timeline == """
+    08:59:00  c  add tweed: taken as c-1
+    09:00:00  b  close: list 1 has 1 order
+                   c-1: tweed
+    09:01:00     POWER OFF at c
+                   2 of 3 (a, b): add, cut can proceed; cancel, close, amend, look must wait
+    09:02:00  a  close: waits, as it needs 3 shops and can reach 2
+    09:03:00  a  cut: list 1 goes to the cutters
+    09:04:00  b  add wool: taken as b-1
+    09:24:00  a  close: still waits, as it needs 3 shops and can reach 2
+    """
+
+  expect run.summary == summary_table([
+    Row { operation: :add, at_once: 2 },
+    Row { operation: :close, at_once: 1, undone: 1 },
+    Row { operation: :cut, at_once: 1 },
+  ])
+}
