@@ -113,35 +113,6 @@ pub fn Cluster.new(plan: Plan) -> Cluster {
   Cluster { plan, shops: List.filled_by(plan.shops, id => Shop.new(plan, id)) }
 }
 
-// Every entry that any shop has completed. No one shop need know them all.
-pub fn Cluster.completed(self) -> List<Entry> {
-  claim every entry: Entry {
-    result.has(entry) == any shop in @shops {
-      any desk in shop.desks { desk.completed.has(entry) }
-    }
-  }
-
-  claim book.is_one_book(result)
-
-  entries = @shops.flat_map(shop => shop.desks.flat_map(desk => desk.completed))
-
-  // A desk that has completed an entry is that entry's maker, and has ruled on it.
-  prove every shop in @shops {
-    every desk in shop.desks {
-      every entry in desk.completed {
-        entry.stamp.shop == shop.id and desk.has_ruled(entry, :completed)
-      }
-    }
-  }
-
-  prove every entry: Entry { entries.has(entry) == is_completed(@shops, entry) }
-  prove every entry in entries { is_right(entry.outcome, book.before(entry.stamp, entries)) } by {
-    completed_entry_is_right(@shops, @plan, entry, book.before(entry.stamp, entries))
-  }
-
-  entries
-}
-
 // An entry answers the request whose turn it has.
 pub proof fn entry_answers_request(cluster: Cluster, turn: Turn) {
   about cluster.entry_at(turn)

@@ -4,6 +4,11 @@ import ./model { Served, one_of_each }
 import ./operations { Operation, must_see }
 import ./quorums { FewShops, plan_for }
 
+// Every entry that any shop has completed. No one shop need know them all.
+pub fn completed_entries(cluster: Cluster) -> List<Entry> {
+  cluster.shops.flat_map(shop => shop.desks.flat_map(desk => desk.completed))
+}
+
 // `earlier` is all that had been completed, anywhere, when the request was made.
 data Asked { shop: ShopId, request: Request, earlier: List<Entry> }
 
@@ -15,7 +20,7 @@ fn Trial.new(plan: Plan, seed: Int) -> Trial {
 }
 
 fn Trial.ask(edit self, shop: ShopId, request: Request) {
-  @asked.push(Asked { shop, request, earlier: @cluster.completed() })
+  @asked.push(Asked { shop, request, earlier: completed_entries(@cluster) })
   @cluster.submit(shop, request)
 }
 
@@ -90,7 +95,7 @@ fn Trial.expect_all_served_rightly(self) {
     }
   }
 
-  expect @cluster.completed().size == @asked.size
+  expect completed_entries(@cluster).size == @asked.size
   model.expect_one_book(served)
 }
 
@@ -131,7 +136,8 @@ test "an operation proceeds exactly when its quorum can be reached, and otherwis
   trial.ask(0, request)
   trial.settle(List.filled_by(reachable, shop => shop))
   quorum = trial.cluster.plan.quorum(request.operation())
-  expect trial.cluster.completed().is_empty() == (reachable < max(quorum.reads, quorum.writes))
+  expect completed_entries(trial.cluster).is_empty()
+    == (reachable < max(quorum.reads, quorum.writes))
 
   trial.settle([0, 1, 2, 3])
   trial.expect_all_served_rightly()
@@ -199,5 +205,5 @@ test "rivals don't overtake each other forever" (seed: Int) {
 test "rivals that never rested would" {
   var trial = rivals(each(Request.close, :cut), 0)
   trial.play_rivals(1)
-  expect trial.cluster.completed().is_empty()
+  expect completed_entries(trial.cluster).is_empty()
 }

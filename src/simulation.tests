@@ -1,5 +1,6 @@
 // These try the simulated network, and what only the simulation can see. The tests of whole runs
 // are in runs/.
+import ./cluster { completed_entries }
 import ./model { one_of_each }
 import ./operations { Operation }
 import ./quorums { plan_for }
@@ -71,10 +72,10 @@ test "a shop with no power hears nothing and does nothing, whatever was on its w
 test "a message that's on its way doesn't cross a link that has gone down" {
   var simulation = taking_an_order(each(0..30) * 10)
   simulation.act(:change(:split([0])))
-  completed = simulation.ledger.cluster.completed()
+  completed = completed_entries(simulation.ledger.cluster)
   doubts = simulation.ledger.cluster.shops[1..].map(shop => shop.keeper.doubts)
   simulation.run_until(10s)
-  expect simulation.ledger.cluster.completed() == completed
+  expect completed_entries(simulation.ledger.cluster) == completed
   for at, shop in simulation.ledger.cluster.shops[1..] {
     expect doubts[at].has_all(shop.keeper.doubts)
   }
