@@ -6,7 +6,7 @@ part proofs/agreement, proofs/clock
 import ./book { Entry, Outcome, Request, ShopId, Stamp, is_right }
 import ./evidence { Submission, Said, is_decided, is_gathered, is_recorded, is_written }
 import ./messages { Envelope, Message, Verdict }
-import ./operations { Operation, must_see }
+import ./operations { Operation, keeps_turn_behind, must_see }
 import ./quorums { Plan }
 import ./shop { Shop }
 
@@ -127,13 +127,17 @@ pub proof fn entry_answers_request(cluster: Cluster, turn: Turn) {
 
 // No entry answers two requests, and no two orders have one ticket.
 pub proof fn entries_differ(cluster: Cluster, a: Turn, b: Turn) {
-  require a != b
+  about cluster.entry_at(a), cluster.entry_at(b)
 
-  claim if cluster.entry_at(a) is some(x) and cluster.entry_at(b) is some(y) { x.is_apart_from(y) }
+  claim if a != b and cluster.entry_at(a) is some(x) and cluster.entry_at(b) is some(y) {
+    x.is_apart_from(y)
+  }
 }
 
 // An operation's stamp is later than that of any entry which it must see, and was asked after.
 pub proof fn sees_what_came_first(cluster: Cluster, turn: Turn, entry: Entry) {
+  about cluster.was_asked_after(turn, entry)
+
   claim if cluster.entry_at(turn) is some(reader)
       and cluster.was_asked_after(turn, entry)
       and must_see(reader.stamp.operation, entry.stamp.operation) {
@@ -150,13 +154,18 @@ pub proof fn sees_what_came_first(cluster: Cluster, turn: Turn, entry: Entry) {
   }
 }
 
-// A request that waits for an earlier one at its shop, as it does for any of its own kind, is
-// answered after it, and has a later stamp.
+// A request that keeps its turn behind an earlier one at its shop is answered after it, and has a
+// later stamp.
 pub proof fn keeps_its_turn(cluster: Cluster, first: Turn, second: Turn) {
+  about cluster.came_before(first, second)
+
   claim if first.shop == second.shop
       and cluster.came_before(first, second)
-      and (first.operation == second.operation
-        or cluster.shops[second.shop].keeps_in_turn(second.operation, first.operation))
+      and keeps_turn_behind(
+        second.operation,
+        first.operation,
+        cluster.shops[second.shop].was_let_cut_first,
+      )
       and cluster.entry_at(second) is some(later) {
     cluster.entry_at(first) is some(earlier) and earlier.stamp.is_before(later.stamp)
   }

@@ -5,7 +5,7 @@ part proofs/promises
 import ./book { CuttingList, Entry, Order, Outcome, Request, ShopId, Stamp, Ticket }
 import ./cluster { Cluster, Turn }
 import ./forecast { Forecast }
-import ./operations { must_see, waits_for }
+import ./operations { keeps_turn_behind, must_see }
 import ./quorums { Plan }
 import ./scenario { Outage, Step }
 
@@ -117,15 +117,17 @@ spec fn could_only_cut(log: [(Duration, Note)], shop: ShopId) -> Bool {
   }
 }
 
-// A job that waits for an earlier one at its shop is only completed if that is, and is later in the
-// book.
+// A job that keeps its turn behind an earlier one at its shop is only completed if that is, and is
+// later in the book.
 spec fn keeps_turns(jobs: [Job], log: [(Duration, Note)]) -> Bool {
   every j, later in jobs {
     every i in 0..j {
       if jobs[i].shop == later.shop
-          and (later.request.operation() == jobs[i].request.operation()
-            or waits_for(later.request.operation(), jobs[i].request.operation()))
-          and not (later.request == :cut and could_only_cut(log, later.shop))
+          and keeps_turn_behind(
+            later.request.operation(),
+            jobs[i].request.operation(),
+            could_only_cut(log, later.shop),
+          )
           and later.entry() is some(b) {
         jobs[i].entry() is some(a) and a.stamp.is_before(b.stamp)
       }
@@ -287,45 +289,9 @@ pub fn Ledger.announce(edit self, outage: Outage, forecasts: [Forecast]) {
 pub fn Ledger.into_run(take self) -> Run {
   claim result.jobs == @jobs and result.log == @log
 
-  // Each job has its turn's entry, so what's known of turns holds of jobs.
-  proof {
-    cluster.keeps_one_book(@cluster, entries_of(@jobs))
-    prove every a: Turn {
-      every b: Turn {
-        if a != b and @cluster.entry_at(a) is some(x) and @cluster.entry_at(b) is some(y) {
-          x.is_apart_from(y)
-        }
-      }
-    } by {
-      cluster.entries_differ(@cluster, a, b)
-    }
-
-    prove every turn: Turn {
-      every entry: Entry {
-        if @cluster.entry_at(turn) is some(reader)
-            and @cluster.was_asked_after(turn, entry)
-            and must_see(reader.stamp.operation, entry.stamp.operation) {
-          entry.stamp.is_before(reader.stamp)
-        }
-      }
-    } by {
-      cluster.sees_what_came_first(@cluster, turn, entry)
-    }
-
-    prove every first: Turn {
-      every second: Turn {
-        if first.shop == second.shop
-            and @cluster.came_before(first, second)
-            and (first.operation == second.operation
-              or @cluster.shops[second.shop].keeps_in_turn(second.operation, first.operation))
-            and @cluster.entry_at(second) is some(later) {
-          @cluster.entry_at(first) is some(earlier) and earlier.stamp.is_before(later.stamp)
-        }
-      }
-    } by {
-      cluster.keeps_its_turn(@cluster, first, second)
-    }
-  }
+  // Each job has its turn's entry, so the cluster's lemmas hold of jobs. The prover finds those
+  // that have an `about` by itself.
+  proof cluster.keeps_one_book(@cluster, entries_of(@jobs))
 
   Run { jobs: @jobs, log: @log }
 }

@@ -25,3 +25,13 @@ pub table waits_for(later: Operation, earlier: Operation) -> Bool {
   :cut   | :close                    => true
   _      | _                         => false
 }
+
+// Whether a request keeps its turn behind one that was asked for earlier at its shop. Each does
+// behind its own kind, as they share a queue. A cut that's let go first needn't behind a close.
+pub spec fn keeps_turn_behind(
+  later: Operation,
+  earlier: Operation,
+  is_cut_let_first: Bool,
+) -> Bool {
+  later == earlier or (waits_for(later, earlier) and not (later == :cut and is_cut_let_first))
+}

@@ -6,7 +6,7 @@ import ./desk { Desk }
 import ./evidence { Said }
 import ./keeper { Keeper }
 import ./messages { Envelope, Message, Verdict }
-import ./operations { Operation, operation_count, waits_for }
+import ./operations { Operation, keeps_turn_behind, operation_count, waits_for }
 import ./quorums { Plan }
 
 pub type Shop {
@@ -35,13 +35,11 @@ pub type Shop {
   claim if @may_cut_first { @was_let_cut_first }
   claim every desk in @desks {
     every other in @desks {
-      if @keeps_in_turn(desk.stamp.operation, other.stamp.operation) { desk.comes_after(other) }
+      if keeps_turn_behind(desk.stamp.operation, other.stamp.operation, @was_let_cut_first) {
+        desk.comes_after(other)
+      }
     }
   }
-
-pub spec fn Shop.keeps_in_turn(self, later: Operation, earlier: Operation) -> Bool {
-  waits_for(later, earlier) and not (later == :cut and @was_let_cut_first)
-}
 
 // Whether the shop knows at first hand that the message is true.
 pub spec fn Shop.attests(self, message: Message) -> Bool {
