@@ -325,8 +325,7 @@ fn amend(order: Order, past: [Entry]) -> Outcome {
   :amended(order, current.cloth)
 }
 
-// The tickets of the orders that were canceled or put on a list.
-fn settled_tickets(past: [Entry]) -> Set<Ticket> {
+fn canceled_or_listed_tickets(past: [Entry]) -> Set<Ticket> {
   claim every ticket: Ticket {
     result.has(ticket) == (was_canceled(past, ticket) or was_listed(past, ticket))
   }
@@ -347,14 +346,14 @@ fn settled_tickets(past: [Entry]) -> Set<Ticket> {
 fn open_orders(past: [Entry]) -> List<Order> {
   claim are_the_open_orders(result, past)
 
-  settled = settled_tickets(past)
+  excluded = canceled_or_listed_tickets(past)
   var open = Set<Ticket>()
   for at, entry in past {
     invariant every ticket: Ticket {
-      open.has(ticket) == (was_added(past[..at], ticket) and not settled.has(ticket))
+      open.has(ticket) == (was_added(past[..at], ticket) and not excluded.has(ticket))
     }
 
-    if entry.outcome is :added(order) and not settled.has(order.ticket) { open.add(order.ticket) }
+    if entry.outcome is :added(order) and not excluded.has(order.ticket) { open.add(order.ticket) }
   }
 
   latest_orders(open, past).sorted_by(order => (order.ticket.shop, order.ticket.number))

@@ -10,8 +10,8 @@ import ./operations { Operation, keeps_turn_behind, must_see }
 import ./quorums { Plan }
 import ./shop { Shop }
 
-// A request's place among all that a shop has been asked for one operation, from 0.
-pub data Turn { shop: ShopId, operation: Operation, position: Size }
+// A request's position among all that a shop has been asked for one operation, from 0.
+pub data Slot { shop: ShopId, operation: Operation, position: Size }
 
 // Messages are numbered from 0, in the order that they were sent.
 pub type Cluster {
@@ -78,55 +78,55 @@ spec fn is_sound(shops: [Shop], plan: Plan) -> Bool {
   }
 }
 
-pub spec fn Cluster.submission_at(self, turn: Turn) -> Submission? {
-  (try @shops.get(turn.shop)).desks[Int(turn.operation)].asked.get(turn.position)
+pub spec fn Cluster.submission_at(self, slot: Slot) -> Submission? {
+  (try @shops.get(slot.shop)).desks[Int(slot.operation)].asked.get(slot.position)
 }
 
-pub spec fn Cluster.entry_at(self, turn: Turn) -> Entry? {
-  (try @shops.get(turn.shop)).desks[Int(turn.operation)].completed.get(turn.position)
+pub spec fn Cluster.entry_at(self, slot: Slot) -> Entry? {
+  (try @shops.get(slot.shop)).desks[Int(slot.operation)].completed.get(slot.position)
 }
 
-// The entry's write quorum had recorded it by the time of this turn's request.
-pub spec fn Cluster.was_asked_after(self, turn: Turn, entry: Entry) -> Bool {
-  @submission_at(turn) is some(asked) and has_spread(asked, @plan, entry)
+// The entry's write quorum had recorded it by the time of this slot's request.
+pub spec fn Cluster.was_asked_after(self, slot: Slot, entry: Entry) -> Bool {
+  @submission_at(slot) is some(asked) and has_spread(asked, @plan, entry)
 }
 
 spec fn has_spread(asked: Submission, plan: Plan, entry: Entry) -> Bool {
   asked.had_reached(entry.stamp.time, plan.quorum(entry.stamp.operation).writes)
 }
 
-// The first turn's request reached the shop before the second's.
-pub spec fn Cluster.came_before(self, first: Turn, second: Turn) -> Bool {
+// The first slot's request reached the shop before the second's.
+pub spec fn Cluster.came_before(self, first: Slot, second: Slot) -> Bool {
   @submission_at(first) is some(a) and @submission_at(second) is some(b) and a.number < b.number
 }
 
 // Nothing has been asked or completed since.
 pub spec fn Cluster.has_served_the_same(self, before: Cluster) -> Bool {
-  @plan == before.plan and every turn: Turn {
-    @submission_at(turn) == before.submission_at(turn) and @entry_at(turn) == before.entry_at(turn)
+  @plan == before.plan and every slot: Slot {
+    @submission_at(slot) == before.submission_at(slot) and @entry_at(slot) == before.entry_at(slot)
   }
 }
 
 pub fn Cluster.new(plan: Plan) -> Cluster {
-  claim result.plan == plan and every turn: Turn { result.submission_at(turn) is none }
+  claim result.plan == plan and every slot: Slot { result.submission_at(slot) is none }
 
   Cluster { plan, shops: List.filled_by(plan.shops, id => Shop.new(plan, id)) }
 }
 
-// An entry answers the request whose turn it has.
-pub proof fn entry_answers_request(cluster: Cluster, turn: Turn) {
-  about cluster.entry_at(turn)
+// An entry answers the request whose slot it has.
+pub proof fn entry_answers_request(cluster: Cluster, slot: Slot) {
+  about cluster.entry_at(slot)
 
-  claim if cluster.entry_at(turn) is some(entry) {
-    cluster.submission_at(turn) is some(asked)
+  claim if cluster.entry_at(slot) is some(entry) {
+    cluster.submission_at(slot) is some(asked)
       and entry.outcome.answers(asked.request)
-      and entry.stamp.shop == turn.shop
+      and entry.stamp.shop == slot.shop
       and entry.stamp.operation == asked.request.operation()
   }
 }
 
 // No entry answers two requests, and no two orders have one ticket.
-pub proof fn entries_differ(cluster: Cluster, a: Turn, b: Turn) {
+pub proof fn entries_differ(cluster: Cluster, a: Slot, b: Slot) {
   about cluster.entry_at(a), cluster.entry_at(b)
 
   claim if a != b and cluster.entry_at(a) is some(x) and cluster.entry_at(b) is some(y) {
@@ -135,17 +135,17 @@ pub proof fn entries_differ(cluster: Cluster, a: Turn, b: Turn) {
 }
 
 // An operation's stamp is later than that of any entry which it must see, and was asked after.
-pub proof fn sees_what_came_first(cluster: Cluster, turn: Turn, entry: Entry) {
-  about cluster.was_asked_after(turn, entry)
+pub proof fn sees_what_came_first(cluster: Cluster, slot: Slot, entry: Entry) {
+  about cluster.was_asked_after(slot, entry)
 
-  claim if cluster.entry_at(turn) is some(reader)
-      and cluster.was_asked_after(turn, entry)
+  claim if cluster.entry_at(slot) is some(reader)
+      and cluster.was_asked_after(slot, entry)
       and must_see(reader.stamp.operation, entry.stamp.operation) {
     entry.stamp.is_before(reader.stamp)
   }
 
-  if cluster.entry_at(turn) is some(reader)
-      and cluster.submission_at(turn) is some(asked)
+  if cluster.entry_at(slot) is some(reader)
+      and cluster.submission_at(slot) is some(asked)
       and has_spread(asked, cluster.plan, entry)
       and must_see(reader.stamp.operation, entry.stamp.operation) {
     spec needs = cluster.plan.quorum(reader.stamp.operation).needs()
@@ -156,7 +156,7 @@ pub proof fn sees_what_came_first(cluster: Cluster, turn: Turn, entry: Entry) {
 
 // A request that keeps its turn behind an earlier one at its shop is answered after it, and has a
 // later stamp.
-pub proof fn keeps_its_turn(cluster: Cluster, first: Turn, second: Turn) {
+pub proof fn keeps_its_turn(cluster: Cluster, first: Slot, second: Slot) {
   about cluster.came_before(first, second)
 
   claim if first.shop == second.shop
@@ -173,13 +173,13 @@ pub proof fn keeps_its_turn(cluster: Cluster, first: Turn, second: Turn) {
 
 pub proof fn keeps_one_book(cluster: Cluster, entries: [Entry]) {
   require every entry: Entry {
-    entries.has(entry) == any turn: Turn { cluster.entry_at(turn) == entry }
+    entries.has(entry) == any slot: Slot { cluster.entry_at(slot) == entry }
   }
 
   claim book.is_one_book(entries)
 
   prove every entry: Entry { entries.has(entry) == is_completed(cluster.shops, entry) } by {
-    completed_entry_has_a_turn(cluster, entry)
+    completed_entry_has_a_slot(cluster, entry)
   }
 
   prove every entry in entries { is_right(entry.outcome, book.before(entry.stamp, entries)) } by {
@@ -198,38 +198,39 @@ fn Cluster.post(edit self, take sent: List<Envelope>) {
   }
 }
 
-pub fn Cluster.submit(edit self, shop: ShopId, take request: Request) -> ignorable Turn {
+pub fn Cluster.submit(edit self, shop: ShopId, take request: Request) -> ignorable Slot {
   claim @plan == old @plan and result.shop == shop and (old self).submission_at(result) is none
   claim @submission_at(result) is some(asked) and asked.request == request
-  claim every turn: Turn {
-    turn == result or @submission_at(turn) == (old self).submission_at(turn)
+  claim every slot: Slot {
+    slot == result or @submission_at(slot) == (old self).submission_at(slot)
   }
 
-  claim every turn: Turn { @entry_at(turn) == (old self).entry_at(turn) }
-  claim every turn: Turn {
-    if @entry_at(turn) is some(entry) { @was_asked_after(result, entry) }
+  claim every id, each in @shops { id == shop or identical(each, (old @shops)[id]) }
+  claim every slot: Slot { @entry_at(slot) == (old self).entry_at(slot) }
+  claim every slot: Slot {
+    if @entry_at(slot) is some(entry) { @was_asked_after(result, entry) }
   }
 
-  claim every turn: Turn {
-    if turn.shop == shop and (old self).submission_at(turn) is not none {
-      @came_before(turn, result)
+  claim every slot: Slot {
+    if slot.shop == shop and (old self).submission_at(slot) is not none {
+      @came_before(slot, result)
     }
   }
 
   operation = request.operation()
   position = @shops[shop].desks[Int(operation)].asked_count()
   spec times = latest_times(@shops)
-  prove every turn: Turn {
-    if @entry_at(turn) is some(entry) {
+  prove every slot: Slot {
+    if @entry_at(slot) is some(entry) {
       has_spread(Submission { number: 0, request, times }, @plan, entry)
     }
   } by {
-    completed_entry_has_spread(self, turn, Submission { number: 0, request, times })
+    completed_entry_has_spread(self, slot, Submission { number: 0, request, times })
   }
 
   sent = @shops[shop].submit(request, proof_only(times))
   @post(sent)
-  Turn { shop, operation, position }
+  Slot { shop, operation, position }
 }
 
 pub fn Cluster.tick(edit self, shop: ShopId, dice: Size) {
@@ -253,14 +254,14 @@ pub fn Cluster.lose_power(edit self, shop: ShopId) {
 
 // Returns the request that this completes, if there is one. The message stays in flight, so it can
 // be delivered again.
-pub fn Cluster.deliver(edit self, number: Int) -> ignorable (Turn, Entry)? {
+pub fn Cluster.deliver(edit self, number: Int) -> ignorable (Slot, Entry)? {
   claim @plan == old @plan
-    and every turn: Turn { @submission_at(turn) == (old self).submission_at(turn) }
-  claim every turn: Turn {
-    if result is some((served, entry)) and served == turn {
-      (old self).entry_at(turn) is none and @entry_at(turn) == entry
+    and every slot: Slot { @submission_at(slot) == (old self).submission_at(slot) }
+  claim every slot: Slot {
+    if result is some((served, entry)) and served == slot {
+      (old self).entry_at(slot) is none and @entry_at(slot) == entry
     } else {
-      @entry_at(turn) == (old self).entry_at(turn)
+      @entry_at(slot) == (old self).entry_at(slot)
     }
   }
 
@@ -270,8 +271,8 @@ pub fn Cluster.deliver(edit self, number: Int) -> ignorable (Turn, Entry)? {
   }
 
   // Nothing is completed behind the back of a completed operation that had to see it.
-  claim every turn: Turn {
-    if result is some((_, entry)) and (old self).entry_at(turn) is some(reader) {
+  claim every slot: Slot {
+    if result is some((_, entry)) and (old self).entry_at(slot) is some(reader) {
       not reader.stamp.depends_on(entry.stamp)
     }
   }
@@ -297,7 +298,7 @@ pub fn Cluster.deliver(edit self, number: Int) -> ignorable (Turn, Entry)? {
     reader_was_completed_last(old @shops, @shops, @plan, reader, entry)
   }
 
-  (Turn { shop, operation, position }, entry)
+  (Slot { shop, operation, position }, entry)
 }
 
 pub fn Cluster.discard(edit self, number: Int) {

@@ -57,7 +57,7 @@ fn Trial.take_any_step(edit self) {
 }
 
 // Lets only these shops work and hear each other, until they've had time to finish.
-fn Trial.settle(edit self, reachable: [ShopId]) {
+fn Trial.work_among(edit self, reachable: [ShopId]) {
   for _ in 0..300 {
     while @any_message() is some(number) {
       envelope = @cluster.in_flight[number]
@@ -108,7 +108,7 @@ test "shops that act at once on a hostile network keep one book, and drop no req
   set_time_limit(120s)
   var trial = Trial.new(plan_for(shops, first, min(copies, shops)), seed)
   for _ in 0..1000 { trial.take_any_step() }
-  trial.settle(List.filled_by(shops, shop => shop))
+  trial.work_among(List.filled_by(shops, shop => shop))
   trial.expect_all_served_rightly()
 }
 
@@ -124,7 +124,7 @@ test "so they do if their cuts are let go first, and called back, at any moment"
     for _ in 0..10 { trial.take_any_step() }
   }
 
-  trial.settle(List.filled_by(shops, shop => shop))
+  trial.work_among(List.filled_by(shops, shop => shop))
   trial.expect_all_served_rightly()
 }
 
@@ -134,12 +134,12 @@ test "an operation proceeds exactly when its quorum can be reached, and otherwis
   request = each(one_of_each)
   reachable = each(1..5)
   trial.ask(0, request)
-  trial.settle(List.filled_by(reachable, shop => shop))
+  trial.work_among(List.filled_by(reachable, shop => shop))
   quorum = trial.cluster.plan.quorum(request.operation())
   expect completed_entries(trial.cluster).is_empty()
     == (reachable < max(quorum.reads, quorum.writes))
 
-  trial.settle([0, 1, 2, 3])
+  trial.work_among([0, 1, 2, 3])
   trial.expect_all_served_rightly()
 }
 
@@ -157,16 +157,16 @@ test "a shop in doubt learns the verdict from another, while the entry's own sho
 
   expect trial.cluster.shops[2].keeper.doubts.size == 1
   trial.ask(1, :close)
-  trial.settle([1, 2])
+  trial.work_among([1, 2])
   trial.expect_all_served_rightly()
 }
 
-// Shops 0 and 1 tick in turn. A message arrives at once, except that a request to record is held
-// back until the other shop has had its turn, which is the worst moment for it.
+// Shops 0 and 1 tick alternately. A message arrives at once, except that a request to record is
+// held back until the other shop has ticked, which is the worst moment for it.
 fn Trial.play_rivals(edit self, dice_sides: Size) {
-  for turn in 0..200 {
+  for count in 0..200 {
     held = @cluster.in_flight.keys().filter(number => @is_record(number))
-    @cluster.tick(turn % 2, @rng.below(dice_sides))
+    @cluster.tick(count % 2, @rng.below(dice_sides))
     @deliver_all_but_records()
     for number in held { @pass_on(number) }
     @deliver_all_but_records()

@@ -3,7 +3,7 @@
 part proofs/promises
 
 import ./book { CuttingList, Entry, Order, Outcome, Request, ShopId, Stamp, Ticket }
-import ./cluster { Cluster, Turn }
+import ./cluster { Cluster, Slot }
 import ./forecast { Forecast }
 import ./operations { keeps_turn_behind, must_see }
 import ./quorums { Plan }
@@ -23,7 +23,7 @@ pub data Job {
   shop: ShopId,
   request: Request,
   asked_at: Duration,
-  turn: Turn? = none,          // It has none while it's at the shop's door.
+  slot: Slot? = none,          // It has none while it's at the shop's door.
   obstacle: Obstacle? = none,  // What it first had to wait for.
   completion: Completion? = none,
 }
@@ -146,28 +146,28 @@ pub type Ledger {
   pub readonly now: Duration = 0s,
   pub readonly jobs: List<Job> = [],
   pub readonly log: List<(Duration, Note)> = [],
-  jobs_by_turn: Map<Turn, Size> = Map(),
+  jobs_by_slot: Map<Slot, Size> = Map(),
 }
-  // No job is dropped. It's at its shop's door, or else it has a turn, and that turn's entry.
+  // No job is dropped. It's at its shop's door, or else it has a slot, and that slot's entry.
   claim @doors.size == @cluster.plan.shops
   claim every index, job in @jobs {
-    job.shop < @doors.size and match job.turn {
+    job.shop < @doors.size and match job.slot {
       none => job.completion is none and @doors[job.shop].has(index)
-      some(turn) => @jobs_by_turn.get(turn) == index
-        and turn.shop == job.shop
-        and @cluster.submission_at(turn)?.request == job.request
-        and @cluster.entry_at(turn) == job.entry()
+      some(slot) => @jobs_by_slot.get(slot) == index
+        and slot.shop == job.shop
+        and @cluster.submission_at(slot)?.request == job.request
+        and @cluster.entry_at(slot) == job.entry()
     }
   }
 
   // The shops serve nothing else, and are given no job twice.
-  claim every turn: Turn {
-    if @cluster.submission_at(turn) is not none { @jobs_by_turn.has(turn) }
+  claim every slot: Slot {
+    if @cluster.submission_at(slot) is not none { @jobs_by_slot.has(slot) }
   }
-  claim every turn, index in @jobs_by_turn { index < @jobs.size and @jobs[index].turn == turn }
+  claim every slot, index in @jobs_by_slot { index < @jobs.size and @jobs[index].slot == slot }
   claim every shop, door in @doors {
     every index in door {
-      index < @jobs.size and @jobs[index].shop == shop and @jobs[index].turn is none
+      index < @jobs.size and @jobs[index].shop == shop and @jobs[index].slot is none
     }
   }
   claim every door in @doors { is_rising(door.items()) }
@@ -175,8 +175,8 @@ pub type Ledger {
   // A shop is given its jobs in the order that they were asked for.
   claim every j, later in @jobs {
     every i in 0..j {
-      if @jobs[i].shop == later.shop and later.turn is some(second) {
-        @jobs[i].turn is some(first) and @cluster.came_before(first, second)
+      if @jobs[i].shop == later.shop and later.slot is some(second) {
+        @jobs[i].slot is some(first) and @cluster.came_before(first, second)
       }
     }
   }
@@ -191,9 +191,9 @@ pub type Ledger {
   claim every first in @jobs {
     every second in @jobs {
       if first.completion is some(done)
-          and second.turn is some(turn)
+          and second.slot is some(slot)
           and done.at < second.asked_at {
-        @cluster.was_asked_after(turn, done.entry)
+        @cluster.was_asked_after(slot, done.entry)
       }
     }
   }
@@ -239,9 +239,9 @@ fn Ledger.let_one_in(edit self, shop: ShopId) {
   claim @differs_only_at(old self, shop)
 
   job = @doors[shop].pop_front() else panic("nobody is at the door")
-  turn = @cluster.submit(shop, @jobs[job].request)
-  @jobs[job].turn = turn
-  @jobs_by_turn[turn] = job
+  slot = @cluster.submit(shop, @jobs[job].request)
+  @jobs[job].slot = slot
+  @jobs_by_slot[slot] = job
 }
 
 pub fn Ledger.open_door(edit self, shop: ShopId) {
@@ -254,8 +254,8 @@ pub fn Ledger.deliver(edit self, message: Int) {
   claim (old @cluster).in_flight.get(message) is some(envelope)
     and @differs_only_at(old self, envelope.to)
 
-  (turn, entry) = @cluster.deliver(message) else return
-  job = @jobs_by_turn[turn]
+  (slot, entry) = @cluster.deliver(message) else return
+  job = @jobs_by_slot[slot]
   @jobs[job].completion = Completion { at: @now, entry }
   @log.push((@now, :completed(job)))
 }
@@ -289,7 +289,7 @@ pub fn Ledger.announce(edit self, outage: Outage, forecasts: [Forecast]) {
 pub fn Ledger.into_run(take self) -> Run {
   claim result.jobs == @jobs and result.log == @log
 
-  // Each job has its turn's entry, so the cluster's lemmas hold of jobs. The prover finds those
+  // Each job has its slot's entry, so the cluster's lemmas hold of jobs. The prover finds those
   // that have an `about` by itself.
   proof cluster.keeps_one_book(@cluster, entries_of(@jobs))
 

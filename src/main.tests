@@ -7,19 +7,19 @@ with scenarios
 
 // Runs the command on a machine whose disk has just these files.
 fn orderbook(arguments: Str, input: Str = "", files: [(Str, [u8])] = []) -> CommandResult {
-  var ended = CommandResult {}
+  var command = CommandResult {}
   scenarios.run(main, autostart: false, files: files, () => {
-    ended = run_command(arguments, input: input)
+    command = run_command(arguments, input: input)
   })
 
-  ended
+  command
 }
 
 // What a command prints, which has to succeed without complaint.
 pub fn printed(arguments: Str, input: Str = "", files: [(Str, [u8])] = []) -> Text {
-  ended = orderbook(arguments, input, files)
-  expect ended.exit_code == 0 and ended.stderr.is_empty()
-  ended.stdout
+  command = orderbook(arguments, input, files)
+  expect command.exit_code == 0 and command.stderr.is_empty()
+  command.stdout
 }
 
 // All that a run prints, cut at its two blank lines.

@@ -115,8 +115,8 @@ fn fewest_shops(
   fewest
 }
 
-// Gives each operation in turn the fewest shops that those above it allow. One that hasn't had its
-// turn counts as needing every shop, which asks nothing of the rest.
+// Goes down the ranking, and gives each operation the fewest shops that those above it allow. One
+// that's yet to be sized counts as needing every shop, which asks nothing of the rest.
 fn shops_needed(shops: ShopCount, ranking: Ranking, copies: ShopCount) -> [Int; operation_count] {
   require copies <= shops
 

@@ -99,14 +99,14 @@ proof fn completed_entry_is_right(shops: [Shop], plan: Plan, entry: Entry, earli
   }
 }
 
-proof fn completed_entry_has_a_turn(cluster: Cluster, entry: Entry) {
-  claim is_completed(cluster.shops, entry) == any turn: Turn { cluster.entry_at(turn) == entry }
+proof fn completed_entry_has_a_slot(cluster: Cluster, entry: Entry) {
+  claim is_completed(cluster.shops, entry) == any slot: Slot { cluster.entry_at(slot) == entry }
 
   if is_completed(cluster.shops, entry) {
     spec desk = cluster.shops[entry.stamp.shop].desks[Int(entry.stamp.operation)]
     if desk.completed.find(entry) is some(position) {
-      spec turn = Turn { shop: entry.stamp.shop, operation: entry.stamp.operation, position }
-      prove cluster.entry_at(turn) == entry
+      spec slot = Slot { shop: entry.stamp.shop, operation: entry.stamp.operation, position }
+      prove cluster.entry_at(slot) == entry
     }
   }
 }

@@ -4,13 +4,13 @@ part of cluster
 spec fn latest_times(shops: [Shop]) -> [Int] { shops.map(shop => shop.keeper.latest_time) }
 
 // The keepers that recorded an entry have reached its time.
-proof fn completed_entry_has_spread(cluster: Cluster, turn: Turn, asked: Submission) {
+proof fn completed_entry_has_spread(cluster: Cluster, slot: Slot, asked: Submission) {
   require asked.times == latest_times(cluster.shops)
 
-  claim if cluster.entry_at(turn) is some(entry) { has_spread(asked, cluster.plan, entry) }
+  claim if cluster.entry_at(slot) is some(entry) { has_spread(asked, cluster.plan, entry) }
 
-  if cluster.entry_at(turn) is some(entry) {
-    spec desk = cluster.shops[turn.shop].desks[Int(turn.operation)]
+  if cluster.entry_at(slot) is some(entry) {
+    spec desk = cluster.shops[slot.shop].desks[Int(slot.operation)]
     prove every writers: Set<ShopId> {
       if is_recorded(desk.heard, entry, writers) {
         asked.were_at_or_after(writers, entry.stamp.time)

@@ -14,8 +14,14 @@ spec fn Job.is_earlier_in_book(self, other: Job) -> Bool {
   @entry() is some(a) and other.entry() is some(b) and a.stamp.is_before(b.stamp)
 }
 
+// The job canceled the order, or put it on a list.
+spec fn Job.canceled_or_listed(self, ticket: Ticket) -> Bool {
+  @outcome() == :canceled(ticket)
+    or (@outcome() is some(:closed(list)) and book.includes(list.orders, ticket))
+}
+
 // The job canceled the order, or put it on a list that came before this one.
-spec fn Job.settled(self, ticket: Ticket, list: CuttingList) -> Bool {
+spec fn Job.canceled_or_listed_before(self, ticket: Ticket, list: CuttingList) -> Bool {
   @outcome() == :canceled(ticket)
     or (@outcome() is some(:closed(earlier))
       and earlier.number < list.number
@@ -52,8 +58,9 @@ pub proof fn list_misses_no_order(run: Run, add: Job, close: Job, order: Order, 
   require run.jobs.has(close), close.outcome() == :closed(list)
   require add.precedes(close)
 
-  claim book.includes(list.orders, order.ticket)
-    or any job in run.jobs { job.settled(order.ticket, list) and job.was_done_by(close) }
+  claim book.includes(list.orders, order.ticket) or any job in run.jobs {
+    job.canceled_or_listed_before(order.ticket, list) and job.was_done_by(close)
+  }
 
   is_right_in_run(run, close)
   spec past = past_of(run, close)
@@ -138,15 +145,9 @@ pub proof fn look_shows_one_moment(run: Run, look: Job, outcome: Outcome) {
   }
 }
 
-// The job canceled the order, or put it on a list.
-spec fn Job.ended(self, ticket: Ticket) -> Bool {
-  @outcome() == :canceled(ticket)
-    or (@outcome() is some(:closed(list)) and book.includes(list.orders, ticket))
-}
-
 // A look never calls an order open if it was canceled or listed before the look was asked for.
 pub proof fn look_is_not_stale(run: Run, job: Job, look: Job, order: Order) {
-  require run.jobs.has(job), job.ended(order.ticket)
+  require run.jobs.has(job), job.canceled_or_listed(order.ticket)
   require run.jobs.has(look), job.precedes(look)
 
   claim look.outcome() != :found(order, :open)
@@ -235,8 +236,9 @@ pub proof fn close_leaves_no_earlier_order(run: Run, add: Job, close: Job, list:
   require run.has_in_order(add, close), add.request is :add(_), close.outcome() == :closed(list)
 
   claim add.outcome() is some(:added(order))
-    and (book.includes(list.orders, order.ticket)
-      or any job in run.jobs { job.settled(order.ticket, list) and job.was_done_by(close) })
+    and (book.includes(list.orders, order.ticket) or any job in run.jobs {
+      job.canceled_or_listed_before(order.ticket, list) and job.was_done_by(close)
+    })
 
   is_right_in_run(run, close)
 }
