@@ -8,10 +8,14 @@ pub type Keeper {
   pub readonly latest_time: Int = 0,
   // For each operation, the latest stamp to have gathered here.
   fences: [Stamp?; operation_count] = [none; operation_count],
-  pub readonly doubts: Set<Entry> = Set(),  // These are recorded, and have no verdict yet.
-  verdicts: Map<Entry, Verdict> = Map(),
-  settled: Map<Stamp, Entry> = Map(),  // Finds the entries that have a verdict.
+  pub readonly doubts: Set<Entry> = Set(),      // These are recorded, and have no verdict yet.
+  verdicts: Map<Entry, Verdict> = Map(),        // A doubt moves here when it's settled.
+  entries_by_stamp: Map<Stamp, Entry> = Map(),  // An inquiry has only the stamp.
 }
+  // `entries_by_stamp` is an index of `verdicts`, with all of its stamps and nothing else.
+  claim every stamp, entry in @entries_by_stamp { entry.stamp == stamp and @verdicts.has(entry) }
+  claim every entry, _ in @verdicts { @entries_by_stamp.has(entry.stamp) }
+
   claim every doubt in @doubts { not @verdicts.has(doubt) }
   claim every entry: Entry {
     if @holds(entry) { entry.stamp.time <= @latest_time }
@@ -106,7 +110,7 @@ fn Keeper.record(edit self, entry: Entry) -> Message {
 fn Keeper.settle(edit self, entry: Entry, verdict: Verdict) {
   if not @doubts.swap_remove(entry) { return }
   @verdicts[entry] = verdict
-  @settled[entry.stamp] = entry
+  @entries_by_stamp[entry.stamp] = entry
 }
 
 // Returns the reply, if there is one.
@@ -144,8 +148,8 @@ pub fn Keeper.answer(edit self, message: Message) -> Message? {
     }
     :record(entry) => @record(entry)
     :inquiry(stamp) => {
-      entry = try @settled.get(stamp)
-      :verdict(entry, try @verdicts.get(entry))
+      entry = try @entries_by_stamp.get(stamp)
+      :verdict(entry, @verdicts[entry])
     }
     :verdict(entry, verdict) => {
       @settle(entry, verdict)
