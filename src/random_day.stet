@@ -1,7 +1,6 @@
 // Makes up a working day of requests and power cuts.
 import random
 import ./book { Order, Request, ShopId, Ticket }
-import ./operations { Operation }
 import ./quorums { ShopCount }
 import ./scenario { Scenario, Step }
 import ./simulation { Percent }
@@ -112,55 +111,4 @@ pub fn make(shops: ShopCount, request_count: Size, dark: Percent, seed: Int) -> 
     shops: List.filled_by(shops, shop => "shop{shop + 1}"),
     steps: steps.sorted_by(step => step.at),
   }
-}
-
-test "a day has the requests asked for, and ends with the power on" (dark: Percent, seed: Int) {
-  day = make(3, 20, dark, seed)
-  expect day.steps.count(step => step.action is :ask(_, _)) == 20
-  expect day.steps.map(step => step.at).is_sorted()
-  expect day.steps.all(step => opening <= step.at <= closing)
-  expect day.steps.count(step => step.action is :change(:power_off(_)))
-    == day.steps.count(step => step.action is :change(:power_on(_)))
-}
-
-test "a tenth of a day's requests are amends, and a tenth are looks, in place of orders" {
-  asked = make(3, 10_000, 0, each(1..=3)).steps.filter_map(step => {
-    if step.action is :ask(_, request) { request } else { none }
-  })
-
-  for (operation, percent) in [
-    (Operation.add, 45),
-    (:cancel, 15),
-    (:close, 10),
-    (:cut, 10),
-    (:amend, 10),
-    (:look, 10),
-  ] {
-    expect (asked.count(request => request.operation() == operation) - 100 * percent).abs() < 150
-  }
-
-  expect (asked.count(request => request == :look(none)) - 500).abs() < 100
-}
-
-test "a request names only one of the last three tickets" (seed: Int) {
-  var tickets = List<Ticket>()
-  for step in make(3, 100, 0, seed).steps {
-    :ask(shop, request) = step.action else continue
-    match request {
-      :add(_) => tickets.push(Ticket { shop, number: tickets.count(each => each.shop == shop) + 1 })
-      :cancel(ticket) | :look(some(ticket)) => expect tickets.last_items(3).has(ticket)
-      :amend(order) => expect tickets.last_items(3).has(order.ticket)
-      :close | :cut | :look(none) => {}
-    }
-  }
-}
-
-test "shops are dark for about the share asked for" {
-  dark = each(0, 20, 60, 100)
-  var total = 0s
-  for step in make(100, 0, dark, 1).steps {
-    if step.action is :change(:power_on(_)) { total += step.at } else { total -= step.at }
-  }
-
-  expect (total / (closing - opening) - dark).abs() <= 2
 }

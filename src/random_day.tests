@@ -1,4 +1,46 @@
+import ./operations { Operation }
 import ./quorums { plan_for }
+
+test "a day has the requests asked for, and ends with the power on" (dark: Percent, seed: Int) {
+  day = make(3, 20, dark, seed)
+  expect day.steps.count(step => step.action is :ask(_, _)) == 20
+  expect day.steps.map(step => step.at).is_sorted()
+  expect day.steps.all(step => opening <= step.at <= closing)
+  expect day.steps.count(step => step.action is :change(:power_off(_)))
+    == day.steps.count(step => step.action is :change(:power_on(_)))
+}
+
+test "a tenth of a day's requests are amends, and a tenth are looks, in place of orders" {
+  asked = make(3, 10_000, 0, each(1..=3)).steps.filter_map(step => {
+    if step.action is :ask(_, request) { request } else { none }
+  })
+
+  for (operation, percent) in [
+    (Operation.add, 45),
+    (:cancel, 15),
+    (:close, 10),
+    (:cut, 10),
+    (:amend, 10),
+    (:look, 10),
+  ] {
+    expect (asked.count(request => request.operation() == operation) - 100 * percent).abs() < 150
+  }
+
+  expect (asked.count(request => request == :look(none)) - 500).abs() < 100
+}
+
+test "a request names only one of the last three tickets" (seed: Int) {
+  var tickets = List<Ticket>()
+  for step in make(3, 100, 0, seed).steps {
+    :ask(shop, request) = step.action else continue
+    match request {
+      :add(_) => tickets.push(Ticket { shop, number: tickets.count(each => each.shop == shop) + 1 })
+      :cancel(ticket) | :look(some(ticket)) => expect tickets.last_items(3).has(ticket)
+      :amend(order) => expect tickets.last_items(3).has(order.ticket)
+      :close | :cut | :look(none) => {}
+    }
+  }
+}
 
 // For what percentage of the time from `start` to `end` the average shop is dark.
 fn dark_share(day: Scenario, start: Duration, end: Duration) -> F64 {
