@@ -112,7 +112,7 @@ test "shops that act at once on a hostile network keep one book, and drop no req
   trial.expect_all_served_rightly()
 }
 
-test "so they do if their cuts are let go first, and called back, at any moment" (
+test "shops keep one book though their cuts are let go first, and called back, at any moment" (
   shops: FewShops,
   first: Operation,
   seed: Int,
@@ -201,8 +201,8 @@ test "rivals don't overtake each other forever" (seed: Int) {
   trial.expect_all_served_rightly()
 }
 
-// This shows that the test above is hard enough. A desk that throws 0 never rests.
-test "rivals that never rested would" {
+// This shows that `play_rivals` is hard enough. A desk that throws 0 never rests.
+test "rivals that never rest do overtake each other forever" {
   var trial = rivals(each(Request.close, :cut), 0)
   trial.play_rivals(1)
   expect completed_entries(trial.cluster).is_empty()

@@ -213,7 +213,7 @@ test "a starved desk that loses its quorum stops holding the others back" {
   expect desk.round == :resting and desk.tick(1).is_empty()
 }
 
-test "so does one that a doubt holds up" {
+test "a starved desk that a doubt holds up stops holding the others back" {
   var desk = starved_desk()
   _ = desk.hear(1, :overtaken(desk.stamp, 0, :look))
   _ = desk.tick(0)

@@ -82,7 +82,9 @@ fn expect_last_forecast_was_exact(steps: [Step], plan: Plan, seed: Int) {
   for (shop, line) in expected { expect run.last_forecast(plan, shop) == line }
 }
 
-test "a line that cuts a request short names just the doubts that will last" (seed: Int) {
+test "the line of an outage that cuts a request short names just the doubts that will last" (
+  seed: Int,
+) {
   set_time_limit(120s)
   var rng = random.new(seed)
   plan = any_plan(edit rng)
@@ -96,7 +98,7 @@ test "a line that cuts a request short names just the doubts that will last" (se
   expect_last_forecast_was_exact(steps, plan, seed)
 }
 
-test "a line after a storm names just the doubts that will last" (seed: Int) {
+test "an outage's line after a storm names just the doubts that will last" (seed: Int) {
   set_time_limit(120s)
   var rng = random.stream(seed, each(1..=20))
   plan = any_plan(edit rng)

@@ -32,7 +32,7 @@ test "the largest number of shops doesn't overflow" {
 expect complete_ranking([:cut, :cancel]) == [Operation.cut, :cancel, :add, :close, :amend, :look]
 expect complete_ranking([:cut, :cut]) is none
 
-// The four older operations' sizes, picked as if there were no others.
+// The sizes of add, cancel, close and cut, picked as if there were no other operations.
 fn sizes_of_four(shops: Int, ranking: [Operation], copies: Int) -> List<Quorum> {
   var needs = List.filled(4, shops)
   for operation in ranking {

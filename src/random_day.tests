@@ -10,7 +10,7 @@ test "a day has the requests asked for, and ends with the power on" (dark: Perce
     == day.steps.count(step => step.action is :change(:power_on(_)))
 }
 
-test "a tenth of a day's requests are amends, and a tenth are looks, in place of orders" {
+test "each operation has its share of a day's requests" {
   asked = make(3, 10_000, 0, each(1..=3)).steps.filter_map(step => {
     if step.action is :ask(_, request) { request } else { none }
   })
@@ -84,7 +84,7 @@ test "a day that's all dark serves nothing before 18:00" (first: Operation, seed
   expect run.jobs.all(job => job.completion is some(done) and done.at >= 18h)
 }
 
-test "on such a day, the shops are dark before a request that comes at 08:00:00" {
+test "on a day that's all dark, the shops go off before a request that comes at 08:00:00" {
   steps = make(2, 200_000, 100, 1).steps
   expect steps[2].at == opening and steps[2].action is :ask(_, _)
   expect steps[..2].all(step => step.action is :change(:power_off(_)))

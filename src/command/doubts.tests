@@ -75,7 +75,7 @@ test "each later outage's line names a doubt, while the group has enough shops" 
   ])
 }
 
-test "a doubt isn't counted if its verdict is on its way" {
+test "an outage's line leaves out a doubt whose verdict is on its way" {
   input = """
     shops a b c
     09:00 add a silk
@@ -97,7 +97,7 @@ test "a doubt isn't counted if its verdict is on its way" {
     == summary_table([Row { operation: :add, at_once: 1 }, Row { operation: :close, at_once: 1 }])
 }
 
-test "a doubt is counted if its entry is still on its way from a dark shop" {
+test "an outage's line names a doubt whose entry is still on its way from a dark shop" {
   input = "shops a b c\n09:00 add a silk\n09:00:00.100 off a\n09:01 close b"
   output = printed("--rank close run -", input)
   expect output.contains("close: still waits, as only a knows if its add was completed\n")

@@ -61,7 +61,7 @@ test "a close that waits for a doubt takes in an order from the last second of i
 }
 
 // Wherever the cut falls, the first list has the order only if it was completed by then.
-test "a shop loses power at each moment of taking an order" {
+test "an order is on exactly one list, wherever a power cut interrupts its taking" {
   set_time_limit(120s)
   run = play_text(:close, """
     09:00:00 add a linen
