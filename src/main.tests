@@ -71,6 +71,20 @@ test "run tells the story of a scenario" {
     == CommandResult { stdout: storm_output.utf8_lossy() }
 }
 
+const readme: [u8] = embed "../README.md"
+const outage: [u8] = embed "../examples/outage.txt"
+
+// Whether README.md has all of these lines together, as one indented block.
+fn readme_shows(text: Str) -> Bool {
+  block = text.lines().map(line => if line.is_empty() { "" } else { "    {line}" }).join("\n")
+  readme.contains("\n\n{block}\n\n")
+}
+
+test "README.md's example runs as shown" {
+  expect readme_shows(outage.utf8_lossy())
+  expect readme_shows(printed("run examples/outage.txt", files: [("examples/outage.txt", outage)]))
+}
+
 test "a # inside a name, or anywhere in a cloth, is an ordinary character" {
   input = """
     shops a no#2
