@@ -1,11 +1,14 @@
 # orderbook
 
 This program simulates a fabric wholesaler's order book, which is kept by several shops that often
-lose power. Each operation reads the book at some of the shops, and records its result at some.
-Those are its read and write *quorums*, and it waits while either is out of reach. The owner ranks
-the operations, and the program gives the smallest quorums to the most important. So a lone shop can
-still take orders while closing and cutting must wait. The program then plays requests and outages
-on a simulated network, and shows which operations could proceed.
+lose power. Each operation gathers a *history* of the book from some of the shops, and has some
+record its result as a new *entry*. Those are its read and write *quorums*, and it waits while
+either is out of reach.
+
+The owner ranks the operations, and the program makes each one's quorums as small as those above it
+allow. With the default ranking, a lone shop can still take orders while closing and cutting must
+wait. The program then plays requests and outages on a simulated network, and shows which operations
+could proceed.
 
 There are six operations. One *must see* another if its answer can depend on it.
 
@@ -69,7 +72,7 @@ It prints the quorum sizes, what happened, and a summary.
 Under each outage, such as `POWER OFF at quay`, there's a line for each group of shops that can
 reach each other. This is the *outage's line*, and it says what that group can do.
 
-A shop that has recorded a result, and hasn't heard whether its request was completed, is *in
+A shop that has recorded an entry, and hasn't heard whether its request was completed, is *in
 doubt*. If an operation has enough shops, but too few of them are free of doubt, the outage's line
 names the shop that knows how the request ended:
 
@@ -123,9 +126,9 @@ time of day. The timestamps put all the requests in one order, and every answer 
 single shop would give if it served them in that order. *Later in the book* means later in that
 order.
 
-Of two requests that wait at the same time, either may be later in the book. So if two amends of one
-order wait at different shops, both can be answered `amended`, and the list can have the cloth that
-was asked for first. To be sure of replacing an amend, ask at the same shop, or after its answer.
+Of two requests that wait at different shops, either may be later in the book. So two such amends of
+one order can both be answered `amended`, and the list can have the cloth that was asked for first.
+To be sure of replacing an amend, ask at the same shop, or after its answer.
 
 Within one shop, a request waits its *turn*. A shop serves each operation's requests in the order of
 their lines. A close also waits until its shop's earlier adds, cancels and amends have been
@@ -166,10 +169,10 @@ or repeated. They're proved in src/desk.stet, src/cluster.stet and src/ledger.st
 - Nothing is completed until a read quorum has given its histories and a write quorum has recorded
   it. A shop completes each operation's requests in the order that it got them. No shop ever records
   a look, so none is in doubt about one.
-- Every outcome is right for all that is earlier in the book. A closed list has
-  exactly the orders before it that weren't canceled or on an earlier list, once each and with
-  their latest cloth. Lists are numbered 1, 2, 3 and so on, and are cut oldest first. Only an open
-  order is amended, and the answer gives the cloth that it had.
+- Every outcome is right for all that's earlier in the book. A closed list has exactly the orders
+  before it that weren't canceled or on an earlier list, once each and with their latest cloth.
+  Lists are numbered 1, 2, 3 and so on, and are cut oldest first. Only an open order is amended, and
+  the answer gives the cloth that it had.
 - So a canceled order is on no list, no order is on two lists or lost, and no list is cut twice.
 - A run has the scenario's requests and no others. Each completed one is logged as completed once,
   and the rest are logged as still waiting. An outcome is about its own request's cloth or ticket,
