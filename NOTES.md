@@ -23,9 +23,9 @@ None.
 8. A close comes after the adds, cancels and amends that were asked for earlier at its shop. So it
    never makes such a cancel or amend too late, and never leaves such an order for a later list.
 9. No request waits its turn behind a later one, or behind one at another shop.
-10. No request that can proceed is starved. Rivals don't overtake each other forever, and requests
-    that must wait starve no others, even when messages are lost. However many looks there are, they
-    starve no other request, and none starves them.
+10. Requests don't starve each other. Rivals don't overtake each other forever, and requests that
+    must wait never starve one that can proceed, even when messages are lost. However many looks
+    there are, they starve no other request, and none starves them.
 11. If an outage's line says that an operation can proceed in a group, then a request for it there
     is served, so long as no further outage comes and no message is lost.
 12. A shop with no power does nothing, and no message crosses a link that's down. So with
